@@ -1,0 +1,10 @@
+// Why a request was refused. The client gets "ERR", the case's name and its explanation.
+pub table Refusal | explanation: Str {
+  unknown         | "there's no such command"
+  syntax          | "an argument is missing, extra or malformed"
+  faces           | "there are too many faces, or one reaches outside the picture"
+  exists          | "a picture already has that name"
+  full            | "the table has no room for another picture"
+  unsaved         | "the server could not save the edit, so nothing changed"
+  unsure          | "the edit may or may not have been saved"
+}

@@ -1,0 +1,49 @@
+// Parses a line from a client. README.md lists the commands.
+import ./geometry { Length, Offset, Rect }
+import ./picture { are_valid_faces, Picture, Word }
+import ./refusal { Refusal }
+
+pub type Request = add(Picture)
+
+pub fn parse(line: [u8]) -> Request {
+  text = line.utf8() else fail Refusal.syntax
+  words = text.words().list()
+  command = words.first() else fail Refusal.unknown
+  arguments = words[1..]
+  match command.upper_ascii() {
+    "ADD" => :add(parse_picture(arguments))
+    else => fail Refusal.unknown
+  }
+}
+
+fn parse_picture(arguments: [Str]) -> Picture {
+  [name, size, outfit, ..] = arguments else fail Refusal.syntax
+  (width, height) = parse_size(size) else fail Refusal.syntax
+  faces = parse_faces(arguments[3..])
+  if not are_valid_faces(faces, width, height) { fail Refusal.faces }
+  Picture { name: parse_word(name), width, height, outfit: parse_word(outfit), faces }
+}
+
+fn parse_word(text: Str) -> Word { Word.of(text) else fail Refusal.syntax }
+
+fn parse_faces(arguments: [Str]) -> List<Rect> {
+  arguments.map(text => parse_rect(text) else fail Refusal.syntax)
+}
+
+// Reads a size such as "6000x4000".
+fn parse_size(text: Str) -> (Length, Length)? {
+  [width, height] = text.split('x').list() else return none
+  (try Length.of(try width.parse_digits(10)), try Length.of(try height.parse_digits(10)))
+}
+
+// Reads a rectangle such as "300x400+20+10".
+fn parse_rect(text: Str) -> Rect? {
+  [size, x, y] = text.split('+').list() else return none
+  (width, height) = try parse_size(size)
+  Rect {
+    x: try Offset.of(try x.parse_digits(10)),
+    y: try Offset.of(try y.parse_digits(10)),
+    width,
+    height,
+  }
+}

@@ -1,0 +1,14 @@
+// What's saved.
+import server/saved_state
+import server/store
+import ./selection { Selection }
+
+pub data State { selection: Selection = Selection() }
+
+pub State is store.Tables
+
+pub State is saved_state.Stored {
+  fn rules(_before: State, _after: State, edit _tx: saved_state.Tx) {}
+}
+
+pub const database = saved_state.Database<State>.new()
