@@ -1,12 +1,14 @@
-// album-table --listen HOST:PORT [--data DIR]
+// TOKENS=partner1:…,partner2:…,photographer:… album-table --listen HOST:PORT [--data DIR]
 //
 // A server where a couple and their photographer arrange one album. README.md has the protocol.
 import cli
 import net
 import system
 import tasks
+import server/config
 import server/listener
 import server/saved_state
+import ./people { person_named }
 import ./state { database }
 import ./talk
 
@@ -15,13 +17,22 @@ data Options is cli.Cli {
   data: cli.File?,      // the folder that holds the album (data by default)
 }
 
-fn serve(address: net.Address) {
+fn read_tokens() -> config.Tokens {
+  tokens = config.tokens_from_env("TOKENS")
+  if tokens.names().any(name => person_named(name) is none) {
+    fail config.exit_error(2, "each name in TOKENS has to be partner1, partner2 or photographer")
+  }
+
+  tokens
+}
+
+fn serve(address: net.Address, tokens: config.Tokens) {
   has_listened = listener.serve(
     address.host,
     address.port,
     talk.options,
     port => Console.line("listening on {address.line_with_port(port)}"),
-    connection => talk.handle_connection(edit connection),
+    connection => talk.handle_connection(edit connection, tokens),
     talk.send_goodbye,
   )
   if not has_listened { tasks.quit(1) }
@@ -30,8 +41,9 @@ fn serve(address: net.Address) {
 fn main() {
   system.private_file_modes()
   options = cli.read<Options>("album-table")
+  tokens = read_tokens()
   folder: Path = options.data?.path() else "data"
   with saved_state.Store = database.open_in(folder) {
-    database.upkeep().run(() => serve(options.listen))
+    database.upkeep().run(() => serve(options.listen, tokens))
   }
 }

@@ -1,10 +1,25 @@
 // These tests run the real main on a simulated network, disk and clock.
-import server/scenarios { power_loss, start, write_bytes }
+import tasks
+import server/scenarios {
+  checkpoint, power_loss, send_sigterm, set_disk_fault, start, wait, write_bytes,
+}
 
 with scenarios
 
-fn with_server(scenario: fn()) {
-  scenarios.run(main, settings: ["--listen", "127.0.0.1:8090"], scenario)
+const everyone: List<Text> = ["partner1", "partner2", "photographer"]
+
+fn token_of(person: Str) -> Text { "the-secret-token-of-{person}" }
+
+// Starts the server, and signs everyone in on a connection that has their name.
+fn with_table(scenario: fn()) {
+  tokens = everyone.map(person => "{person}:{token_of(person)}").join(",")
+  scenarios.run(main, settings: ["--listen", "127.0.0.1:8090", "TOKENS={tokens}"], () => {
+    for person in everyone {
+      expect send(person, "HELLO {token_of(person)}").ends_with("END\nOK {person}\n")
+    }
+
+    scenario()
+  })
 }
 
 // Sends a line on the named connection, which stays open, and returns what arrives.
@@ -12,19 +27,86 @@ fn send(connection: Str, line: Str) -> Text {
   write_bytes(connection, "{line}\n", 10s).bytes().utf8_lossy()
 }
 
-test "a confirmed picture survives a power failure" {
-  with_server(() => {
-    expect send("before", "ADD gate 6000x4000 hanbok") == "OK\n"
-    power_loss()
-    start([])
-    expect send("after", "ADD gate 6000x4000 hanbok").starts_with("ERR exists ")
+fn receive(connection: Str) -> Text { write_bytes(connection, "", 1s).bytes().utf8_lossy() }
+
+// The first two words of the reply to a line, such as "OK 3" or "ERR exists".
+fn outcome(connection: Str, line: Str) -> Text {
+  reply = send(connection, line)
+    .lines()
+    .first_where(each => { each.starts_with("OK ") or each.starts_with("ERR ") })
+
+  (reply else "").words().list().first_items(2).join(" ")
+}
+
+// The whole album, as it's sent to someone who signs in on a new connection.
+fn greeting(connection: Str) -> Text { send(connection, "HELLO {token_of("photographer")}") }
+
+test "everyone is sent an edit, and only what it changed" {
+  with_table(() => {
+    expect outcome("photographer", "ADD gate 6000x4000 hanbok") == "OK 1"
+    for person in everyone { _ = receive(person) }
+
+    update = "UPDATE 2\nPICTURE river 4000x6000 dress 500x600+900+800\nEND\n"
+    expect send("photographer", "ADD river 4000x6000 dress 500x600+900+800") == "{update}OK 2\n"
+    expect receive("partner1") == update and receive("partner2") == update
+  })
+}
+
+test "a stranger sees nothing and changes nothing" {
+  with_table(() => {
+    first_line = each("HELLO a-guess-at-a-long-token", "HELLO", "ADD gate 30x20 hanbok")
+    reply = write_bytes("stranger", "{first_line}\nADD gate 30x20 hanbok\n", 1s)
+    expect reply.bytes() == "ERR token begin with HELLO and a valid token\n" and reply.is_closed()
+    expect receive("partner1") == ""
   })
 }
 
 test "a line that isn't a command closes the connection, and the lines after it aren't run" {
-  with_server(() => {
-    reply = write_bytes("stranger", "EHLO\nADD gate 30x20 hanbok\n", 1s)
+  with_table(() => {
+    reply = write_bytes("partner1", "EHLO\nADD gate 30x20 hanbok\n", 1s)
     expect reply.bytes() == "ERR unknown there's no such command\n" and reply.is_closed()
-    expect send("other", "ADD gate 30x20 hanbok") == "OK\n"
+    expect receive("partner2") == ""
+  })
+}
+
+test "someone who only watches stays connected, and doesn't delay a shutdown" {
+  with_table(() => {
+    wait(3h)
+    expect outcome("photographer", "ADD gate 30x20 hanbok") == "OK 1"
+    expect receive("partner1").starts_with("UPDATE 1\n")
+
+    since = checkpoint()
+    send_sigterm()
+    expect since.exit_codes() == [0] and checkpoint().at - since.at < 1000
+  })
+}
+
+test "when everyone adds the same name at once, one of them succeeds" {
+  with_table(() => {
+    replies = simulate(only: [], () => {
+      tasks.map(everyone, person => outcome(person, "ADD gate 30x20 {person}"))
+    })
+
+    expect replies.sorted() == ["ERR exists", "ERR exists", "OK 1"]
+  })
+}
+
+test "a confirmed picture survives a power failure" {
+  with_table(() => {
+    expect outcome("photographer", "ADD gate 6000x4000 hanbok") == "OK 1"
+    power_loss()
+    start([])
+    expect greeting("after").contains("PICTURE gate 6000x4000 hanbok")
+  })
+}
+
+test "an edit that can't be saved isn't shown to anyone" {
+  with_table(() => {
+    set_disk_fault(:full)
+    expect outcome("photographer", "ADD gate 30x20 hanbok") == "ERR unsaved"
+    expect receive("partner1") == ""
+
+    set_disk_fault(:ok)
+    expect outcome("photographer", "ADD gate 30x20 hanbok") == "OK 1"
   })
 }

@@ -1,6 +1,8 @@
 // Why a request was refused. The client gets "ERR", the case's name and its explanation.
 pub table Refusal | explanation: Str {
   unknown         | "there's no such command"
+  token           | "begin with HELLO and a valid token"
+  later           | "there have been too many wrong tokens, so try again later"
   syntax          | "an argument is missing, extra or malformed"
   faces           | "there are too many faces, or one reaches outside the picture"
   exists          | "a picture already has that name"

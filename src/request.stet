@@ -5,6 +5,12 @@ import ./refusal { Refusal }
 
 pub type Request = add(Picture)
 
+// Returns the token in a connection's first line, which is "HELLO token".
+pub fn parse_hello(line: [u8]) -> Text? {
+  [command, token] = (try line.utf8()).words().list() else return none
+  if command.equals_no_case_ascii("HELLO") { token } else { none }
+}
+
 pub fn parse(line: [u8]) -> Request {
   text = line.utf8() else fail Refusal.syntax
   words = text.words().list()

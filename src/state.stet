@@ -1,9 +1,10 @@
 // What's saved.
 import server/saved_state
 import server/store
-import ./selection { Selection }
+import ./album { Album }
 
-pub data State { selection: Selection = Selection() }
+// The album is saved whole, since its size is limited and an edit can touch any part of it.
+pub data State { album: Album = Album() }
 
 pub State is store.Tables
 

@@ -1,20 +1,38 @@
-// Handles one connection. An edit is confirmed only once it's on disk.
+// Handles one connection. An edit is confirmed, and shown to the others, only once it's on disk.
 import error
 import net
+import server/auth_throttle
+import server/config
 import server/listener
 import server/rules
+import ./album { Album }
+import ./people { Person, person_named }
 import ./refusal { Refusal }
 import ./request
 import ./state { database }
+import ./update
 
 const max_line_size = 4_096
 
-pub const options: listener.Options = listener.Options { read_timeout: 30s, shutdown_timeout: 4s }
+pub const options: listener.Options = listener.Options {
+  read_timeout: 30s,
+  request_read_timeout: 60s,
+  shutdown_timeout: 4s,
+  memory_per_connection: 8 << 20,  // Each keeps the album that it last showed.
+}
 
-pub fn handle_connection(edit connection: listener.Connection) {
+pub fn handle_connection(edit connection: listener.Connection, tokens: config.Tokens) {
+  connection.mark_idle()
+  hello = connection.read_line(max_line_size)
+  person = sign_in(connection.socket, hello, tokens) catch refusal {
+    return connection.send(refusal_line(refusal))
+  }
+
+  connection.idle_timeout = forever  // Someone may only be watching.
+  var shown = copy database.state().album
+  connection.send("{update.between(Album(), shown)}OK {person.name()}\n")
   loop {
-    connection.mark_idle()
-    line = connection.read_line(max_line_size)
+    line = next_line(edit connection, edit shown)
     reply = respond(line) catch e {
       match e {
         // The client may be speaking another protocol, so its later lines mustn't run as commands.
@@ -27,14 +45,51 @@ pub fn handle_connection(edit connection: listener.Connection) {
       }
     }
 
+    // The update goes first, so a client that has its reply also has what the edit did.
+    catch_up(edit connection, edit shown)
     connection.send(reply)
   }
 }
 
+fn sign_in(socket: net.Conn, hello: [u8], tokens: config.Tokens) -> Person {
+  token = request.parse_hello(hello) else fail Refusal.token
+  match auth_throttle.verify_token_text(socket, token, tokens) {
+    :valid(name) => person_named(name) else panic("main has checked the tokens' names")
+    :invalid => fail Refusal.token
+    :try_later => fail Refusal.later
+  }
+}
+
+// Waits for the client's next line, and sends it the others' edits in the meantime.
+fn next_line(edit connection: listener.Connection, edit shown: Album) -> List<u8> {
+  loop {
+    catch_up(edit connection, edit shown)
+    revision = shown.revision
+    news = database.watch(state => state.album.revision != revision) catch failure {
+      Log.line("can't watch the album: {failure}")
+      fail listener.EndReason.aborted
+    }
+
+    connection.mark_idle()
+    return connection.read_line_or(max_line_size, news.key, () => news.is_due()) else continue
+  }
+}
+
+// A client that has fallen behind gets one update for all that it missed, so nothing queues up.
+fn catch_up(edit connection: listener.Connection, edit shown: Album) {
+  if database.state().album.revision == shown.revision { return }
+  previous = replace(edit shown, database.state().album)
+  connection.send(update.between(previous, shown))
+}
+
 fn respond(line: [u8]) -> Text {
   :add(picture) = request.parse(line)
-  database.change(rules.no_caller(), (state, _) => state.selection.add(picture))
-  "OK\n"
+  revision = database.change(rules.no_caller(), (state, _) => {
+    state.album.add(picture)
+    state.album.revision
+  })
+
+  "OK {revision}\n"
 }
 
 fn refusal_line(refusal: Refusal) -> Text { "ERR {refusal.name} {refusal.explanation}\n" }

@@ -1,0 +1,18 @@
+// The album, and the edits that people make to it.
+import server/store
+import ./picture { Picture }
+import ./selection { Selection }
+
+pub type Album {
+  pub readonly selection: Selection = Selection(),
+  pub readonly revision: Int = 0,  // how many edits have been accepted
+}
+
+pub Album is store.Row
+
+pub fn Album.new() -> Album { Album {} }
+
+pub fn Album.add(edit self, picture: Picture) {
+  @selection.add(picture)
+  @revision += 1
+}

@@ -1,0 +1,15 @@
+// The three people at the table.
+
+pub type Partner = partner1 | partner2
+pub type Person = partner(Partner) | photographer
+
+pub fn Person.name(self) -> Str {
+  match self {
+    :partner(partner) => partner.name
+    :photographer => "photographer"
+  }
+}
+
+pub fn person_named(name: Str) -> Person? {
+  if name == "photographer" { :photographer } else { :partner(try Partner.from_name(name)) }
+}
