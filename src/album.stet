@@ -1,7 +1,6 @@
 // The album, and the edits that people make to it.
 import server/store
-import ./picture { Picture }
-import ./selection { Selection }
+import ./selection { Edit, Selection }
 
 pub type Album {
   pub readonly selection: Selection = Selection(),
@@ -12,7 +11,7 @@ pub Album is store.Row
 
 pub fn Album.new() -> Album { Album {} }
 
-pub fn Album.add(edit self, picture: Picture) {
-  @selection.add(picture)
+pub fn Album.select(edit self, change: Edit) {
+  @selection.apply(change)
   @revision += 1
 }

@@ -46,9 +46,22 @@ test "everyone is sent an edit, and only what it changed" {
     expect outcome("photographer", "ADD gate 6000x4000 hanbok") == "OK 1"
     for person in everyone { _ = receive(person) }
 
-    update = "UPDATE 2\nPICTURE river 4000x6000 dress 500x600+900+800\nEND\n"
+    update = "UPDATE 2\nPICTURE river 4000x6000 dress neutral neutral 500x600+900+800\nEND\n"
     expect send("photographer", "ADD river 4000x6000 dress 500x600+900+800") == "{update}OK 2\n"
     expect receive("partner1") == update and receive("partner2") == update
+  })
+}
+
+test "everyone is sent the order, the opinions and removals" {
+  with_table(() => {
+    for line in ["ADD a 30x20 suit", "ADD b 30x20 suit", "CHOOSE a", "CHOOSE b"] {
+      expect outcome("photographer", line).starts_with("OK")
+    }
+
+    expect send("partner1", "MOVE b BEFORE a").contains("UPDATE 5\nORDER b a\n")
+    expect send("partner2", "VETO b").contains("UPDATE 6\nPICTURE b 30x20 suit neutral veto\n")
+    expect send("partner2", "DROP a").starts_with("UPDATE 7\nORDER b\n")
+    expect send("partner2", "REMOVE a").starts_with("UPDATE 8\nREMOVED a\n")
   })
 }
 

@@ -7,6 +7,12 @@ pub table Refusal | explanation: Str {
   faces           | "there are too many faces, or one reaches outside the picture"
   exists          | "a picture already has that name"
   full            | "the table has no room for another picture"
+  missing         | "there's no such picture"
+  chosen          | "the picture is among the chosen"
+  unchosen        | "the picture hasn't been chosen"
+  itself          | "a picture can't be its own neighbor"
+  judged          | "a partner has favored or vetoed the picture"
+  partners        | "only a partner can do that"
   unsaved         | "the server could not save the edit, so nothing changed"
   unsure          | "the edit may or may not have been saved"
 }

@@ -1,9 +1,9 @@
 // Parses a line from a client. README.md lists the commands.
 import ./geometry { Length, Offset, Rect }
+import ./people { Partner, Person }
 import ./picture { are_valid_faces, Picture, Word }
 import ./refusal { Refusal }
-
-pub type Request = add(Picture)
+import ./selection { Edit, Opinion, Side }
 
 // Returns the token in a connection's first line, which is "HELLO token".
 pub fn parse_hello(line: [u8]) -> Text? {
@@ -11,15 +11,39 @@ pub fn parse_hello(line: [u8]) -> Text? {
   if command.equals_no_case_ascii("HELLO") { token } else { none }
 }
 
-pub fn parse(line: [u8]) -> Request {
+// An opinion is always the sender's own, since no command names a partner.
+pub fn parse(line: [u8], sender: Person) -> Edit {
   text = line.utf8() else fail Refusal.syntax
   words = text.words().list()
   command = words.first() else fail Refusal.unknown
   arguments = words[1..]
   match command.upper_ascii() {
     "ADD" => :add(parse_picture(arguments))
+    "MARK" => :mark(arguments.first() else fail Refusal.syntax, parse_faces(arguments[1..]))
+    "REMOVE" => :remove(only(arguments))
+    "CHOOSE" => :choose(only(arguments))
+    "DROP" => :drop(only(arguments))
+    "MOVE" => parse_move(arguments) else fail Refusal.syntax
+    "FAVOR" => :judge(only(arguments), as_partner(sender), Opinion.favor)
+    "VETO" => :judge(only(arguments), as_partner(sender), Opinion.veto)
+    "NEUTRAL" => :judge(only(arguments), as_partner(sender), Opinion.neutral)
     else => fail Refusal.unknown
   }
+}
+
+fn as_partner(sender: Person) -> Partner {
+  :partner(partner) = sender else fail Refusal.partners
+  partner
+}
+
+fn only(arguments: [Str]) -> Text {
+  [argument] = arguments else fail Refusal.syntax
+  argument
+}
+
+fn parse_move(arguments: [Str]) -> Edit? {
+  [name, side, neighbor] = arguments else return none
+  :move(name, try Side.from_name(side.lower_ascii()), neighbor)
 }
 
 fn parse_picture(arguments: [Str]) -> Picture {

@@ -1,20 +1,102 @@
-// The pictures on the table.
+// The pictures on the table, what the partners think of each, and the order of the chosen ones.
 import server/store
-import ./picture { Picture, Word }
+import ./geometry { Rect }
+import ./people { Partner }
+import ./picture { are_valid_faces, Picture }
 import ./refusal { Refusal }
 
 pub const max_pictures = 2_000
 
-pub data Card { picture: Picture }
+pub type Opinion = neutral | favor | veto
 
-pub type Selection { pub readonly cards: Map<Text, Card> = Map() }
+pub data Card { picture: Picture, partner1: Opinion = :neutral, partner2: Opinion = :neutral }
+
+pub fn Card.is_vetoed(self) -> Bool { @partner1 is :veto or @partner2 is :veto }
+
+// How many of the partners favor the picture.
+pub fn Card.hearts(self) -> Int { Int(@partner1 is :favor) + Int(@partner2 is :favor) }
+
+// A move names a neighbor and not a position, so it means the same after someone else's edit.
+pub type Side = before | after
+
+pub type Edit =
+  | add(Picture)
+  | mark(name: Text, faces: List<Rect>)
+  | remove(name: Text)
+  | choose(name: Text)
+  | drop(name: Text)
+  | move(name: Text, side: Side, neighbor: Text)
+  | judge(name: Text, partner: Partner, opinion: Opinion)
+
+pub type Selection {
+  pub readonly cards: Map<Text, Card> = Map(),  // by the picture's name
+  pub readonly order: List<Text> = [],          // the chosen pictures' names
+}
 
 pub Selection is store.Row
 
 pub fn Selection.new() -> Selection { Selection {} }
 
-pub fn Selection.add(edit self, picture: Picture) {
+pub fn Selection.apply(edit self, change: Edit) {
+  match change {
+    :add(picture) => @add(picture)
+    :mark(name, faces) => @mark(name, faces)
+    :remove(name) => @remove(name)
+    :choose(name) => @choose(name)
+    :drop(name) => @drop(name)
+    :move(name, side, neighbor) => @move(name, side, neighbor)
+    :judge(name, partner, opinion) => @judge(name, partner, opinion)
+  }
+}
+
+fn Selection.add(edit self, picture: Picture) {
   if @cards.has(picture.name) { fail Refusal.exists }
   if @cards.size >= max_pictures { fail Refusal.full }
   @cards[picture.name] = Card { picture }
+}
+
+fn Selection.mark(edit self, name: Str, faces: List<Rect>) {
+  edit card = @cards.get(name) else fail Refusal.missing
+  if not are_valid_faces(faces, card.picture.width, card.picture.height) { fail Refusal.faces }
+  card.picture = Picture { ..card.picture, faces }
+}
+
+fn Selection.remove(edit self, name: Str) {
+  card = @cards.get(name) else fail Refusal.missing
+
+  // Otherwise anyone could clear a veto, by removing the picture and adding it again.
+  if card.is_vetoed() or card.hearts() > 0 { fail Refusal.judged }
+  if @order.has(name) { fail Refusal.chosen }
+  @cards.retain((each, _) => each != name)
+}
+
+fn Selection.choose(edit self, name: Str) {
+  if not @cards.has(name) { fail Refusal.missing }
+  if @order.has(name) { fail Refusal.chosen }
+  @order.push(name)
+}
+
+fn Selection.drop(edit self, name: Str) { _ = @order.remove(@position(name)) }
+
+fn Selection.move(edit self, name: Str, side: Side, neighbor: Str) {
+  from = @position(name)
+  beside = @position(neighbor)
+  if from == beside { fail Refusal.itself }
+
+  gap = if side is :before { beside } else { beside + 1 }
+  moved = @order.remove(from)
+  @order.insert(if from < gap { gap - 1 } else { gap }, moved)
+}
+
+fn Selection.judge(edit self, name: Str, partner: Partner, opinion: Opinion) {
+  edit card = @cards.get(name) else fail Refusal.missing
+  match partner {
+    :partner1 => card.partner1 = opinion
+    :partner2 => card.partner2 = opinion
+  }
+}
+
+fn Selection.position(self, name: Str) -> Size {
+  if not @cards.has(name) { fail Refusal.missing }
+  @order.find(name) else fail Refusal.unchosen
 }

@@ -33,7 +33,7 @@ pub fn handle_connection(edit connection: listener.Connection, tokens: config.To
   connection.send("{update.between(Album(), shown)}OK {person.name()}\n")
   loop {
     line = next_line(edit connection, edit shown)
-    reply = respond(line) catch e {
+    reply = respond(line, person) catch e {
       match e {
         // The client may be speaking another protocol, so its later lines mustn't run as commands.
         Refusal(:unknown) => return connection.send(refusal_line(:unknown))
@@ -82,10 +82,10 @@ fn catch_up(edit connection: listener.Connection, edit shown: Album) {
   connection.send(update.between(previous, shown))
 }
 
-fn respond(line: [u8]) -> Text {
-  :add(picture) = request.parse(line)
+fn respond(line: [u8], sender: Person) -> Text {
+  change = request.parse(line, sender)
   revision = database.change(rules.no_caller(), (state, _) => {
-    state.album.add(picture)
+    state.album.select(change)
     state.album.revision
   })
 

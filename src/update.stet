@@ -10,13 +10,23 @@ pub fn between(shown: Album, current: Album) -> Text {
 }
 
 fn add_selection(edit lines: Text, shown: Selection, current: Selection) {
+  for name, _ in shown.cards {
+    if not current.cards.has(name) { lines.add("REMOVED {name}\n") }
+  }
+
   for name, card in current.cards {
     if shown.cards.get(name) != card { lines.add(picture_line(card)) }
+  }
+
+  if current.order != shown.order {
+    lines.add("ORDER{current.order.map(name => " {name}").join("")}\n")
   }
 }
 
 fn picture_line(card: Card) -> Text {
   picture = card.picture
+  shape = "{picture.width}x{picture.height}"
+  opinions = "{card.partner1.name} {card.partner2.name}"
   faces = picture.faces.map(face => " {face.notation()}").join("")
-  "PICTURE {picture.name} {picture.width}x{picture.height} {picture.outfit}{faces}\n"
+  "PICTURE {picture.name} {shape} {picture.outfit} {opinions}{faces}\n"
 }
