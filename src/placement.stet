@@ -1,0 +1,157 @@
+// Crops a picture for a frame, keeping its faces whole and out of the fold.
+import server/store
+import ./geometry { Rect }
+import ./picture { Picture }
+
+// A spread is two pages of 300 by 300 millimeters. The binding hides 10 on each side of the fold.
+const fold_left = 290
+const fold_right = 310
+
+// A crop is as large as the picture allows. If that leaves a face in the fold, a smaller one has
+// more room to slide, so these percentages of its width are tried in turn.
+const zooms = [100, 95, 90, 85, 80, 75, 70]
+
+// The part `crop` of a picture, printed so that it fills `frame` on a spread.
+pub type Placement {
+  pub readonly picture: Picture,
+  pub readonly frame: Rect,
+  pub readonly crop: Rect,
+}
+  claim is_inside(@crop, @picture) and has_shape_of(@crop, @frame)
+  claim every face in @picture.faces { is_whole(face, @crop) }
+  claim every face in @picture.faces { is_clear_of_fold(face, @crop, @frame) }
+
+spec fn is_inside(crop: Rect, picture: Picture) -> Bool {
+  crop.x + crop.width <= picture.width and crop.y + crop.height <= picture.height
+}
+
+spec fn has_shape_of(crop: Rect, frame: Rect) -> Bool {
+  crop.width * frame.height == crop.height * frame.width
+}
+
+spec fn is_whole(face: Rect, crop: Rect) -> Bool {
+  crop.x <= face.x
+    and face.x + face.width <= crop.x + crop.width
+    and crop.y <= face.y
+    and face.y + face.height <= crop.y + crop.height
+}
+
+// The face is printed to the left of 290 mm or to the right of 310. Column `c` of the picture is
+// printed at `frame.x + (c - crop.x) * frame.width / crop.width`, which is multiplied out here.
+spec fn is_clear_of_fold(face: Rect, crop: Rect, frame: Rect) -> Bool {
+  (face.x + face.width - crop.x) * frame.width <= (290 - frame.x) * crop.width
+    or (face.x - crop.x) * frame.width >= (310 - frame.x) * crop.width
+}
+
+pub Placement is store.Row
+pub Placement is Equal
+
+// Returns none if no crop keeps the picture's faces safe in this frame.
+pub fn place(picture: Picture, frame: Rect) -> Placement? {
+  claim if result is some(placed) { placed.picture == picture and placed.frame == frame }
+
+  Placement { picture, frame, crop: try find_crop(picture, frame) }
+}
+
+pub fn find_crop(picture: Picture, frame: Rect) -> Rect? {
+  claim if result is some(crop) {
+    is_inside(crop, picture) and has_shape_of(crop, frame) and every face in picture.faces {
+      is_whole(face, crop) and is_clear_of_fold(face, crop, frame)
+    }
+  }
+
+  // A crop is a whole number of these steps, so it has exactly the frame's shape.
+  unit = frame.width.gcd(frame.height)
+  across = frame.width / unit
+  down = frame.height / unit
+  most_steps = min(picture.width / across, picture.height / down)
+
+  for zoom in zooms {
+    steps = (most_steps * zoom).ceil_div(100)
+    if steps == 0 { return none }
+    if position_crop(picture, frame, steps * across, steps * down) is some(crop) { return crop }
+  }
+
+  none
+}
+
+// Slides a crop of this size over the picture, to the safe position that best centers the faces.
+fn position_crop(picture: Picture, frame: Rect, width: Int, height: Int) -> Rect? {
+  require 1 <= width <= picture.width, 1 <= height <= picture.height
+  claim if result is some(crop) {
+    is_inside(crop, picture)
+      and crop.width == width
+      and crop.height == height
+      and every face in picture.faces {
+        is_whole(face, crop) and is_clear_of_fold(face, crop, frame)
+      }
+  }
+
+  var columns = Span(picture.width, width), rows = Span(picture.height, height)
+  for at, face in picture.faces {
+    invariant every seen in picture.faces[..at] {
+      columns.faces is some((left, right))
+        and left <= seen.x
+        and seen.x + seen.width <= right
+        and rows.faces is some((top, bottom))
+        and top <= seen.y
+        and seen.y + seen.height <= bottom
+    }
+
+    columns.include(face.x, face.right())
+    rows.include(face.y, face.bottom())
+  }
+
+  // Faces look best a little above the middle.
+  y = try rows.best_start(focus_percent: 40)
+  ideal_x = try columns.best_start(focus_percent: 50)
+
+  // The fold hides the crop's columns from `left` to `right`.
+  left = ((fold_left - frame.x) * width).floor_div(frame.width)
+  right = ((fold_right - frame.x) * width).ceil_div(frame.width)
+  if avoids_fold(picture.faces, ideal_x + left, ideal_x + right) {
+    return Rect { x: ideal_x, y, width, height }
+  }
+
+  // The nearest safe position has some face right beside the fold.
+  var beside_fold = List<Int>()
+  for face in picture.faces { beside_fold.extend([face.right() - left, face.x - right]) }
+  beside_fold.sort_by_int(x => (x - ideal_x).abs())
+  for x in beside_fold {
+    if columns.allows(x) and avoids_fold(picture.faces, x + left, x + right) {
+      return Rect { x, y, width, height }
+    }
+  }
+
+  none
+}
+
+fn avoids_fold(faces: [Rect], left: Int, right: Int) -> Bool {
+  faces.all(face => face.right() <= left or face.x >= right)
+}
+
+// Where a crop may start along one side of a picture, so as to include its faces.
+data Span { picture_length: Int, crop_length: Int, faces: (Int, Int)? = none }
+
+fn Span.new(picture_length: Int, crop_length: Int) -> Span { Span { picture_length, crop_length } }
+
+fn Span.include(edit self, start: Int, end: Int) {
+  (first, last) = @faces else (start, end)
+  @faces = (min(first, start), max(last, end))
+}
+
+fn Span.allows(self, start: Int) -> Bool {
+  if not (0 <= start <= @picture_length - @crop_length) { return false }
+  (first, last) = @faces else return true
+  start <= first and last <= start + @crop_length
+}
+
+// The start that puts the middle of the faces nearest to `focus_percent` of the way along the crop.
+fn Span.best_start(self, focus_percent: Int) -> Int? {
+  slack = @picture_length - @crop_length
+  (first, last) = @faces else return slack / 2
+  earliest = max(last - @crop_length, 0)
+  latest = min(first, slack)
+  if earliest > latest { return none }
+  ((first + last) / 2 - @crop_length * focus_percent / 100).clamp(earliest, latest)
+}
