@@ -1,0 +1,116 @@
+import ./samples { sample, Shot }
+
+fn candidate(shot: Shot, hearts: Int = 0, outfit: Str = "hanbok") -> Candidate {
+  Candidate { picture: sample("shot", shot, outfit), hearts, section: 0 }
+}
+
+fn empty_book(spread_count: Int) -> List<Opening> {
+  List.filled_by(spread_count, at => Opening {
+    number: at + 1,
+    section: 0,
+    is_ahead_of_approved: false,
+  })
+}
+
+// The indexes of the candidates on each spread.
+fn picks(proposals: [Proposal]) -> List<List<Int>> {
+  var spreads = List<List<Int>>(), next = 0
+  for proposal in proposals {
+    var picked = List<Int>()
+    for skip in proposal.skips {
+      picked.push(next + skip)
+      next += skip + 1
+    }
+
+    spreads.push(picked)
+  }
+
+  spreads
+}
+
+fn template_names(candidates: [Candidate]) -> Text {
+  plan(candidates, empty_book(9)).map(proposal => proposal.template.name).join(" ")
+}
+
+test "pictures get frames of their own shapes" {
+  expect template_names([]) == ""
+  expect template_names([candidate(:portrait), candidate(:square)]) == "portrait+square"
+  expect template_names([candidate(:long_group)]) == "panorama"
+  expect template_names([candidate(:close_up)]) == "blank+landscape"
+}
+
+test "a change of outfit starts a new spread, unless that would leave a picture out" {
+  run = [candidate(:portrait), candidate(:portrait, outfit: "dress")]
+  expect picks(plan(run, empty_book(2))) == [[0], [1]]
+  expect picks(plan(run, empty_book(1))) == [[0, 1]]
+}
+
+test "a picture that both partners favor gets a spread to itself" {
+  var run = List.filled(7, candidate(:landscape))
+  run[3].hearts = 2
+  expect picks(plan(run, empty_book(9))) == [[0, 1, 2], [3], [4, 5, 6]]
+}
+
+test "a picture that fits no frame doesn't part its neighbors" {
+  run = [candidate(:portrait), candidate(:whole_party), candidate(:portrait)]
+  expect picks(plan(run, empty_book(9))) == [[0, 2]]
+}
+
+test "a favorite keeps its place at the cost of any number of other pictures" {
+  run = List.filled(8, candidate(:square)) + [candidate(:long_group, hearts: 1)]
+  expect picks(plan(run, empty_book(1))) == [[8]]
+}
+
+fn fits(template: Template, run: [Candidate]) -> Bool {
+  if template.frames.size != run.size { return false }
+  for at, frame in template.frames {
+    if find_crop(run[at].picture, frame) is none { return false }
+  }
+
+  true
+}
+
+// Tries every way of cutting the run into spreads.
+fn can_all_be_placed(run: [Candidate], spread_count: Int) -> Bool {
+  if run.is_empty() { return true }
+  if spread_count == 0 { return false }
+  for cut in 1..=run.size {
+    if templates.all.any(template => fits(template, run[..cut]))
+        and can_all_be_placed(run[cut..], spread_count - 1) {
+      return true
+    }
+  }
+
+  false
+}
+
+type Hearts = Int where 0 <= it <= 2
+type FewSpreads = Int where 0 <= it <= 3
+
+test "no other plan has more hearts, or as many and more pictures" (
+  shots: [(Shot, Hearts, Bool)],
+  spread_count: FewSpreads,
+) {
+  run = shots.first_items(7).map(((shot, hearts, outfit)) => candidate(shot, hearts, "{outfit}"))
+  var best = (0, 0)
+  for subset in 0..(1 << run.size) {
+    var kept = List<Candidate>()
+    for at, one in run {
+      if ((subset >> at) & 1) == 1 { kept.push(one) }
+    }
+
+    value: (Int, Int) = (kept.sum(one => one.hearts), kept.size)
+    if value > best and can_all_be_placed(kept, spread_count) { best = value }
+  }
+
+  proposals = plan(run, empty_book(spread_count))
+  expect proposals.size <= spread_count
+  var placed = List<Candidate>()
+  for at, picked in picks(proposals) {
+    on_spread = picked.map(index => run[index])
+    expect fits(proposals[at].template, on_spread)
+    placed.extend(on_spread)
+  }
+
+  expect placed.sum(one => one.hearts) == best.0 and placed.size == best.1
+}

@@ -1,0 +1,59 @@
+// The two-page templates. A spread is 600 by 300 millimeters, and folds at 300.
+import ./geometry { Rect }
+
+// The frames are in reading order.
+pub data Template { name: Text, frames: List<Rect> }
+
+pub const page_width = 300
+
+fn frame(x: Int, y: Int, width: Int, height: Int) -> Rect { Rect { x, y, width, height } }
+
+// Arrangements of one page, as they'd be on the left.
+const pages: List<Template> = [
+  Template { name: "landscape", frames: [frame(15, 60, 270, 180)] },
+  Template { name: "portrait", frames: [frame(60, 15, 180, 270)] },
+  Template { name: "square", frames: [frame(20, 20, 260, 260)] },
+  Template { name: "stack", frames: [frame(54, 17, 192, 128), frame(54, 155, 192, 128)] },
+  Template { name: "pair", frames: [frame(17, 54, 128, 192), frame(155, 54, 128, 192)] },
+  Template {
+    name: "grid",
+    frames: [
+      frame(15, 15, 130, 130),
+      frame(155, 15, 130, 130),
+      frame(15, 155, 130, 130),
+      frame(155, 155, 130, 130),
+    ],
+  },
+]
+
+const across_the_fold: List<Template> = [
+  Template { name: "bleed", frames: [frame(0, 0, 600, 300)] },
+  Template { name: "panorama", frames: [frame(0, 50, 600, 200)] },
+  Template { name: "wide+blank", frames: [frame(0, 0, 450, 300)] },
+  Template { name: "blank+wide", frames: [frame(150, 0, 450, 300)] },
+  Template { name: "wide+portrait", frames: [frame(0, 0, 450, 300), frame(465, 60, 120, 180)] },
+  Template { name: "portrait+wide", frames: [frame(15, 60, 120, 180), frame(150, 0, 450, 300)] },
+]
+
+// Every kind of frame also has a template to itself, so a picture that suits any frame can be
+// placed whatever its neighbors are.
+pub const all: List<Template> = combine_pages() + across_the_fold
+
+fn combine_pages() -> List<Template> {
+  var spreads = List<Template>()
+  for right in pages {
+    right_frames = right.frames.map(each => Rect { ..each, x: each.x + page_width })
+    for left in pages {
+      spreads.push(Template {
+        name: "{left.name}+{right.name}",
+        frames: left.frames + right_frames,
+      })
+    }
+
+    if right_frames.size == 1 {
+      spreads.push(Template { name: "blank+{right.name}", frames: right_frames })
+    }
+  }
+
+  spreads
+}
