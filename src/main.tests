@@ -46,7 +46,8 @@ test "everyone is sent an edit, and only what it changed" {
     expect outcome("photographer", "ADD gate 6000x4000 hanbok") == "OK 1"
     for person in everyone { _ = receive(person) }
 
-    update = "UPDATE 2\nPICTURE river 4000x6000 dress neutral neutral 500x600+900+800\nEND\n"
+    update =
+      "UPDATE 2\nPICTURE river 4000x6000 dress neutral neutral 500x600+900+800\nPAGES 0 200\nEND\n"
     expect send("photographer", "ADD river 4000x6000 dress 500x600+900+800") == "{update}OK 2\n"
     expect receive("partner1") == update and receive("partner2") == update
   })
@@ -62,6 +63,36 @@ test "everyone is sent the order, the opinions and removals" {
     expect send("partner2", "VETO b").contains("UPDATE 6\nPICTURE b 30x20 suit neutral veto\n")
     expect send("partner2", "DROP a").starts_with("UPDATE 7\nORDER b\n")
     expect send("partner2", "REMOVE a").starts_with("UPDATE 8\nREMOVED a\n")
+  })
+}
+
+// Adds a 2:3 picture for each letter of `names`, and chooses it.
+fn choose_portraits(names: Str) {
+  for name in names.chars {
+    expect outcome("photographer", "ADD {name} 4000x6000 hanbok 800x800+1600+1200")
+      .starts_with("OK")
+    expect outcome("photographer", "CHOOSE {name}").starts_with("OK")
+  }
+
+  for person in everyone { _ = receive(person) }
+}
+
+test "everyone is sent the spreads that changed, and the page count" {
+  with_table(() => {
+    choose_portraits("abcdef")
+    update = """
+      UPDATE 13
+      ORDER a b c d f e
+      SPREAD 2 13 pair+portrait
+      FRAME d 128x192+17+54 4000x6000+0+0
+      FRAME f 128x192+155+54 4000x6000+0+0
+      FRAME e 180x270+360+15 4000x6000+0+0
+      PAGES 4 200
+      END
+
+      """
+    expect send("partner1", "MOVE f BEFORE e") == "{update}OK 13\n"
+    expect receive("partner2") == update and receive("photographer") == update
   })
 }
 

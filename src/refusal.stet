@@ -13,6 +13,7 @@ pub table Refusal | explanation: Str {
   itself          | "a picture can't be its own neighbor"
   judged          | "a partner has favored or vetoed the picture"
   partners        | "only a partner can do that"
+  pages           | "the limit has to be an even number from 2 to 200"
   unsaved         | "the server could not save the edit, so nothing changed"
   unsure          | "the edit may or may not have been saved"
 }

@@ -1,4 +1,5 @@
 // Parses a line from a client. README.md lists the commands.
+import ./album { Command, SpreadLimit }
 import ./geometry { Length, Offset, Rect }
 import ./people { Partner, Person }
 import ./picture { are_valid_faces, Picture, Word }
@@ -12,12 +13,19 @@ pub fn parse_hello(line: [u8]) -> Text? {
 }
 
 // An opinion is always the sender's own, since no command names a partner.
-pub fn parse(line: [u8], sender: Person) -> Edit {
+pub fn parse(line: [u8], sender: Person) -> Command {
   text = line.utf8() else fail Refusal.syntax
   words = text.words().list()
   command = words.first() else fail Refusal.unknown
   arguments = words[1..]
   match command.upper_ascii() {
+    "PAGES" => :limit(parse_page_limit(only(arguments)) else fail Refusal.pages)
+    other => :select(parse_edit(other, arguments, sender))
+  }
+}
+
+fn parse_edit(command: Str, arguments: [Str], sender: Person) -> Edit {
+  match command {
     "ADD" => :add(parse_picture(arguments))
     "MARK" => :mark(arguments.first() else fail Refusal.syntax, parse_faces(arguments[1..]))
     "REMOVE" => :remove(only(arguments))
@@ -39,6 +47,11 @@ fn as_partner(sender: Person) -> Partner {
 fn only(arguments: [Str]) -> Text {
   [argument] = arguments else fail Refusal.syntax
   argument
+}
+
+fn parse_page_limit(text: Str) -> SpreadLimit? {
+  pages = try text.parse_digits(10)
+  if pages % 2 == 0 { SpreadLimit.of(pages / 2) } else { none }
 }
 
 fn parse_move(arguments: [Str]) -> Edit? {

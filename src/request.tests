@@ -1,8 +1,11 @@
-fn parse_edit(line: Str) -> Edit { parse(line, :photographer) }
+fn edit_in(line: Str, sender: Person = :photographer) -> Edit {
+  :select(change) = parse(line, sender) else panic("it's another kind of command")
+  change
+}
 
 test "ADD reads a picture's shape, outfit and faces" {
   face = Rect { x: 20, y: 10, width: 300, height: 400 }
-  expect parse_edit("add 경복궁-1 6000x4000 한복 300x400+20+10")
+  expect edit_in("add 경복궁-1 6000x4000 한복 300x400+20+10")
     == :add(Picture { name: "경복궁-1", width: 6000, height: 4000, outfit: "한복", faces: [face] })
 }
 
@@ -18,18 +21,18 @@ test "a malformed picture is refused" {
     "a\u{1b}[2J 30x20 suit",
     "a 30x20 su\u{2028}it",
   )
-  expect parse_edit("ADD {arguments}") fails Refusal.syntax
+  expect edit_in("ADD {arguments}") fails Refusal.syntax
 }
 
 test "a face may touch the picture's edge, but not pass it" {
-  expect parse_edit("ADD a 30x20 suit 10x10+20+10") is :add(_)
-  expect parse_edit("ADD a 30x20 suit {each("10x10+21+10", "10x10+20+11")}") fails Refusal.faces
+  expect edit_in("ADD a 30x20 suit 10x10+20+10") is :add(_)
+  expect edit_in("ADD a 30x20 suit {each("10x10+21+10", "10x10+20+11")}") fails Refusal.faces
 }
 
 test "a picture has at most 50 faces, and its name at most 100 bytes" {
-  expect parse_edit("ADD {"n".repeat(100)} 30x20 suit{" 1x1+0+0".repeat(50)}") is :add(_)
-  expect parse_edit("ADD a 30x20 suit{" 1x1+0+0".repeat(51)}") fails Refusal.faces
-  expect parse_edit("ADD {"n".repeat(101)} 30x20 suit") fails Refusal.syntax
+  expect edit_in("ADD {"n".repeat(100)} 30x20 suit{" 1x1+0+0".repeat(50)}") is :add(_)
+  expect edit_in("ADD a 30x20 suit{" 1x1+0+0".repeat(51)}") fails Refusal.faces
+  expect edit_in("ADD {"n".repeat(101)} 30x20 suit") fails Refusal.syntax
 }
 
 test "a rectangle reads back as it was written" (rect: Rect) {
@@ -37,17 +40,21 @@ test "a rectangle reads back as it was written" (rect: Rect) {
 }
 
 test "MOVE and MARK read their arguments" {
-  expect parse_edit("MOVE a BEFORE b") == :move("a", :before, "b")
-  expect parse_edit("move a after b") == :move("a", :after, "b")
-  expect parse_edit("MARK a") == :mark("a", [])
-  expect parse_edit(
-    each("MOVE a NEAR b", "MOVE a b", "MARK", "DROP", "DROP a b")
-  ) fails Refusal.syntax
+  expect edit_in("MOVE a BEFORE b") == :move("a", :before, "b")
+  expect edit_in("move a after b") == :move("a", :after, "b")
+  expect edit_in("MARK a") == :mark("a", [])
+  expect edit_in(each("MOVE a NEAR b", "MOVE a b", "MARK", "DROP", "DROP a b")) fails Refusal.syntax
 }
 
 test "an opinion is the sender's own, and the photographer has none" {
-  expect parse("FAVOR a", :partner(:partner1)) == :judge("a", :partner1, :favor)
-  expect parse("VETO a", :partner(:partner2)) == :judge("a", :partner2, :veto)
-  expect parse("NEUTRAL a", :partner(:partner2)) == :judge("a", :partner2, :neutral)
-  expect parse(each("FAVOR a", "VETO a", "NEUTRAL a"), :photographer) fails Refusal.partners
+  expect edit_in("FAVOR a", :partner(:partner1)) == :judge("a", :partner1, :favor)
+  expect edit_in("VETO a", :partner(:partner2)) == :judge("a", :partner2, :veto)
+  expect edit_in("NEUTRAL a", :partner(:partner2)) == :judge("a", :partner2, :neutral)
+  expect edit_in(each("FAVOR a", "VETO a", "NEUTRAL a"), :photographer) fails Refusal.partners
+}
+
+test "a page limit is an even number from 2 to 200" {
+  expect parse("PAGES 2", :photographer) == :limit(1)
+  expect parse("PAGES 200", :photographer) == :limit(100)
+  expect parse("PAGES {each("0", "3", "202", "-2", "many")}", :photographer) fails Refusal.pages
 }

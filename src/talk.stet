@@ -83,9 +83,9 @@ fn catch_up(edit connection: listener.Connection, edit shown: Album) {
 }
 
 fn respond(line: [u8], sender: Person) -> Text {
-  change = request.parse(line, sender)
+  command = request.parse(line, sender)
   revision = database.change(rules.no_caller(), (state, _) => {
-    state.album.select(change)
+    state.album.apply(command)
     state.album.revision
   })
 

@@ -1,11 +1,17 @@
 // Writes the updates that clients are sent. README.md describes their lines.
 import ./album { Album }
 import ./selection { Card, Selection }
+import ./spread { Spread }
 
 // The lines that bring a client from the album that it was last shown to the current one.
 pub fn between(shown: Album, current: Album) -> Text {
   var lines = "UPDATE {current.revision}\n"
   add_selection(edit lines, shown.selection, current.selection)
+  for at, spread in current.spreads {
+    if shown.spreads.get(at) != spread { add_spread(edit lines, at + 1, spread) }
+  }
+
+  lines.add("PAGES {2 * current.spreads.size} {2 * current.spread_limit}\n")
   lines + "END\n"
 }
 
@@ -29,4 +35,11 @@ fn picture_line(card: Card) -> Text {
   opinions = "{card.partner1.name} {card.partner2.name}"
   faces = picture.faces.map(face => " {face.notation()}").join("")
   "PICTURE {picture.name} {shape} {picture.outfit} {opinions}{faces}\n"
+}
+
+fn add_spread(edit lines: Text, number: Int, spread: Spread) {
+  lines.add("SPREAD {number} {spread.version} {spread.layout.template}\n")
+  for placed in spread.layout.placements {
+    lines.add("FRAME {placed.picture.name} {placed.frame.notation()} {placed.crop.notation()}\n")
+  }
 }
