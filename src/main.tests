@@ -96,6 +96,24 @@ test "everyone is sent the spreads that changed, and the page count" {
   })
 }
 
+test "everyone is told of a favorite that doesn't fit" {
+  with_table(() => {
+    faces = "400x400+0+900 400x400+4300+900 400x400+8600+900"
+    expect outcome("photographer", "ADD guests 9000x3000 hanbok {faces}") == "OK 1"
+    expect outcome("photographer", "CHOOSE guests") == "OK 2"
+
+    ending = """
+      PAGES 0 200
+      UNPLACED guests faces
+      NOTE guests faces this favorite is left out because every frame would cut a face or put one in the fold
+      END
+
+      """
+    expect send("partner1", "FAVOR guests").ends_with("{ending}OK 3\n")
+    expect receive("partner2").ends_with(ending) and receive("photographer").ends_with(ending)
+  })
+}
+
 test "a stranger sees nothing and changes nothing" {
   with_table(() => {
     first_line = each("HELLO a-guess-at-a-long-token", "HELLO", "ADD gate 30x20 hanbok")

@@ -1,5 +1,6 @@
 // Writes the updates that clients are sent. README.md describes their lines.
 import ./album { Album }
+import ./omissions
 import ./selection { Card, Selection }
 import ./spread { Spread }
 
@@ -12,6 +13,12 @@ pub fn between(shown: Album, current: Album) -> Text {
   }
 
   lines.add("PAGES {2 * current.spreads.size} {2 * current.spread_limit}\n")
+  for each in omissions.unplaced(current) { lines.add("UNPLACED {each.name} {each.reason.name}\n") }
+  for each in omissions.missing_favorites(current) {
+    note = "this favorite is left out because {each.reason.explanation}"
+    lines.add("NOTE {each.name} {each.reason.name} {note}\n")
+  }
+
   lines + "END\n"
 }
 
