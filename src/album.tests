@@ -49,3 +49,78 @@ test "a face that's marked later moves the crop out of its way" {
   album.apply(:select(:mark("a", sample("a", :close_up).faces)))
   expect album.spreads[0].layout.template == "blank+landscape"
 }
+
+fn Album.approve_as(edit self, partner: Partner, number: Int) {
+  @apply(:approve(partner, number, @spreads[number - 1].version))
+}
+
+// "abc|def|ghi", where both partners have approved "def".
+fn with_middle_locked() -> Album {
+  var album = album_of("abcdefghi")
+  for partner in Partner.all { album.approve_as(partner, 2) }
+  album
+}
+
+test "pictures stay on their side of an approved spread while they can, and then flow past it" {
+  var album = with_middle_locked()
+  locked = album.spreads[1]
+  album.apply(:select(:move("g", :before, "a")))
+  expect album.outline() == "gabc|def|hi"
+
+  // This one needs a whole spread.
+  album.add_chosen("x", :long_group)
+  album.apply(:select(:move("x", :before, "g")))
+  expect album.outline() == "x|def|gab|chi"
+  expect album.spreads[1] == locked
+}
+
+test "an approved spread keeps its pages, even with nothing left to go ahead of it" {
+  var album = with_middle_locked()
+  for name in ["a", "b", "c"] { album.apply(:select(:drop(name))) }
+  expect album.outline() == "g|def|hi"
+  for name in ["g", "h", "i"] { album.apply(:select(:drop(name))) }
+  expect album.outline() == "|def"
+  expect album.approve_as(:partner1, 1) fails Refusal.blank
+
+  album.apply(:withdraw(each(Partner.all), 2))
+  expect album.outline() == "def"
+}
+
+test "an edit that would change an approved spread is refused until a partner withdraws" {
+  var album = with_middle_locked()
+  command = each(
+    Command.select(:drop("e")),
+    Command.select(:move("e", :before, "a")),
+    Command.select(:judge("e", :partner1, :veto)),
+    Command.select(:mark("e", [])),
+    Command.limit(1),
+  )
+  expect album.apply(command) fails Refusal.locked
+  expect album == with_middle_locked()
+
+  album.apply(:withdraw(:partner2, 2))
+  album.apply(command)
+}
+
+test "a picture on an approved spread can still be favored, or be a move's neighbor" {
+  var album = with_middle_locked()
+  album.apply(:select(:judge("e", :partner1, :favor)))
+  album.apply(:select(:move("a", :after, "e")))
+  expect album.outline() == "bc|def|aghi"
+}
+
+test "one partner's approval lasts until the spread changes" {
+  var album = album_of("abcdef")
+  for number in [1, 2] { album.approve_as(:partner1, number) }
+  seen = album.spreads[1].version
+  album.apply(:select(:move("f", :before, "d")))
+  expect album.spreads.map(spread => spread.partner1_approves) == [true, false]
+  expect album.apply(:approve(:partner2, 2, seen)) fails Refusal.stale
+}
+
+test "a partner can only withdraw their own approval, of a spread that exists" {
+  var album = album_of("abc")
+  album.approve_as(:partner1, 1)
+  expect album.apply(:withdraw(:partner2, 1)) fails Refusal.unapproved
+  expect album.apply(:withdraw(:partner1, each(Int.min_value(), 0, 2))) fails Refusal.spread
+}

@@ -114,6 +114,38 @@ test "everyone is told of a favorite that doesn't fit" {
   })
 }
 
+// Whichever comes first, the second approval or the move, the other has to be refused.
+test "an approval that races with a move never locks a spread that the partner didn't see" {
+  with_table(() => {
+    choose_portraits("abc")
+    expect outcome("partner1", "APPROVE 1 6") == "OK 7"
+    lines = [("partner2", "APPROVE 1 6"), ("photographer", "MOVE c BEFORE a")]
+    replies = simulate(only: [], () => tasks.map(lines, ((person, line)) => outcome(person, line)))
+
+    if replies[0] == "OK 8" {
+      expect replies[1] == "ERR locked"
+      expect greeting("later").contains("SPREAD 1 6 portrait+pair partner1 partner2\nFRAME a ")
+    } else {
+      expect replies == ["ERR stale", "OK 8"]
+      expect greeting("later").contains("SPREAD 1 8 portrait+pair\nFRAME c ")
+    }
+  })
+}
+
+test "whatever fails, a confirmed approval is kept" {
+  with_table(() => {
+    choose_portraits("a")
+    expect outcome("partner1", "APPROVE 1 2") == "OK 3"
+    reply = simulate(() => outcome("partner2", "APPROVE 1 2"))
+
+    album = greeting("later")
+    was_saved = album.contains(" partner1 partner2\nFRAME a ")
+    was_dropped = album.contains(" partner1\nFRAME a ")
+    expect was_saved or (was_dropped and reply != "OK 4")
+    if reply == "ERR unsaved" { expect was_dropped }
+  })
+}
+
 test "a stranger sees nothing and changes nothing" {
   with_table(() => {
     first_line = each("HELLO a-guess-at-a-long-token", "HELLO", "ADD gate 30x20 hanbok")

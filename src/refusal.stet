@@ -14,6 +14,11 @@ pub table Refusal | explanation: Str {
   judged          | "a partner has favored or vetoed the picture"
   partners        | "only a partner can do that"
   pages           | "the limit has to be an even number from 2 to 200"
+  spread          | "there's no such spread"
+  stale           | "the spread has changed since that version"
+  blank           | "the spread is blank"
+  unapproved      | "you haven't approved that spread"
+  locked          | "both partners approved a spread that this would change, so one has to withdraw first"
   unsaved         | "the server could not save the edit, so nothing changed"
   unsure          | "the edit may or may not have been saved"
 }

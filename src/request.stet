@@ -12,7 +12,7 @@ pub fn parse_hello(line: [u8]) -> Text? {
   if command.equals_no_case_ascii("HELLO") { token } else { none }
 }
 
-// An opinion is always the sender's own, since no command names a partner.
+// An opinion or an approval is always the sender's own, since no command names a partner.
 pub fn parse(line: [u8], sender: Person) -> Command {
   text = line.utf8() else fail Refusal.syntax
   words = text.words().list()
@@ -20,6 +20,11 @@ pub fn parse(line: [u8], sender: Person) -> Command {
   arguments = words[1..]
   match command.upper_ascii() {
     "PAGES" => :limit(parse_page_limit(only(arguments)) else fail Refusal.pages)
+    "APPROVE" => {
+      [number, version] = arguments else fail Refusal.syntax
+      :approve(as_partner(sender), parse_number(number), parse_number(version))
+    }
+    "WITHDRAW" => :withdraw(as_partner(sender), parse_number(only(arguments)))
     other => :select(parse_edit(other, arguments, sender))
   }
 }
@@ -48,6 +53,8 @@ fn only(arguments: [Str]) -> Text {
   [argument] = arguments else fail Refusal.syntax
   argument
 }
+
+fn parse_number(text: Str) -> Int { text.to_int() else fail Refusal.syntax }
 
 fn parse_page_limit(text: Str) -> SpreadLimit? {
   pages = try text.parse_digits(10)

@@ -1,7 +1,46 @@
 // Two facing pages of the album.
+import ./people { Partner }
 import ./placement { Placement }
 
 pub data Layout { template: Text, placements: List<Placement> }
 
-// `version` is the album's revision when this layout came to these pages.
-pub data Spread { layout: Layout, version: Int }
+// `version` is the album's revision when this layout came to these pages. The approvals are of
+// that version, so a new layout starts with none.
+pub data Spread {
+  layout: Layout,
+  version: Int,
+  partner1_approves: Bool = false,
+  partner2_approves: Bool = false,
+}
+
+pub fn Spread.is_locked(self) -> Bool { @partner1_approves and @partner2_approves }
+
+pub fn Spread.is_approved_by(self, partner: Partner) -> Bool {
+  match partner {
+    :partner1 => @partner1_approves
+    :partner2 => @partner2_approves
+  }
+}
+
+pub fn Spread.set_approval(edit self, partner: Partner, approves: Bool) {
+  match partner {
+    :partner1 => @partner1_approves = approves
+    :partner2 => @partner2_approves = approves
+  }
+}
+
+// The index of the locked spread that each picture is on, for those that are on one.
+pub fn locked_pictures(spreads: [Spread]) -> Map<Text, Size> {
+  var found = Map<Text, Size>()
+  for at, spread in spreads {
+    if not spread.is_locked() { continue }
+    for placement in spread.layout.placements { found[placement.picture.name] = at }
+  }
+
+  found
+}
+
+// How many spreads there are up to and including the last locked one.
+pub fn locked_extent(spreads: [Spread]) -> Size {
+  (spreads.find_last_where(spread => spread.is_locked()) else return 0) + 1
+}

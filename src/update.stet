@@ -1,6 +1,7 @@
 // Writes the updates that clients are sent. README.md describes their lines.
 import ./album { Album }
 import ./omissions
+import ./people { Partner }
 import ./selection { Card, Selection }
 import ./spread { Spread }
 
@@ -45,7 +46,12 @@ fn picture_line(card: Card) -> Text {
 }
 
 fn add_spread(edit lines: Text, number: Int, spread: Spread) {
-  lines.add("SPREAD {number} {spread.version} {spread.layout.template}\n")
+  lines.add("SPREAD {number} {spread.version} {spread.layout.template}")
+  for partner in Partner.all {
+    if spread.is_approved_by(partner) { lines.add(" {partner.name}") }
+  }
+
+  lines.add("\n")
   for placed in spread.layout.placements {
     lines.add("FRAME {placed.picture.name} {placed.frame.notation()} {placed.crop.notation()}\n")
   }
