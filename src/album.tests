@@ -45,7 +45,8 @@ test "a page limit packs the pictures tighter" {
 
 test "a face that's marked later moves the crop out of its way" {
   var album = album_of("a", :landscape)
-  expect album.spreads[0].layout.template != "blank+landscape"
+  for partner in Partner.all { album.apply(:select(:judge("a", partner, :favor))) }
+  expect album.spreads[0].layout.template == "bleed"
   album.apply(:select(:mark("a", sample("a", :close_up).faces)))
   expect album.spreads[0].layout.template == "blank+landscape"
 }

@@ -23,8 +23,8 @@ const per_picture = 1_000_000_000
 const per_blank_filled = 1_000_000
 const per_picture_out_of_section = -50_000
 const per_outfit_change_in_spread = -5_000
-const per_spread = -260
-const per_percent_cropped = -3
+const per_spread = -280
+const per_picture_across_fold = -130
 const per_even_spread = -40
 const per_alternating_spread = 5
 
@@ -92,14 +92,15 @@ fn Planner.new(candidates: [Candidate]) -> Planner {
   Planner { sections: candidates.map(each => each.section), changes_outfit, worths }
 }
 
-// A picture is worth more in a large frame, above all a favorite, and less if much is cropped away.
+// A picture looks better in a large frame. A trim costs it little, and a deep crop a lot. Both
+// count for more in a favorite, so it's mostly favorites that are worth running across the fold.
 fn worth(candidate: Candidate, frame: Rect) -> Int? {
   picture = candidate.picture
   crop = try find_crop(picture, frame)
-  percent_kept = 100 * crop.width * crop.height / (picture.width * picture.height)
-  prominence = (frame.width * frame.height).isqrt() * (3 + 2 * candidate.hearts) / 3
-  looks = prominence + per_percent_cropped * (100 - percent_kept)
-  per_heart * candidate.hearts + per_picture + looks
+  percent_lost = 100 - 100 * crop.width * crop.height / (picture.width * picture.height)
+  looks = (frame.width * frame.height).isqrt() - percent_lost * percent_lost / 12
+  fold = if frame.x < templates.page_width < frame.right() { per_picture_across_fold } else { 0 }
+  per_heart * candidate.hearts + per_picture + looks * (1 + candidate.hearts) + fold
 }
 
 fn Planner.empty_row(self) -> Row { List.filled(@sections.size + 1, none) }
@@ -164,7 +165,7 @@ fn beats(score: Int, rival: Step?) -> Bool { score > (rival else return true).sc
 fn spread_score(template: Template, opening: Opening) -> Int {
   on_left = template.frames.count(frame => frame.right() <= templates.page_width)
   on_right = template.frames.count(frame => frame.x >= templates.page_width)
-  rhythm = if on_left == on_right {
+  rhythm = if on_left == on_right and on_left > 0 {
     per_even_spread
   } else if (on_left > on_right) == (opening.number % 2 == 0) {
     per_alternating_spread

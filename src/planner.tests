@@ -51,6 +51,11 @@ test "a picture that both partners favor gets a spread to itself" {
   expect picks(plan(run, empty_book(9))) == [[0, 1, 2], [3], [4, 5, 6]]
 }
 
+test "ordinary pictures stay off the fold, and a favorite portrait isn't cut to a strip" {
+  expect template_names(List.filled(6, candidate(:landscape))) == "landscape+stack stack+landscape"
+  expect template_names([candidate(:portrait, hearts: 2)]) == "blank+portrait"
+}
+
 test "a picture that fits no frame doesn't part its neighbors" {
   run = [candidate(:portrait), candidate(:whole_party), candidate(:portrait)]
   expect picks(plan(run, empty_book(9))) == [[0, 2]]
