@@ -1,10 +1,10 @@
 // The album, and the edits that people make to it. An edit that's refused changes nothing.
 import server/store
 import ./people { Partner }
-import ./reflow { reflow }
+import ./reflow { is_offered, reflow }
 import ./refusal { Refusal }
 import ./selection { Edit, Selection }
-import ./spread { locked_extent, locked_pictures, Spread }
+import ./spread { appearances, locked_extent, locked_pictures, Spread }
 
 const max_spreads = 100
 
@@ -23,12 +23,42 @@ pub type Album {
   pub readonly spread_limit: SpreadLimit = max_spreads,
   pub readonly revision: Int = 0,  // how many edits have been accepted
 }
+  claim @spreads.size <= @spread_limit
+  // allow(slow-guard): only the store reads an Album, which has at most 2,000 pictures.
+  claim every spread in @spreads { is_offered(spread.layout, @selection) }
+  // allow(slow-guard): as above.
+  claim every name in @selection.order { appearances(@spreads, name) <= 1 }
 
 pub Album is store.Row
 
 pub fn Album.new() -> Album { Album {} }
 
 pub fn Album.apply(edit self, command: Command) {
+  claim if fails { identical(self, old self) }
+
+  // A spread that both partners approved stays on its pages, with the same pictures, crops and
+  // approvals, unless this is a withdrawal from that very spread.
+  claim every at, spread in old @spreads {
+    is_withdrawal = command is :withdraw(_, number) and number == at + 1
+    if spread.partner1_approves and spread.partner2_approves and not is_withdrawal {
+      at < @spreads.size and @spreads[at] == spread
+    }
+  }
+
+  // A spread has a partner's approval only if it's unchanged, and either it had that approval
+  // already or the partner has just named its number and version.
+  claim every at, spread in @spreads {
+    every partner: Partner {
+      if spread.is_approved_by(partner) {
+        at < (old @spreads).size
+          and (old @spreads)[at].layout == spread.layout
+          and (old @spreads)[at].version == spread.version
+          and ((old @spreads)[at].is_approved_by(partner)
+            or command == :approve(partner, at + 1, spread.version))
+      }
+    }
+  }
+
   match command {
     :select(change) => @select(change)
     :limit(limit) => @set_limit(limit)
@@ -42,7 +72,7 @@ pub fn Album.apply(edit self, command: Command) {
 fn Album.select(edit self, change: Edit) {
   var selection = @selection
   selection.apply(change)
-  if disturbed_picture(change) is some(name) and locked_pictures(@spreads).has(name) {
+  if change.disturbed_picture() is some(name) and locked_pictures(@spreads).has(name) {
     fail Refusal.locked
   }
 
@@ -52,14 +82,6 @@ fn Album.select(edit self, change: Edit) {
   }
 
   @selection = selection
-}
-
-// The picture that couldn't stay as it is on its spread, if this edit were made.
-fn disturbed_picture(change: Edit) -> Text? {
-  match change {
-    :mark(name, _) | :drop(name) | :move(name, _, _) | :judge(name, _, :veto) => name
-    :add(_) | :remove(_) | :choose(_) | :judge(_, _, :favor | :neutral) => none
-  }
 }
 
 fn Album.set_limit(edit self, limit: SpreadLimit) {

@@ -3,6 +3,7 @@ import ./album { Album }
 import ./picture { Picture }
 import ./placement { find_crop }
 import ./selection { Card }
+import ./spread { appearances }
 import ./templates
 
 pub table Reason | explanation: Str {
@@ -16,9 +17,23 @@ pub data Omission { name: Text, reason: Reason }
 
 // The chosen pictures that aren't on a spread, in their order.
 pub fn unplaced(album: Album) -> List<Omission> {
+  // Every chosen picture is either printed once or listed once.
+  claim every name in album.selection.order {
+    appearances(album.spreads, name) + result.count(each => each.name == name) == 1
+  }
+
   placed = placed_names(album)
   var omissions = List<Omission>()
-  for name in album.selection.order {
+  for at, name in album.selection.order {
+    invariant every other: Text {
+      omissions.count(each => each.name == other)
+        == if placed.has(other) {
+          0
+        } else {
+          album.selection.order[..at].count(each => each == other)
+        }
+    }
+
     if not placed.has(name) {
       omissions.push(Omission { name, reason: why_unplaced(album.selection.cards[name]) })
     }
@@ -29,6 +44,11 @@ pub fn unplaced(album: Album) -> List<Omission> {
 
 // The favorites that aren't on a spread, whether or not they're chosen.
 pub fn missing_favorites(album: Album) -> List<Omission> {
+  claim every name, card in album.selection.cards {
+    is_favorite = card.partner1 is :favor or card.partner2 is :favor
+    result.any(each => each.name == name) == (is_favorite and appearances(album.spreads, name) == 0)
+  }
+
   placed = placed_names(album)
   var omissions = List<Omission>()
   for name, card in album.selection.cards {
@@ -42,6 +62,8 @@ pub fn missing_favorites(album: Album) -> List<Omission> {
 }
 
 fn placed_names(album: Album) -> Set<Text> {
+  claim every name: Text { result.has(name) == (appearances(album.spreads, name) > 0) }
+
   var names = Set<Text>()
   for spread in album.spreads {
     for placement in spread.layout.placements { names.add(placement.picture.name) }

@@ -3,19 +3,86 @@
 import ./placement { place, Placement }
 import ./planner { Candidate, Opening, Proposal }
 import ./selection { Selection }
-import ./spread { Layout, locked_extent, locked_pictures, Spread }
+import ./spread {
+  appearances, Layout, locked_appearances, locked_extent, locked_pictures, Spread, times_among,
+}
+
+pub spec fn is_offered(layout: Layout, selection: Selection) -> Bool {
+  every placement in layout.placements { selection.offers(placement.picture) }
+}
+
+spec fn keeps_locked(before: [Spread], after: [Spread]) -> Bool {
+  every at, spread in before {
+    if spread.is_locked() { at < after.size and after[at] == spread }
+  }
+}
+
+// A spread has an approval only if it's exactly as it was.
+spec fn adds_no_approval(before: [Spread], after: [Spread]) -> Bool {
+  every at, spread in after {
+    if spread.partner1_approves or spread.partner2_approves {
+      at < before.size and before[at] == spread
+    }
+  }
+}
+
+spec fn comes_from(placements: [Placement], candidates: [Candidate]) -> Bool {
+  every placement in placements {
+    any candidate in candidates { candidate.picture == placement.picture }
+  }
+}
+
+spec fn has_source(spread: Spread, before: [Spread], layouts: [Layout]) -> Bool {
+  (spread.is_locked() and before.has(spread))
+    or layouts.has(spread.layout)
+    or spread.layout.placements.is_empty()
+}
+
+spec fn times_offered(candidates: [Candidate], name: Text) -> Int {
+  candidates.count(candidate => candidate.picture.name == name)
+}
+
+spec fn times_laid_out(layouts: [Layout], name: Text) -> Int {
+  layouts.sum(layout => times_among(layout.placements, name))
+}
 
 // Returns the spreads that replace `before`. Those that change get `revision` as their version.
 pub fn reflow(selection: Selection, before: [Spread], limit: Int, revision: Int) -> List<Spread> {
+  proved require every name: Text { locked_appearances(before, name) <= 1 }
+  proved require every at, spread in before {
+    if spread.is_locked() { at < limit and is_offered(spread.layout, selection) }
+  }
+
+  proved require limit >= 0
+
+  claim result.size <= limit
+  claim every name: Text { appearances(result, name) <= 1 }
+  claim every spread in result { is_offered(spread.layout, selection) }
+  claim keeps_locked(before, result) and adds_no_approval(before, result)
+
   candidates = find_candidates(selection, before)
   layouts = lay_out(candidates, planner.plan(candidates, find_openings(before, limit)))
   weave(before, layouts, limit, revision)
 }
 
 fn find_candidates(selection: Selection, before: [Spread]) -> List<Candidate> {
+  claim every candidate in result { selection.offers(candidate.picture) }
+  claim every name: Text {
+    times_offered(result, name) <= if locked_appearances(before, name) > 0 { 0 } else { 1 }
+  }
+
   locked = locked_pictures(before)
   var candidates = List<Candidate>(), locks_passed = Set<Size>()
-  for name in selection.order {
+  for position, name in selection.order {
+    invariant every other: Text {
+      times_offered(candidates, other)
+        <= if locked.has(other) {
+          0
+        } else {
+          selection.order[..position].count(each => each == other)
+        }
+    }
+
     card = selection.cards[name]
     if locked.get(name) is some(at) {
       locks_passed.add(at)
@@ -44,10 +111,27 @@ fn find_openings(before: [Spread], limit: Int) -> List<Opening> {
 
 // This only moves forward through the candidates, so no plan can make it use one twice.
 fn lay_out(candidates: [Candidate], proposals: [Proposal]) -> List<Layout> {
+  claim every name: Text {
+    times_laid_out(result, name) <= times_offered(candidates, name)
+  }
+
+  claim every layout in result { comes_from(layout.placements, candidates) }
+
   var layouts = List<Layout>(), next = 0
   for proposal in proposals {
+    invariant 0 <= next <= candidates.size
+    invariant every name: Text {
+      times_laid_out(layouts, name) <= times_offered(candidates[..next], name)
+    }
+
     var placements = List<Placement>()
     for at, frame in proposal.template.frames {
+      invariant 0 <= next <= candidates.size and comes_from(placements, candidates)
+      invariant every name: Text {
+        times_laid_out(layouts, name) + times_among(placements, name)
+          <= times_offered(candidates[..next], name)
+      }
+
       next += proposal.skips[at]
       placement = place(candidates[next].picture, frame) else panic("the planner found a crop")
       placements.push(placement)
@@ -63,9 +147,32 @@ fn lay_out(candidates: [Candidate], proposals: [Proposal]) -> List<Layout> {
 // Puts the layouts on the pages that aren't locked. If they run out before the last locked spread,
 // the pages in between are blank.
 fn weave(before: [Spread], layouts: [Layout], limit: Int, revision: Int) -> List<Spread> {
+  proved require limit >= 0
+  proved require every at, spread in before {
+    if spread.is_locked() { at < limit }
+  }
+
+  claim result.size <= limit
+  claim keeps_locked(before, result) and adds_no_approval(before, result)
+  claim every name: Text {
+    appearances(result, name) <= locked_appearances(before, name) + times_laid_out(layouts, name)
+  }
+
+  claim every spread in result { has_source(spread, before, layouts) }
+
   extent = locked_extent(before)
   var spreads = List<Spread>(), used = 0
   for at in 0..limit {
+    invariant spreads.size == at and 0 <= used <= layouts.size
+    invariant keeps_locked(before[..min(at, before.size)], spreads)
+      and adds_no_approval(before, spreads)
+    invariant every spread in spreads { has_source(spread, before, layouts) }
+    invariant every name: Text {
+      appearances(spreads, name)
+        <= locked_appearances(before[..min(at, before.size)], name)
+          + times_laid_out(layouts[..used], name)
+    }
+
     if at < before.size and before[at].is_locked() {
       spreads.push(before[at])
     } else if used < layouts.size {

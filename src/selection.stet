@@ -28,16 +28,43 @@ pub type Edit =
   | move(name: Text, side: Side, neighbor: Text)
   | judge(name: Text, partner: Partner, opinion: Opinion)
 
+// The picture that couldn't stay as it is on its spread, if this edit were made.
+pub fn Edit.disturbed_picture(self) -> Text? {
+  match self {
+    :mark(name, _) | :drop(name) | :move(name, _, _) | :judge(name, _, :veto) => name
+    :add(_) | :remove(_) | :choose(_) | :judge(_, _, :favor | :neutral) => none
+  }
+}
+
 pub type Selection {
   pub readonly cards: Map<Text, Card> = Map(),  // by the picture's name
   pub readonly order: List<Text> = [],          // the chosen pictures' names
 }
+  claim every name, card in @cards { card.picture.name == name }
+  // allow(slow-guard): only the store reads a Selection, which has at most 2,000 pictures.
+  claim every name in @order { @cards.has(name) and @order.count(each => each == name) == 1 }
 
 pub Selection is store.Row
+
+// The picture may be on a spread: it's chosen, neither partner vetoes it, and its faces are the
+// ones that were marked last.
+pub spec fn Selection.offers(self, picture: Picture) -> Bool {
+  @order.has(picture.name)
+    and @cards.get(picture.name) is some(card)
+    and card.picture == picture
+    and card.partner1 is not :veto
+    and card.partner2 is not :veto
+}
 
 pub fn Selection.new() -> Selection { Selection {} }
 
 pub fn Selection.apply(edit self, change: Edit) {
+  claim every picture: Picture {
+    if (old self).offers(picture) and change.disturbed_picture() != picture.name {
+      @offers(picture)
+    }
+  }
+
   match change {
     :add(picture) => @add(picture)
     :mark(name, faces) => @mark(name, faces)

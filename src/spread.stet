@@ -31,6 +31,8 @@ pub fn Spread.set_approval(edit self, partner: Partner, approves: Bool) {
 
 // The index of the locked spread that each picture is on, for those that are on one.
 pub fn locked_pictures(spreads: [Spread]) -> Map<Text, Size> {
+  claim every name: Text { result.has(name) == (locked_appearances(spreads, name) > 0) }
+
   var found = Map<Text, Size>()
   for at, spread in spreads {
     if not spread.is_locked() { continue }
@@ -42,5 +44,26 @@ pub fn locked_pictures(spreads: [Spread]) -> Map<Text, Size> {
 
 // How many spreads there are up to and including the last locked one.
 pub fn locked_extent(spreads: [Spread]) -> Size {
+  claim every at, spread in spreads {
+    if spread.is_locked() { at < result }
+  }
+
   (spreads.find_last_where(spread => spread.is_locked()) else return 0) + 1
+}
+
+pub spec fn times_among(placements: [Placement], name: Text) -> Int {
+  placements.count(placement => placement.picture.name == name)
+}
+
+// How many times the picture is printed on these spreads.
+pub spec fn appearances(spreads: [Spread], name: Text) -> Int {
+  spreads.sum(spread => times_among(spread.layout.placements, name))
+}
+
+pub spec fn locked_appearances(spreads: [Spread], name: Text) -> Int {
+  spreads.sum(spread => if spread.is_locked() {
+    times_among(spread.layout.placements, name)
+  } else {
+    0
+  })
 }
