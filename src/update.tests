@@ -1,0 +1,159 @@
+// Makes random edits, and checks the rules on the text that a client receives.
+import ./album { Command }
+import ./samples { sample, Shot }
+import ./selection { Edit, Opinion, Side }
+
+// What a client knows, from reading updates as README.md describes them.
+data Client {
+  pictures: Map<Text, Text> = Map(),
+  order: List<Text> = [],
+  spreads: List<List<Text>> = [],  // each has its SPREAD line, and then its FRAME lines
+  pages: Text = "",
+  unplaced: List<Text> = [],
+  notes: List<Text> = [],
+}
+
+fn words_of(line: Str) -> List<Text> { line.words().map(word => "{word}") }
+fn number_in(word: Str) -> Int { word.to_int() else panic("it isn't a number") }
+
+fn Client.read(edit self, update: Str) {
+  @unplaced.clear()
+  @notes.clear()
+  var at = 0
+  for line in update.lines() {
+    words = words_of(line)
+    match words[0] {
+      "REMOVED" => _ = @pictures.swap_remove(words[1])
+      "PICTURE" => @pictures[words[1]] = line
+      "ORDER" => @order = words[1..]
+      "SPREAD" => {
+        at = number_in(words[1]) - 1
+        if at == @spreads.size { @spreads.push([]) }
+        @spreads[at] = [line]
+      }
+      "FRAME" => @spreads[at].push(line)
+      "PAGES" => {
+        @spreads.truncate(number_in(words[1]) / 2)
+        @pages = line
+      }
+      "UNPLACED" => @unplaced.push(words[1])
+      "NOTE" => @notes.push(words[1])
+      other => expect other == "UPDATE" or other == "END"
+    }
+  }
+}
+
+// Returns the left, top, right and bottom of a rectangle such as "300x400+20+10".
+fn edges(word: Str) -> [F64; 4] {
+  numbers = word.replace("x", "+").split('+').map(part => F64(number_in(part)))
+  [numbers[2], numbers[3], numbers[2] + numbers[0], numbers[3] + numbers[1]]
+}
+
+fn Client.check_rules(self) {
+  var printed = List<Text>()
+  for line in @spreads.flat_map(spread => copy spread[1..]) {
+    [_, name, frame_word, crop_word] = words_of(line) else panic("a FRAME line has four words")
+    printed.push(name)
+    picture = words_of(@pictures[name])
+    expect not picture[4..6].has("veto")
+
+    frame = edges(frame_word)
+    crop = edges(crop_word)
+    for face in picture[6..].map(word => edges(word)) {
+      expect crop[0] <= face[0] and crop[1] <= face[1] and face[2] <= crop[2] and face[3] <= crop[3]
+      sides = [face[0], face[2]].map(x => {
+        frame[0] + (x - crop[0]) * (frame[2] - frame[0]) / (crop[2] - crop[0])
+      })
+
+      expect sides[1] <= 290.0 or sides[0] >= 310.0
+    }
+  }
+
+  expect (printed + @unplaced).sorted() == @order.sorted()
+  for name, line in @pictures {
+    expect @notes.has(name) == (words_of(line)[4..6].has("favor") and not printed.has(name))
+  }
+}
+
+type Name = a | b | c | d | e | f | g
+type SmallNumber = Int where 1 <= it <= 4
+
+type Action =
+  | add(Name, Shot, Bool)
+  | mark(Name, Shot)
+  | remove(Name)
+  | choose(Name)
+  | drop(Name)
+  | move(Name, Side, Name)
+  | judge(Name, Partner, Opinion)
+  | limit(SmallNumber)
+  | approve(Partner, SmallNumber)
+  | both_approve(SmallNumber)
+  | withdraw(Partner, SmallNumber)
+
+fn commands_for(action: Action, album: Album) -> List<Command> {
+  match action {
+    :add(name, shot, outfit) => [:select(:add(sample(name.name, shot, "{outfit}")))]
+    :mark(name, shot) => [:select(:mark(name.name, sample(name.name, shot).faces))]
+    :remove(name) => [:select(:remove(name.name))]
+    :choose(name) => [:select(:choose(name.name))]
+    :drop(name) => [:select(:drop(name.name))]
+    :move(name, side, neighbor) => [:select(:move(name.name, side, neighbor.name))]
+    :judge(name, partner, opinion) => [:select(:judge(name.name, partner, opinion))]
+    :limit(limit) => [:limit(limit)]
+    :approve(partner, number) => [approval(album, partner, number)]
+    :both_approve(number) => Partner.all.map(partner => approval(album, partner, number))
+    :withdraw(partner, number) => [:withdraw(partner, number)]
+  }
+}
+
+fn approval(album: Album, partner: Partner, number: Int) -> Command {
+  :approve(partner, number, album.spreads.get(number - 1)?.version else 0)
+}
+
+fn opening_actions(shots: [Shot]) -> List<Action> {
+  var actions: List<Action> = [:limit(4)]
+  for at, name in Name.all {
+    actions.extend([:add(name, shots.get(at) else Shot.landscape, at < 4), :choose(name)])
+  }
+
+  actions
+}
+
+test "after any edits, the rules hold, and a client that skips updates still has the whole album" (
+  shots: [Shot],
+  steps: [(Action, Bool)],
+) {
+  var album = Album(), shown = Album(), client = Client {}, previous = Client {}
+  var frames_by_version = Map<List<Text>, List<Text>>()
+  for (action, is_listening) in opening_actions(shots).map(action => (action, false)) + steps {
+    for command in commands_for(action, album) {
+      album.apply(command) catch _ {}
+    }
+
+    var newcomer = Client {}
+    newcomer.read(between(Album(), album))
+    newcomer.check_rules()
+
+    for at, spread in previous.spreads {
+      is_withdrawn = action is :withdraw(_, number) and number == at + 1
+      if spread[0].ends_with(" partner1 partner2") and not is_withdrawn {
+        expect newcomer.spreads[at] == spread
+      }
+    }
+
+    // A number and a version always mean the same frames, so it's safe to approve by them.
+    for spread in newcomer.spreads {
+      key = copy words_of(spread[0])[1..3]
+      expect frames_by_version.get_or_insert(key, copy spread[1..]) == spread[1..]
+    }
+
+    if is_listening {
+      client.read(between(shown, album))
+      shown = album
+      expect client == newcomer
+    }
+
+    previous = newcomer
+  }
+}
