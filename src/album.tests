@@ -9,7 +9,7 @@ fn album_of(names: Str, shot: Shot = :portrait) -> Album {
 
 fn Album.add_chosen(edit self, name: Str, shot: Shot) {
   @apply(:select(:add(sample(name, shot))))
-  @apply(:select(:choose(name)))
+  @apply(:select(:choose([name])))
 }
 
 // The pictures on each spread, as in "abc|de".
@@ -34,6 +34,15 @@ test "a vetoed picture leaves the spreads, and returns to its place when the vet
   expect album.outline() == "ac"
   album.apply(:select(:judge("b", :partner2, :neutral)))
   expect album.outline() == "abc"
+}
+
+test "pictures that are chosen together go in together, or not at all" {
+  var album = album_of("a")
+  for name in ["b", "c"] { album.apply(:select(:add(sample(name, :portrait)))) }
+  expect album.apply(:select(:choose(["c", "b", "c"]))) fails Refusal.chosen
+  expect album.selection.order == ["a"]
+  album.apply(:select(:choose(["c", "b"])))
+  expect album.outline() == "acb"
 }
 
 test "a page limit packs the pictures tighter" {

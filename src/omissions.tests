@@ -14,7 +14,7 @@ fn crowded() -> Album {
     ("spare", Shot.portrait),
   ] {
     album.apply(:select(:add(sample(name, shot))))
-    if name != "spare" { album.apply(:select(:choose(name))) }
+    if name != "spare" { album.apply(:select(:choose([name]))) }
     if name != "plain" { album.apply(:select(:judge(name, :partner1, :favor))) }
   }
 
@@ -35,7 +35,7 @@ test "with enough pages, nothing is left out for want of room" (shots: [Shot]) {
   var album = Album()
   for at, shot in shots.first_items(12) {
     album.apply(:select(:add(sample("{at}", shot))))
-    album.apply(:select(:choose("{at}")))
+    album.apply(:select(:choose(["{at}"])))
   }
 
   expect unplaced(album).all(each => each.reason is :faces)

@@ -34,7 +34,10 @@ fn parse_edit(command: Str, arguments: [Str], sender: Person) -> Edit {
     "ADD" => :add(parse_picture(arguments))
     "MARK" => :mark(arguments.first() else fail Refusal.syntax, parse_faces(arguments[1..]))
     "REMOVE" => :remove(only(arguments))
-    "CHOOSE" => :choose(only(arguments))
+    "CHOOSE" => {
+      if arguments.is_empty() { fail Refusal.syntax }
+      :choose(arguments.map(name => "{name}"))
+    }
     "DROP" => :drop(only(arguments))
     "MOVE" => parse_move(arguments) else fail Refusal.syntax
     "FAVOR" => :judge(only(arguments), as_partner(sender), Opinion.favor)

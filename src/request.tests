@@ -39,11 +39,14 @@ test "a rectangle reads back as it was written" (rect: Rect) {
   expect parse_rect(rect.notation()) == rect
 }
 
-test "MOVE and MARK read their arguments" {
+test "CHOOSE, MOVE and MARK read their arguments" {
+  expect edit_in("CHOOSE a b") == :choose(["a", "b"])
   expect edit_in("MOVE a BEFORE b") == :move("a", :before, "b")
   expect edit_in("move a after b") == :move("a", :after, "b")
   expect edit_in("MARK a") == :mark("a", [])
-  expect edit_in(each("MOVE a NEAR b", "MOVE a b", "MARK", "DROP", "DROP a b")) fails Refusal.syntax
+  expect edit_in(
+    each("MOVE a NEAR b", "MOVE a b", "MARK", "CHOOSE", "DROP", "DROP a b")
+  ) fails Refusal.syntax
 }
 
 test "an opinion is the sender's own, and the photographer has none" {

@@ -23,7 +23,7 @@ pub type Edit =
   | add(Picture)
   | mark(name: Text, faces: List<Rect>)
   | remove(name: Text)
-  | choose(name: Text)
+  | choose(names: List<Text>)
   | drop(name: Text)
   | move(name: Text, side: Side, neighbor: Text)
   | judge(name: Text, partner: Partner, opinion: Opinion)
@@ -69,7 +69,7 @@ pub fn Selection.apply(edit self, change: Edit) {
     :add(picture) => @add(picture)
     :mark(name, faces) => @mark(name, faces)
     :remove(name) => @remove(name)
-    :choose(name) => @choose(name)
+    :choose(names) => for name in names { @choose(name) }
     :drop(name) => @drop(name)
     :move(name, side, neighbor) => @move(name, side, neighbor)
     :judge(name, partner, opinion) => @judge(name, partner, opinion)

@@ -6,7 +6,7 @@ fn plain(name: Str) -> Picture {
 fn sample() -> Selection {
   var selection = Selection()
   for name in ["a", "b", "c", "d", "e"] { selection.apply(:add(plain(name))) }
-  for name in ["a", "b", "c", "d"] { selection.apply(:choose(name)) }
+  for name in ["a", "b", "c", "d"] { selection.apply(:choose([name])) }
   selection
 }
 
@@ -32,9 +32,9 @@ test "a move puts a picture next to its neighbor, and leaves the rest in order" 
 }
 
 test "a picture is chosen once, and stays on the table when it's dropped" {
-  expect after(:choose("e")).order.join("") == "abcde"
-  expect after(:choose("a")) fails Refusal.chosen
-  expect after(:choose("z")) fails Refusal.missing
+  expect after(:choose(["e"])).order.join("") == "abcde"
+  expect after(:choose(["a"])) fails Refusal.chosen
+  expect after(:choose(["z"])) fails Refusal.missing
   expect after(:drop("b")).order.join("") == "acd" and after(:drop("b")).cards.has("b")
   expect after(:drop("e")) fails Refusal.unchosen
   expect after(:move("a", :after, "e")) fails Refusal.unchosen

@@ -96,7 +96,7 @@ fn commands_for(action: Action, album: Album) -> List<Command> {
     :add(name, shot, outfit) => [:select(:add(sample(name.name, shot, "{outfit}")))]
     :mark(name, shot) => [:select(:mark(name.name, sample(name.name, shot).faces))]
     :remove(name) => [:select(:remove(name.name))]
-    :choose(name) => [:select(:choose(name.name))]
+    :choose(name) => [:select(:choose([name.name]))]
     :drop(name) => [:select(:drop(name.name))]
     :move(name, side, neighbor) => [:select(:move(name.name, side, neighbor.name))]
     :judge(name, partner, opinion) => [:select(:judge(name.name, partner, opinion))]
