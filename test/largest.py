@@ -1,0 +1,97 @@
+#!/usr/bin/env python3
+"""Fills the built server with as many pictures and pages as it allows, over real sockets, and checks
+that everyone ends up with the same album, even after a kill. The test runner sets PROGRAM and PORT."""
+import os
+import socket
+import subprocess
+import time
+
+PORT = int(os.environ["PORT"])
+PEOPLE = ["partner1", "partner2", "photographer"]
+NAMES = [str(number).rjust(100, "p") for number in range(2000)]
+
+# One picture in this many has all the faces that it may. slow/largest.sh sets it to 1.
+CROWD_EVERY = int(os.environ.get("CROWD_EVERY", "20"))
+
+
+def token(person):
+    return f"the-secret-token-of-{person}"
+
+
+def start_server():
+    tokens = ",".join(f"{person}:{token(person)}" for person in PEOPLE)
+    server = subprocess.Popen(
+        [os.environ["PROGRAM"], "--listen", f"127.0.0.1:{PORT}"],
+        env={**os.environ, "TOKENS": tokens},
+        stdout=subprocess.PIPE,
+    )
+    assert server.stdout.readline().startswith(b"listening on")
+    return server
+
+
+class Client:
+    def __init__(self, person):
+        self.socket = socket.create_connection(("127.0.0.1", PORT), timeout=60)
+        self.lines = self.socket.makefile()
+        self.greeting = self.send(f"HELLO {token(person)}")
+
+    def send(self, line, expected="OK"):
+        """Returns the words of each line that arrives ahead of the reply."""
+        self.socket.sendall(f"{line}\n".encode())
+        received = []
+        for each in self.lines:
+            if each.startswith(("OK", "ERR")):
+                assert each.startswith(expected), f"{line[:20]} gave {each}"
+                return received
+            received.append(each.split())
+        raise AssertionError("the server closed the connection")
+
+
+def having(word, lines):
+    return [line for line in lines if line[0] == word]
+
+
+def fill(photographer):
+    # A row of 50 faces with no gap for the fold, so every crop across it is tried and fails.
+    row = [f"1000x1000+{18000 + 480 * at}+15000" for at in range(50)]
+    for at, name in enumerate(NAMES):
+        faces = " ".join(row if at % CROWD_EVERY == 0 else row[:2])
+        photographer.send(f"ADD {name} 60000x40000 {NAMES[at // 50]} {faces}")
+    photographer.send("ADD another 30x20 suit", "ERR full")
+    for at in range(0, len(NAMES), 40):
+        photographer.send("CHOOSE " + " ".join(NAMES[at : at + 40]))
+
+
+def arrange():
+    first, second = Client("partner1"), Client("partner2")
+    _, number, version, _ = having("SPREAD", first.greeting)[49]
+    for partner in (first, second):
+        partner.send(f"APPROVE {number} {version}")
+
+    began = time.monotonic()
+    first.send(f"FAVOR {NAMES[-1]}")
+    update = first.send(f"MOVE {NAMES[-1]} BEFORE {NAMES[0]}")
+    print(f"an edit takes {(time.monotonic() - began) / 2:.2f} s")
+    assert number not in [line[1] for line in having("SPREAD", update)]
+    assert having("FRAME", update)[0][1] == NAMES[-1]
+
+
+server = start_server()
+try:
+    fill(Client("photographer"))
+    arrange()
+    album = Client("partner2").greeting
+    placed = [line[1] for line in having("FRAME", album)]
+    assert len(placed) == 800 and having("PAGES", album) == [["PAGES", "200", "200"]]
+    assert sorted(placed + [line[1] for line in having("UNPLACED", album)]) == sorted(NAMES)
+
+    server.kill()
+    server.wait()
+    server = start_server()
+    for person in PEOPLE:
+        assert Client(person).greeting == album
+
+    server.terminate()
+    assert server.wait(10) == 0
+finally:
+    server.kill()
