@@ -163,6 +163,13 @@ test "a line that isn't a command closes the connection, and the lines after it 
   })
 }
 
+test "a blank line or a bad argument is refused, and the connection stays open" {
+  with_table(() => {
+    expect outcome("partner1", each("", "MOVE a")) == "ERR syntax"
+    expect outcome("partner1", "PAGES 40\r") == "OK 1"
+  })
+}
+
 test "someone who only watches stays connected, and doesn't delay a shutdown" {
   with_table(() => {
     wait(3h)

@@ -16,7 +16,7 @@ pub fn parse_hello(line: [u8]) -> Text? {
 pub fn parse(line: [u8], sender: Person) -> Command {
   text = line.utf8() else fail Refusal.syntax
   words = text.words().list()
-  command = words.first() else fail Refusal.unknown
+  command = words.first() else fail Refusal.syntax
   arguments = words[1..]
   match command.upper_ascii() {
     "PAGES" => :limit(parse_page_limit(only(arguments)) else fail Refusal.pages)
