@@ -9,6 +9,7 @@ pub data State { album: Album = Album() }
 pub State is store.Tables
 
 pub State is saved_state.Stored {
+  // The rules are claims on Album, which no other module can edit.
   fn rules(_before: State, _after: State, edit _tx: saved_state.Tx) {}
 }
 
