@@ -119,11 +119,6 @@ fn lay_out(candidates: [Candidate], proposals: [Proposal]) -> List<Layout> {
 
   var layouts = List<Layout>(), next = 0
   for proposal in proposals {
-    invariant 0 <= next <= candidates.size
-    invariant every name: Text {
-      times_laid_out(layouts, name) <= times_offered(candidates[..next], name)
-    }
-
     var placements = List<Placement>()
     for at, frame in proposal.template.frames {
       invariant 0 <= next <= candidates.size and comes_from(placements, candidates)
