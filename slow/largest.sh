@@ -1,5 +1,5 @@
 #!/bin/sh
-# Runs test/largest.py with 50 faces in every picture, which takes about a minute.
+# Runs test/largest.py with 50 faces and a 100-byte name for every picture, which takes about a minute.
 # Usage: slow/largest.sh PROGRAM PORT
 set -e
 PROGRAM=$(realpath "$1")

@@ -4,14 +4,16 @@ that everyone ends up with the same album, even after a kill. The test runner se
 import os
 import socket
 import subprocess
+import textwrap
 import time
 
 PORT = int(os.environ["PORT"])
 PEOPLE = ["partner1", "partner2", "photographer"]
-NAMES = [str(number).rjust(100, "p") for number in range(2000)]
 
-# One picture in this many has all the faces that it may. slow/largest.sh sets it to 1.
+# One picture in this many has all the faces and the longest name that it may. slow/largest.sh sets
+# it to 1.
 CROWD_EVERY = int(os.environ.get("CROWD_EVERY", "20"))
+NAMES = [str(at).rjust(100 if at % CROWD_EVERY == 0 else 5, "p") for at in range(2000)]
 
 
 def token(person):
@@ -58,8 +60,8 @@ def fill(photographer):
         faces = " ".join(row if at % CROWD_EVERY == 0 else row[:2])
         photographer.send(f"ADD {name} 60000x40000 {NAMES[at // 50]} {faces}")
     photographer.send("ADD another 30x20 suit", "ERR full")
-    for at in range(0, len(NAMES), 40):
-        photographer.send("CHOOSE " + " ".join(NAMES[at : at + 40]))
+    for names in textwrap.wrap(" ".join(NAMES), 4080):
+        photographer.send(f"CHOOSE {names}")
 
 
 def arrange():
