@@ -14,3 +14,16 @@
 5. A picture that either of us vetoed isn't in the album, and we're told of any favorite that isn't.
 6. Only I can give or withdraw my approval, and it counts only for the spread that I saw.
 7. We all see the same album, and an edit that was confirmed is never lost.
+
+## Other rules
+- A crop keeps every marked face. It never leaves one out altogether.
+- A crop is as large as its frame's shape allows. To get a face out of the fold it slides, and then shrinks in steps of 5% to 70% of that width. The server doesn't judge print resolution.
+- When pages run short, the layout keeps the most favorites, counting twice one that both partners favor, and then the most pictures.
+- Pictures go on the spreads in their order, apart from those on approved spreads. They stay on their own side of an approved spread where they can, but cross it rather than be left out or leave a spread blank.
+- A change of outfit starts a new spread, unless pages are short there. Favorites tend to get larger frames.
+- A vetoed picture stays chosen, and returns to its place when the veto is lifted. A veto beats the other partner's favor.
+- One partner's approval doesn't hold a spread in place. It lapses if that spread changes or moves to other pages.
+- While both approve a spread, its pictures can't be moved, dropped, vetoed or marked again, and the page limit can't cut it off.
+- A blank spread can't be approved. The page count includes blank pages, and no cover.
+- All three may add, choose and order pictures and set the page limit, which starts at 200. Each may be connected more than once.
+- Names and outfits are compared byte for byte. Commands may be in either case.
