@@ -134,3 +134,11 @@ test "a partner can only withdraw their own approval, of a spread that exists" {
   expect album.apply(:withdraw(:partner2, 1)) fails Refusal.unapproved
   expect album.apply(:withdraw(:partner1, each(Int.min_value(), 0, 2))) fails Refusal.spread
 }
+
+test "a withdrawal leaves the other partner's approval" {
+  var album = with_middle_locked()
+  leaver = each(Partner.all)
+  album.apply(:withdraw(leaver, 2))
+  expect album.spreads[1].partner1_approves == (leaver is :partner2)
+  expect album.spreads[1].partner2_approves == (leaver is :partner1)
+}
