@@ -1,6 +1,7 @@
 // The album, and the edits that people make to it. An edit that's refused changes nothing.
 import server/store
 import ./people { Partner }
+import ./promises { forges_no_approval, keeps_approved_spreads, loses_no_approval }
 import ./reflow { is_offered, reflow }
 import ./refusal { Refusal }
 import ./selection { Edit, Selection }
@@ -36,27 +37,29 @@ pub fn Album.new() -> Album { Album {} }
 pub fn Album.apply(edit self, command: Command) {
   claim if fails { identical(self, old self) }
 
-  // A spread that both partners approved stays on its pages, with the same pictures, crops and
-  // approvals, unless this is a withdrawal from that very spread.
-  claim every at, spread in old @spreads {
-    is_withdrawal = command is :withdraw(_, number) and number == at + 1
-    if spread.partner1_approves and spread.partner2_approves and not is_withdrawal {
-      at < @spreads.size and @spreads[at] == spread
-    }
+  claim keeps_approved_spreads(old @spreads, @spreads, command)
+  claim every partner: Partner { forges_no_approval(partner, old @spreads, @spreads, command) }
+  claim every partner: Partner { loses_no_approval(partner, old @spreads, @spreads, command) }
+
+  // A partner can always approve the current version of a spread that isn't blank.
+  claim if command is :approve(partner, number, version) {
+    is_current = 1 <= number <= (old @spreads).size
+      and (old @spreads)[number - 1].version == version
+      and (old @spreads)[number - 1].layout.placements.size > 0
+    succeeds == is_current
+      and if succeeds {
+        number <= @spreads.size and @spreads[number - 1].is_approved_by(partner)
+      }
   }
 
-  // A spread has a partner's approval only if it's unchanged, and either it had that approval
-  // already or the partner has just named its number and version.
-  claim every at, spread in @spreads {
-    every partner: Partner {
-      if spread.is_approved_by(partner) {
-        at < (old @spreads).size
-          and (old @spreads)[at].layout == spread.layout
-          and (old @spreads)[at].version == spread.version
-          and ((old @spreads)[at].is_approved_by(partner)
-            or command == :approve(partner, at + 1, spread.version))
+  // And they can always withdraw an approval that they've given.
+  claim if command is :withdraw(partner, number) {
+    succeeds
+        == (1 <= number <= (old @spreads).size
+          and (old @spreads)[number - 1].is_approved_by(partner))
+      and if succeeds and number <= @spreads.size {
+        not @spreads[number - 1].is_approved_by(partner)
       }
-    }
   }
 
   match command {

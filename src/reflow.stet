@@ -17,11 +17,13 @@ spec fn keeps_locked(before: [Spread], after: [Spread]) -> Bool {
   }
 }
 
-// A spread has an approval only if it's exactly as it was.
-spec fn adds_no_approval(before: [Spread], after: [Spread]) -> Bool {
+// A spread whose layout is the same is exactly as it was. Any other is new, and has no approvals.
+pub spec fn renews(before: [Spread], after: [Spread], revision: Int) -> Bool {
   every at, spread in after {
-    if spread.partner1_approves or spread.partner2_approves {
-      at < before.size and before[at] == spread
+    if at < before.size and before[at].layout == spread.layout {
+      spread == before[at]
+    } else {
+      spread.version == revision and not spread.partner1_approves and not spread.partner2_approves
     }
   }
 }
@@ -58,7 +60,7 @@ pub fn reflow(selection: Selection, before: [Spread], limit: Int, revision: Int)
   claim result.size <= limit
   claim every name: Text { appearances(result, name) <= 1 }
   claim every spread in result { is_offered(spread.layout, selection) }
-  claim keeps_locked(before, result) and adds_no_approval(before, result)
+  claim keeps_locked(before, result) and renews(before, result, revision)
 
   candidates = find_candidates(selection, before)
   layouts = lay_out(candidates, planner.plan(candidates, find_openings(before, limit)))
@@ -148,7 +150,7 @@ fn weave(before: [Spread], layouts: [Layout], limit: Int, revision: Int) -> List
   }
 
   claim result.size <= limit
-  claim keeps_locked(before, result) and adds_no_approval(before, result)
+  claim keeps_locked(before, result) and renews(before, result, revision)
   claim every name: Text {
     appearances(result, name) <= locked_appearances(before, name) + times_laid_out(layouts, name)
   }
@@ -160,7 +162,7 @@ fn weave(before: [Spread], layouts: [Layout], limit: Int, revision: Int) -> List
   for at in 0..limit {
     invariant spreads.size == at and 0 <= used <= layouts.size
     invariant keeps_locked(before[..min(at, before.size)], spreads)
-      and adds_no_approval(before, spreads)
+      and renews(before, spreads, revision)
     invariant every spread in spreads { has_source(spread, before, layouts) }
     invariant every name: Text {
       appearances(spreads, name)
