@@ -1,7 +1,9 @@
 // The album, and the edits that people make to it. An edit that's refused changes nothing.
 import server/store
 import ./people { Partner }
-import ./promises { forges_no_approval, keeps_approved_spreads, loses_no_approval }
+import ./promises {
+  forges_no_approval, keeps_approved_spreads, loses_no_approval, reuses_no_version,
+}
 import ./reflow { is_offered, reflow }
 import ./refusal { Refusal }
 import ./selection { Edit, Selection }
@@ -36,6 +38,10 @@ pub fn Album.new() -> Album { Album {} }
 
 pub fn Album.apply(edit self, command: Command) {
   claim if fails { identical(self, old self) }
+
+  claim if succeeds {
+    @revision == old @revision + 1 and reuses_no_version(old self, self)
+  }
 
   claim keeps_approved_spreads(old @spreads, @spreads, command)
   claim every partner: Partner { forges_no_approval(partner, old @spreads, @spreads, command) }

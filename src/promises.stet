@@ -1,6 +1,6 @@
 // What a command may do to the spreads. These compare the album before and after it, and share no
 // code with the commands.
-import ./album { Command }
+import ./album { Album, Command }
 import ./people { Partner }
 import ./spread { Spread }
 
@@ -45,4 +45,55 @@ pub fn loses_no_approval(
       at < before.size and before[at].layout == spread.layout and before[at].is_approved_by(partner)
     not was_approved or spread.is_approved_by(partner) or command == :withdraw(partner, at + 1)
   }
+}
+
+// The revision goes up, and it's the version of every spread that has a new layout.
+pub fn reuses_no_version(before: Album, after: Album) -> Bool {
+  after.revision > before.revision and every at, spread in after.spreads {
+    if at < before.spreads.size and before.spreads[at].layout == spread.layout {
+      spread.version == before.spreads[at].version
+    } else {
+      spread.version == after.revision
+    }
+  }
+}
+
+// The albums that a server has had, from its first start.
+spec fn is_history(albums: [Album]) -> Bool {
+  albums.size > 0
+    and albums[0].spreads.is_empty()
+    and every at in 1..albums.size { reuses_no_version(albums[at - 1], albums[at]) }
+}
+
+// However many changes lie between two albums, a spread's number and version mean the same layout
+// in both. So an approval that names them is of what the partner saw.
+pub proof fn a_version_has_one_layout(albums: [Album], seen: Size, now: Size) {
+  require is_history(albums), seen <= now < albums.size
+  claim every at, spread in albums[now].spreads {
+    if albums[seen].spreads.get(at) is some(earlier) and earlier.version == spread.version {
+      earlier.layout == spread.layout
+    }
+  }
+
+  no_version_is_ahead(albums, seen)
+  old_versions_were_there(albums, seen, now)
+}
+
+proof fn no_version_is_ahead(albums: [Album], now: Size) {
+  require is_history(albums), now < albums.size
+  claim every spread in albums[now].spreads { spread.version <= albums[now].revision }
+
+  if now > 0 { no_version_is_ahead(albums, now - 1) }
+}
+
+proof fn old_versions_were_there(albums: [Album], seen: Size, now: Size) {
+  require is_history(albums), seen <= now < albums.size
+  claim albums[seen].revision <= albums[now].revision
+  claim every at, spread in albums[now].spreads {
+    if spread.version <= albums[seen].revision {
+      at < albums[seen].spreads.size and albums[seen].spreads[at].layout == spread.layout
+    }
+  }
+
+  if seen < now { old_versions_were_there(albums, seen, now - 1) }
 }
