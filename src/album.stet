@@ -2,11 +2,11 @@
 import server/store
 import ./people { Partner }
 import ./promises {
-  forges_no_approval, keeps_approved_spreads, loses_no_approval, reuses_no_version,
+  forges_no_approval, keeps_approved_spreads, keeps_opinions, loses_no_approval, reuses_no_version,
 }
 import ./reflow { is_offered, reflow }
 import ./refusal { Refusal }
-import ./selection { Edit, Selection }
+import ./selection { Edit, follows_edit, Selection }
 import ./spread { appearances, locked_extent, locked_pictures, Spread }
 
 const max_spreads = 100
@@ -46,6 +46,20 @@ pub fn Album.apply(edit self, command: Command) {
   claim keeps_approved_spreads(old @spreads, @spreads, command)
   claim every partner: Partner { forges_no_approval(partner, old @spreads, @spreads, command) }
   claim every partner: Partner { loses_no_approval(partner, old @spreads, @spreads, command) }
+  claim every partner: Partner { keeps_opinions(partner, old @selection, @selection, command) }
+
+  // An edit to the selection, or a page limit, is made as it was asked for.
+  claim if succeeds {
+    if command is :select(change) {
+      follows_edit(old @selection, change, @selection)
+    } else {
+      identical(@selection, old @selection)
+    }
+  }
+
+  claim if succeeds {
+    @spread_limit == if command is :limit(limit) { limit } else { old @spread_limit }
+  }
 
   // A partner can always approve the current version of a spread that isn't blank.
   claim if command is :approve(partner, number, version) {

@@ -1,7 +1,8 @@
-// What a command may do to the spreads. These compare the album before and after it, and share no
+// What a command may do to the album. These compare it before and after, and share no
 // code with the commands.
 import ./album { Album, Command }
 import ./people { Partner }
+import ./selection { Selection }
 import ./spread { Spread }
 
 // A spread that both partners approved stays on its pages, with the same pictures, crops and
@@ -45,6 +46,20 @@ pub fn loses_no_approval(
       at < before.size and before[at].layout == spread.layout and before[at].is_approved_by(partner)
     not was_approved or spread.is_approved_by(partner) or command == :withdraw(partner, at + 1)
   }
+}
+
+// A partner's opinion of a picture, such as a veto, changes only by their command.
+pub fn keeps_opinions(
+  partner: Partner,
+  before: Selection,
+  after: Selection,
+  command: Command,
+) -> Bool {
+  (before.cards.keys() + after.cards.keys()).all(name => {
+    opinion = after.opinion_of(partner, name)
+    opinion == before.opinion_of(partner, name)
+      or command == :select(:judge(name, partner, opinion))
+  })
 }
 
 // The revision goes up, and it's the version of every spread that has a new layout.

@@ -13,6 +13,13 @@ pub data Card { picture: Picture, partner1: Opinion = :neutral, partner2: Opinio
 
 pub fn Card.is_vetoed(self) -> Bool { @partner1 is :veto or @partner2 is :veto }
 
+pub fn Card.opinion_of(self, partner: Partner) -> Opinion {
+  match partner {
+    :partner1 => @partner1
+    :partner2 => @partner2
+  }
+}
+
 // How many of the partners favor the picture.
 pub fn Card.hearts(self) -> Int { Int(@partner1 is :favor) + Int(@partner2 is :favor) }
 
@@ -56,6 +63,56 @@ pub spec fn Selection.offers(self, picture: Picture) -> Bool {
     and card.partner2 is not :veto
 }
 
+// Nobody has an opinion of a picture that isn't on the table.
+pub fn Selection.opinion_of(self, partner: Partner, name: Str) -> Opinion {
+  (@cards.get(name) else return :neutral).opinion_of(partner)
+}
+
+// `after` is `before` with just this edit made.
+pub spec fn follows_edit(before: Selection, change: Edit, after: Selection) -> Bool {
+  has_asked_order(before.order, change, after.order) and every name: Text {
+    has_asked_picture(name, before.cards.get(name)?.picture, change, after.cards.get(name)?.picture)
+      and every partner: Partner {
+        after.opinion_of(partner, name) == match change {
+          :judge(judged, judge, opinion) if judged == name and judge == partner => opinion
+          else => before.opinion_of(partner, name)
+        }
+      }
+  }
+}
+
+spec fn has_asked_order(before: [Text], change: Edit, after: [Text]) -> Bool {
+  match change {
+    :choose(names) => after == before + names
+    :drop(name) => after == before.filter(each => each != name)
+    :move(name, side, neighbor) => is_moved(before, name, side, neighbor, after)
+    :add(_) | :mark(_, _) | :remove(_) | :judge(_, _, _) => after == before
+  }
+}
+
+spec fn is_moved(before: [Text], name: Str, side: Side, neighbor: Str, after: [Text]) -> Bool {
+  (first, second) = if side is :before { (name, neighbor) } else { (neighbor, name) }
+  after.filter(each => each != name) == before.filter(each => each != name)
+    and any at in 1..after.size { after[at - 1] == first and after[at] == second }
+}
+
+// A picture has the size and the faces that it was last given, which are what a crop goes by.
+spec fn has_asked_picture(name: Text, before: Picture?, change: Edit, after: Picture?) -> Bool {
+  match change {
+    :add(picture) if picture.name == name => before is none and after == picture
+    :mark(marked, faces) if marked == name => {
+      before is some(was)
+        and after is some(now)
+        and now.width == was.width
+        and now.height == was.height
+        and now.outfit == was.outfit
+        and now.faces == faces
+    }
+    :remove(removed) if removed == name => after is none
+    else => after == before
+  }
+}
+
 pub fn Selection.new() -> Selection { Selection {} }
 
 pub fn Selection.apply(edit self, change: Edit) {
@@ -64,6 +121,8 @@ pub fn Selection.apply(edit self, change: Edit) {
       @offers(picture)
     }
   }
+
+  claim if succeeds { follows_edit(old self, change, self) }
 
   match change {
     :add(picture) => @add(picture)
@@ -106,13 +165,19 @@ fn Selection.choose(edit self, name: Str) {
 fn Selection.drop(edit self, name: Str) { _ = @order.remove(@position(name)) }
 
 fn Selection.move(edit self, name: Str, side: Side, neighbor: Str) {
+  claim identical(@cards, old @cards)
+  claim if succeeds { is_moved(old @order, name, side, neighbor, @order) }
+
   from = @position(name)
   beside = @position(neighbor)
   if from == beside { fail Refusal.itself }
 
   gap = if side is :before { beside } else { beside + 1 }
   moved = @order.remove(from)
+  spec others = @order
+  prove others.filter(each => each != name) == (old @order).filter(each => each != name)
   @order.insert(if from < gap { gap - 1 } else { gap }, moved)
+  prove @order.filter(each => each != name) == others.filter(each => each != name)
 }
 
 fn Selection.judge(edit self, name: Str, partner: Partner, opinion: Opinion) {
