@@ -2,11 +2,12 @@
 import server/store
 import ./people { Partner }
 import ./promises {
-  forges_no_approval, keeps_approved_spreads, keeps_opinions, loses_no_approval, reuses_no_version,
+  forges_no_approval, keeps_approved_spreads, keeps_opinions, keeps_other_edits, loses_no_approval,
+  reuses_no_version,
 }
 import ./reflow { is_offered, reflow }
 import ./refusal { Refusal }
-import ./selection { Edit, follows_edit, Selection }
+import ./selection { Edit, Selection }
 import ./spread { appearances, locked_extent, locked_pictures, Spread }
 
 const max_spreads = 100
@@ -48,18 +49,7 @@ pub fn Album.apply(edit self, command: Command) {
   claim every partner: Partner { loses_no_approval(partner, old @spreads, @spreads, command) }
   claim every partner: Partner { keeps_opinions(partner, old @selection, @selection, command) }
 
-  // An edit to the selection, or a page limit, is made as it was asked for.
-  claim if succeeds {
-    if command is :select(change) {
-      follows_edit(old @selection, change, @selection)
-    } else {
-      identical(@selection, old @selection)
-    }
-  }
-
-  claim if succeeds {
-    @spread_limit == if command is :limit(limit) { limit } else { old @spread_limit }
-  }
+  claim if succeeds { keeps_other_edits(old self, self, command) }
 
   // A partner can always approve the current version of a spread that isn't blank.
   claim if command is :approve(partner, number, version) {

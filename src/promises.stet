@@ -2,7 +2,7 @@
 // code with the commands.
 import ./album { Album, Command }
 import ./people { Partner }
-import ./selection { Selection }
+import ./selection { follows_edit, Selection }
 import ./spread { Spread }
 
 // A spread that both partners approved stays on its pages, with the same pictures, crops and
@@ -60,6 +60,17 @@ pub fn keeps_opinions(
     opinion == before.opinion_of(partner, name)
       or command == :select(:judge(name, partner, opinion))
   })
+}
+
+// The pictures, their order and the page limit are as they were, but for what the command asks.
+pub spec fn keeps_other_edits(before: Album, after: Album, command: Command) -> Bool {
+  limit = if command is :limit(asked) { asked } else { before.spread_limit }
+  after.spread_limit == limit
+    and if command is :select(change) {
+      follows_edit(before.selection, change, after.selection)
+    } else {
+      identical(after.selection, before.selection)
+    }
 }
 
 // The revision goes up, and it's the version of every spread that has a new layout.

@@ -85,7 +85,7 @@ fn catch_up(edit connection: listener.Connection, edit shown: Album) {
 fn respond(line: [u8], sender: Person) -> Text {
   command = request.parse(line, sender)
   revision = database.change(rules.no_caller(), (state, _) => {
-    state.album.apply(command)
+    state.apply(command)
     state.album.revision
   })
 
