@@ -1,6 +1,6 @@
 // The album, and the edits that people make to it. An edit that's refused changes nothing.
 import server/store
-import ./people { Partner }
+import ./people { Partner, Person }
 import ./promises {
   forges_no_approval, keeps_approved_spreads, keeps_opinions, keeps_other_edits, loses_no_approval,
   reuses_no_version,
@@ -20,6 +20,16 @@ pub type Command =
   | limit(SpreadLimit)
   | approve(partner: Partner, number: Int, version: Int)
   | withdraw(partner: Partner, number: Int)
+
+// An approval, a withdrawal or an opinion may only come from the partner whose name it's in.
+pub spec fn Command.may_come_from(self, sender: Person) -> Bool {
+  match self {
+    :approve(partner, _, _) | :withdraw(partner, _) | :select(:judge(_, partner, _)) =>
+      sender == :partner(partner)
+    :limit(_)
+      | :select(:add(_) | :mark(_, _) | :remove(_) | :choose(_) | :drop(_) | :move(_, _, _)) => true
+  }
+}
 
 pub type Album {
   pub readonly selection: Selection = Selection(),

@@ -9,8 +9,11 @@ import server/config
 import server/listener
 import server/saved_state
 import ./people { person_named }
-import ./state { database }
+import ./state { database, State }
 import ./talk
+
+// So the claims on a connection cover every command that's applied.
+claim never uses State.apply except [talk.handle_connection]
 
 data Options is cli.Cli {
   listen: net.Address,  // where clients connect

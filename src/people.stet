@@ -11,5 +11,7 @@ pub fn Person.name(self) -> Str {
 }
 
 pub fn person_named(name: Str) -> Person? {
+  claim every person: Person { (result == person) == (name == person.name()) }
+
   if name == "photographer" { :photographer } else { :partner(try Partner.from_name(name)) }
 }

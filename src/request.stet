@@ -12,8 +12,9 @@ pub fn parse_hello(line: [u8]) -> Text? {
   if command.equals_no_case_ascii("HELLO") { token } else { none }
 }
 
-// An opinion or an approval is always the sender's own, since no command names a partner.
 pub fn parse(line: [u8], sender: Person) -> Command {
+  claim if succeeds { result.may_come_from(sender) }
+
   text = line.utf8() else fail Refusal.syntax
   words = text.words().list()
   command = words.first() else fail Refusal.syntax

@@ -5,11 +5,12 @@ import server/auth_throttle
 import server/config
 import server/listener
 import server/rules
+import server/saved_state
 import ./album { Album }
 import ./people { Person, person_named }
 import ./refusal { Refusal }
 import ./request
-import ./state { database }
+import ./state { database, State }
 import ./update
 
 const max_line_size = 4_096
@@ -22,6 +23,14 @@ pub const options: listener.Options = listener.Options {
 }
 
 pub fn handle_connection(edit connection: listener.Connection, tokens: config.Tokens) {
+  // A stranger is sent nothing of the album, since it isn't even read.
+  claim before saved_state.Database.state(_) { sign_in returned _ }
+
+  // A command acts only as the person who signed in on this connection.
+  claim before State.apply(_, command) {
+    any sign_in(_, _, _) returned person { command.may_come_from(person) }
+  }
+
   connection.mark_idle()
   hello = connection.read_line(max_line_size)
   person = sign_in(connection.socket, hello, tokens) catch refusal {
@@ -52,6 +61,12 @@ pub fn handle_connection(edit connection: listener.Connection, tokens: config.To
 }
 
 fn sign_in(socket: net.Conn, hello: [u8], tokens: config.Tokens) -> Person {
+  claim if succeeds {
+    any auth_throttle.verify_token_text(_, token, known) returned :valid(name) {
+      name == result.name() and request.parse_hello(hello) == token and identical(known, tokens)
+    }
+  }
+
   token = request.parse_hello(hello) else fail Refusal.token
   match auth_throttle.verify_token_text(socket, token, tokens) {
     :valid(name) => person_named(name) else panic("main has checked the tokens' names")
