@@ -1,13 +1,14 @@
 // The album, and the edits that people make to it. An edit that's refused changes nothing.
 import server/store
+import ./ordering { follows_order }
 import ./people { Partner, Person }
 import ./promises {
   forges_no_approval, keeps_approved_spreads, keeps_opinions, keeps_other_edits, loses_no_approval,
   reuses_no_version,
 }
-import ./reflow { is_offered, reflow }
+import ./reflow { is_offered, keeps_locked, reflow, renews }
 import ./refusal { Refusal }
-import ./selection { Edit, Selection }
+import ./selection { Edit, follows_edit, Selection }
 import ./spread { appearances, locked_extent, locked_pictures, Spread }
 
 const max_spreads = 100
@@ -45,6 +46,10 @@ pub type Album {
 
 pub Album is store.Row
 
+// What holds of the spreads that aren't locked. It's too slow to test as the album is read from
+// disk, so state.stet has it proved of a new album, and of every change.
+pub spec fn Album.is_laid_out(self) -> Bool { follows_order(@spreads, @selection.order) }
+
 pub fn Album.new() -> Album { Album {} }
 
 pub fn Album.apply(edit self, command: Command) {
@@ -59,6 +64,7 @@ pub fn Album.apply(edit self, command: Command) {
   claim every partner: Partner { loses_no_approval(partner, old @spreads, @spreads, command) }
   claim every partner: Partner { keeps_opinions(partner, old @selection, @selection, command) }
 
+  claim if (old self).is_laid_out() { @is_laid_out() }
   claim if succeeds { keeps_other_edits(old self, self, command) }
 
   // A partner can always approve the current version of a spread that isn't blank.
@@ -92,7 +98,19 @@ pub fn Album.apply(edit self, command: Command) {
   @revision += 1
 }
 
+// Nothing has changed in the spreads but what a reflow may change.
+spec fn is_reflow_of(before: Album, after: Album) -> Bool {
+  after.revision == before.revision
+    and keeps_locked(before.spreads, after.spreads)
+    and renews(before.spreads, after.spreads, before.revision + 1)
+}
+
 fn Album.select(edit self, change: Edit) {
+  claim if fails { identical(self, old self) }
+  claim if succeeds { follows_edit(old @selection, change, @selection) }
+  claim is_reflow_of(old self, self) and @spread_limit == old @spread_limit
+  claim if (old self).is_laid_out() { @is_laid_out() }
+
   var selection = @selection
   selection.apply(change)
   if change.disturbed_picture() is some(name) and locked_pictures(@spreads).has(name) {
@@ -108,12 +126,17 @@ fn Album.select(edit self, change: Edit) {
 }
 
 fn Album.set_limit(edit self, limit: SpreadLimit) {
+  claim if fails { identical(self, old self) } else { @spread_limit == limit and @is_laid_out() }
+  claim is_reflow_of(old self, self) and identical(@selection, old @selection)
+
   if limit < locked_extent(@spreads) { fail Refusal.locked }
   @spreads = reflow(@selection, @spreads, limit, @revision + 1)
   @spread_limit = limit
 }
 
 fn Album.approve(edit self, partner: Partner, number: Int, version: Int) {
+  claim if (old self).is_laid_out() { @is_laid_out() }
+
   edit spread = @spreads[@index_of(number)]
   if spread.version != version { fail Refusal.stale }
   if spread.layout.placements.is_empty() { fail Refusal.blank }
@@ -121,6 +144,8 @@ fn Album.approve(edit self, partner: Partner, number: Int, version: Int) {
 }
 
 fn Album.withdraw(edit self, partner: Partner, number: Int) {
+  claim if (old self).is_laid_out() { @is_laid_out() }
+
   at = @index_of(number)
   if not @spreads[at].is_approved_by(partner) { fail Refusal.unapproved }
   was_locked = @spreads[at].is_locked()

@@ -1,5 +1,6 @@
 // Lays the chosen pictures out again, around the spreads that both partners have approved. Those
 // are locked: they keep their pages, and the other pictures flow through the pages that are left.
+import ./ordering { candidates_follow, follows_order, is_ordered, layouts_follow, precedes, rank }
 import ./placement { place, Placement }
 import ./planner { Candidate, Opening, Proposal }
 import ./selection { Selection }
@@ -11,7 +12,7 @@ pub spec fn is_offered(layout: Layout, selection: Selection) -> Bool {
   every placement in layout.placements { selection.offers(placement.picture) }
 }
 
-spec fn keeps_locked(before: [Spread], after: [Spread]) -> Bool {
+pub spec fn keeps_locked(before: [Spread], after: [Spread]) -> Bool {
   every at, spread in before {
     if spread.is_locked() { at < after.size and after[at] == spread }
   }
@@ -61,6 +62,7 @@ pub fn reflow(selection: Selection, before: [Spread], limit: Int, revision: Int)
   claim every name: Text { appearances(result, name) <= 1 }
   claim every spread in result { is_offered(spread.layout, selection) }
   claim keeps_locked(before, result) and renews(before, result, revision)
+  claim follows_order(result, selection.order)
 
   candidates = find_candidates(selection, before)
   layouts = lay_out(candidates, planner.plan(candidates, find_openings(before, limit)))
@@ -69,6 +71,7 @@ pub fn reflow(selection: Selection, before: [Spread], limit: Int, revision: Int)
 
 fn find_candidates(selection: Selection, before: [Spread]) -> List<Candidate> {
   claim every candidate in result { selection.offers(candidate.picture) }
+  claim candidates_follow(result, selection.order)
   claim every name: Text {
     times_offered(result, name) <= if locked_appearances(before, name) > 0 { 0 } else { 1 }
   }
@@ -76,6 +79,8 @@ fn find_candidates(selection: Selection, before: [Spread]) -> List<Candidate> {
   locked = locked_pictures(before)
   var candidates = List<Candidate>(), locks_passed = Set<Size>()
   for position, name in selection.order {
+    invariant candidates_follow(candidates, selection.order)
+    invariant every candidate in candidates { rank(candidate.picture, selection.order) < position }
     invariant every other: Text {
       times_offered(candidates, other)
         <= if locked.has(other) {
@@ -85,6 +90,7 @@ fn find_candidates(selection: Selection, before: [Spread]) -> List<Candidate> {
         }
     }
 
+    prove selection.order.find(name) == position
     card = selection.cards[name]
     if locked.get(name) is some(at) {
       locks_passed.add(at)
@@ -118,12 +124,29 @@ fn lay_out(candidates: [Candidate], proposals: [Proposal]) -> List<Layout> {
   }
 
   claim every layout in result { comes_from(layout.placements, candidates) }
+  claim every order: List<Text> {
+    if candidates_follow(candidates, order) { layouts_follow(result, order) }
+  }
 
   var layouts = List<Layout>(), next = 0
   for proposal in proposals {
+    invariant 0 <= next <= candidates.size
+    invariant every layout in layouts { comes_from(layout.placements, candidates[..next]) }
+    invariant every order: List<Text> {
+      if candidates_follow(candidates, order) { layouts_follow(layouts, order) }
+    }
+
     var placements = List<Placement>()
     for at, frame in proposal.template.frames {
-      invariant 0 <= next <= candidates.size and comes_from(placements, candidates)
+      invariant 0 <= next <= candidates.size and comes_from(placements, candidates[..next])
+      invariant every layout in layouts { comes_from(layout.placements, candidates[..next]) }
+      invariant every order: List<Text> {
+        if candidates_follow(candidates, order) {
+          is_ordered(placements, order)
+            and every layout in layouts { precedes(layout.placements, placements, order) }
+        }
+      }
+
       invariant every name: Text {
         times_laid_out(layouts, name) + times_among(placements, name)
           <= times_offered(candidates[..next], name)
@@ -156,6 +179,9 @@ fn weave(before: [Spread], layouts: [Layout], limit: Int, revision: Int) -> List
   }
 
   claim every spread in result { has_source(spread, before, layouts) }
+  claim every order: List<Text> {
+    if layouts_follow(layouts, order) { follows_order(result, order) }
+  }
 
   extent = locked_extent(before)
   var spreads = List<Spread>(), used = 0
@@ -163,7 +189,11 @@ fn weave(before: [Spread], layouts: [Layout], limit: Int, revision: Int) -> List
     invariant spreads.size == at and 0 <= used <= layouts.size
     invariant keeps_locked(before[..min(at, before.size)], spreads)
       and renews(before, spreads, revision)
-    invariant every spread in spreads { has_source(spread, before, layouts) }
+    invariant every spread in spreads { has_source(spread, before, layouts[..used]) }
+    invariant every order: List<Text> {
+      if layouts_follow(layouts, order) { follows_order(spreads, order) }
+    }
+
     invariant every name: Text {
       appearances(spreads, name)
         <= locked_appearances(before[..min(at, before.size)], name)

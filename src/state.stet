@@ -55,11 +55,14 @@ pub State is saved_state.Stored {
     )
     proved require kept_opinions
 
-    // Nothing that was confirmed is undone, except by a command that asks for it.
+    // These two are proved, and never run.
     if not tx.skips_proof {
       proved require keeps_other_edits(was, now, command)
+      proved require if was.is_laid_out() { now.is_laid_out() }
     }
   }
 }
+
+pub proof fn a_new_album_is_laid_out() { claim State {}.album.is_laid_out() }
 
 pub const database = saved_state.Database<State>.new()

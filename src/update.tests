@@ -1,7 +1,6 @@
 // Makes random edits, and checks the rules on the text that a client receives.
-import ./album { Command }
-import ./samples { sample, Shot }
-import ./selection { Edit, Opinion, Side }
+import ./actions { Action, commands_for, opening_actions }
+import ./samples { Shot }
 
 // What a client knows, from reading updates as README.md describes them.
 data Client {
@@ -69,55 +68,14 @@ fn Client.check_rules(self) {
     }
   }
 
+  flowing = @spreads
+    .filter(spread => not spread[0].ends_with(" partner1 partner2"))
+    .flat_map(spread => spread[1..].map(line => words_of(line)[1]))
+  expect flowing == @order.filter(name => flowing.has(name))
   expect (printed + @unplaced).sorted() == @order.sorted()
   for name, line in @pictures {
     expect @notes.has(name) == (words_of(line)[4..6].has("favor") and not printed.has(name))
   }
-}
-
-type Name = a | b | c | d | e | f | g
-type SmallNumber = Int where 1 <= it <= 4
-
-type Action =
-  | add(Name, Shot, Bool)
-  | mark(Name, Shot)
-  | remove(Name)
-  | choose(Name)
-  | drop(Name)
-  | move(Name, Side, Name)
-  | judge(Name, Partner, Opinion)
-  | limit(SmallNumber)
-  | approve(Partner, SmallNumber)
-  | both_approve(SmallNumber)
-  | withdraw(Partner, SmallNumber)
-
-fn commands_for(action: Action, album: Album) -> List<Command> {
-  match action {
-    :add(name, shot, outfit) => [:select(:add(sample(name.name, shot, "{outfit}")))]
-    :mark(name, shot) => [:select(:mark(name.name, sample(name.name, shot).faces))]
-    :remove(name) => [:select(:remove(name.name))]
-    :choose(name) => [:select(:choose([name.name]))]
-    :drop(name) => [:select(:drop(name.name))]
-    :move(name, side, neighbor) => [:select(:move(name.name, side, neighbor.name))]
-    :judge(name, partner, opinion) => [:select(:judge(name.name, partner, opinion))]
-    :limit(limit) => [:limit(limit)]
-    :approve(partner, number) => [approval(album, partner, number)]
-    :both_approve(number) => Partner.all.map(partner => approval(album, partner, number))
-    :withdraw(partner, number) => [:withdraw(partner, number)]
-  }
-}
-
-fn approval(album: Album, partner: Partner, number: Int) -> Command {
-  :approve(partner, number, album.spreads.get(number - 1)?.version else 0)
-}
-
-fn opening_actions(shots: [Shot]) -> List<Action> {
-  var actions: List<Action> = [:limit(4)]
-  for at, name in Name.all {
-    actions.extend([:add(name, shots.get(at) else Shot.landscape, at < 4), :choose(name)])
-  }
-
-  actions
 }
 
 test "after any edits, the rules hold, and a client that skips updates still has the whole album" (

@@ -1,0 +1,50 @@
+// Edits for tests to draw at random. They have few names and numbers, so that they often overlap.
+import ./album { Album, Command }
+import ./people { Partner }
+import ./samples { sample, Shot }
+import ./selection { Opinion, Side }
+
+pub type Name = a | b | c | d | e | f | g
+pub type SmallNumber = Int where 1 <= it <= 4
+
+pub type Action =
+  | add(Name, Shot, Bool)
+  | mark(Name, Shot)
+  | remove(Name)
+  | choose(Name)
+  | drop(Name)
+  | move(Name, Side, Name)
+  | judge(Name, Partner, Opinion)
+  | limit(SmallNumber)
+  | approve(Partner, SmallNumber)
+  | both_approve(SmallNumber)
+  | withdraw(Partner, SmallNumber)
+
+pub fn commands_for(action: Action, album: Album) -> List<Command> {
+  match action {
+    :add(name, shot, outfit) => [:select(:add(sample(name.name, shot, "{outfit}")))]
+    :mark(name, shot) => [:select(:mark(name.name, sample(name.name, shot).faces))]
+    :remove(name) => [:select(:remove(name.name))]
+    :choose(name) => [:select(:choose([name.name]))]
+    :drop(name) => [:select(:drop(name.name))]
+    :move(name, side, neighbor) => [:select(:move(name.name, side, neighbor.name))]
+    :judge(name, partner, opinion) => [:select(:judge(name.name, partner, opinion))]
+    :limit(limit) => [:limit(limit)]
+    :approve(partner, number) => [approval(album, partner, number)]
+    :both_approve(number) => Partner.all.map(partner => approval(album, partner, number))
+    :withdraw(partner, number) => [:withdraw(partner, number)]
+  }
+}
+
+fn approval(album: Album, partner: Partner, number: Int) -> Command {
+  :approve(partner, number, album.spreads.get(number - 1)?.version else 0)
+}
+
+pub fn opening_actions(shots: [Shot]) -> List<Action> {
+  var actions: List<Action> = [:limit(4)]
+  for at, name in Name.all {
+    actions.extend([:add(name, shots.get(at) else Shot.landscape, at < 4), :choose(name)])
+  }
+
+  actions
+}
