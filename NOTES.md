@@ -22,6 +22,8 @@
 - Pictures go on the spreads in their order, apart from those on approved spreads. They stay on their own side of an approved spread where they can, but cross it rather than be left out or leave a spread blank.
 - A change of outfit starts a new spread, unless pages are short there. Favorites tend to get larger frames.
 - A vetoed picture stays chosen, and returns to its place when the veto is lifted. A veto beats the other partner's favor.
+- The second approval of a spread reflows the others only if that makes room for more, since pictures may then cross it.
+- A picture can be left out for `room` while pages are spare, if keeping the order would take more of them than there are.
 - One partner's approval doesn't hold a spread in place. It lapses if that spread changes or moves to other pages.
 - While both approve a spread, its pictures can't be moved, dropped, vetoed or marked again, and the page limit can't cut it off.
 - A blank spread can't be approved. The page count includes blank pages, and no cover.

@@ -6,10 +6,10 @@ import ./promises {
   forges_no_approval, keeps_approved_spreads, keeps_opinions, keeps_other_edits, loses_no_approval,
   reuses_no_version,
 }
-import ./reflow { is_offered, keeps_locked, reflow, renews }
+import ./reflow { is_offered, keeps_locked, merit_held, reflow, renews }
 import ./refusal { Refusal }
 import ./selection { Edit, follows_edit, Selection }
-import ./spread { appearances, locked_extent, locked_pictures, Spread }
+import ./spread { appearances, locked_appearances, locked_extent, locked_pictures, Spread }
 
 const max_spreads = 100
 
@@ -140,7 +140,25 @@ fn Album.approve(edit self, partner: Partner, number: Int, version: Int) {
   edit spread = @spreads[@index_of(number)]
   if spread.version != version { fail Refusal.stale }
   if spread.layout.placements.is_empty() { fail Refusal.blank }
+  was_locked = spread.is_locked()
   spread.set_approval(partner, true)
+
+  // Pictures may cross a spread once it's locked, which can make room for one that was left out.
+  // If it doesn't, the other spreads stay as they are, since the couple may be about to approve
+  // them.
+  if spread.is_locked() and not was_locked {
+    prove every name: Text {
+      appearances(@spreads, name) == appearances(old @spreads, name)
+    }
+
+    prove every name: Text {
+      locked_appearances(@spreads, name) <= appearances(@spreads, name)
+    }
+
+    prove every name: Text { appearances(old @spreads, name) <= 1 }
+    reflowed = reflow(@selection, @spreads, @spread_limit, @revision + 1)
+    if merit_held(reflowed, @selection) > merit_held(@spreads, @selection) { @spreads = reflowed }
+  }
 }
 
 fn Album.withdraw(edit self, partner: Partner, number: Int) {

@@ -16,10 +16,12 @@ pub data Opening { number: Int, section: Int, is_ahead_of_approved: Bool }
 // A template, and for each of its frames, how many candidates to pass over before taking one.
 pub data Proposal { template: Template, skips: List<Size> }
 
-// What a plan scores, most important first. A heart outweighs everything below it in a full album,
-// and so does a picture. The rest are matters of taste, which trade against each other.
-const per_heart = 1_000_000_000_000
-const per_picture = 1_000_000_000
+// What placing a picture counts for. A heart outweighs the 800 pictures of a full album.
+pub fn merit(hearts: Int) -> Int { 1_000 * hearts + 1 }
+
+// What a plan scores, most important first. A point of merit outweighs everything below it in a
+// full album. The rest are matters of taste, which trade against each other.
+const per_merit = 1_000_000_000
 const per_blank_filled = 1_000_000
 const per_picture_out_of_section = -50_000
 const per_outfit_change_in_spread = -5_000
@@ -100,7 +102,7 @@ fn worth(candidate: Candidate, frame: Rect) -> Int? {
   percent_lost = 100 - 100 * crop.width * crop.height / (picture.width * picture.height)
   looks = (frame.width * frame.height).isqrt() - percent_lost * percent_lost / 12
   fold = if frame.x < templates.page_width < frame.right() { per_picture_across_fold } else { 0 }
-  per_heart * candidate.hearts + per_picture + looks * (1 + candidate.hearts) + fold
+  per_merit * merit(candidate.hearts) + looks * (1 + candidate.hearts) + fold
 }
 
 fn Planner.empty_row(self) -> Row { List.filled(@sections.size + 1, none) }

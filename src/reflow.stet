@@ -69,6 +69,19 @@ pub fn reflow(selection: Selection, before: [Spread], limit: Int, revision: Int)
   weave(before, layouts, limit, revision)
 }
 
+// What the pictures on the spreads that aren't locked count for.
+pub fn merit_held(spreads: [Spread], selection: Selection) -> Int {
+  var total = 0
+  for spread in spreads {
+    if spread.is_locked() { continue }
+    for placement in spread.layout.placements {
+      total += planner.merit(selection.cards[placement.picture.name].hearts())
+    }
+  }
+
+  total
+}
+
 fn find_candidates(selection: Selection, before: [Spread]) -> List<Candidate> {
   claim every candidate in result { selection.offers(candidate.picture) }
   claim candidates_follow(result, selection.order)

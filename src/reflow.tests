@@ -1,0 +1,140 @@
+// Compares whole albums, approved spreads included, with a search of every way to lay them out.
+import ./actions { Action, commands_for, opening_actions }
+import ./album { Album, SpreadLimit }
+import ./omissions
+import ./people { Partner }
+import ./samples { sample, Shot }
+import ./selection { Card }
+import ./templates
+
+// How many favors the pictures have, and then how many pictures there are.
+fn value_of(cards: [Card]) -> (Int, Int) {
+  (cards.sum(card => [card.partner1, card.partner2].count(each => each is :favor)), cards.size)
+}
+
+fn fit_one_spread(cards: [Card]) -> Bool {
+  templates.all.any(template => {
+    template.frames.size == cards.size
+      and every at, frame in template.frames { place(cards[at].picture, frame) is not none }
+  })
+}
+
+fn fit_in_order(cards: [Card], spread_count: Int) -> Bool {
+  if cards.is_empty() { return true }
+  if spread_count == 0 { return false }
+  for cut in 1..=cards.size {
+    if fit_one_spread(cards[..cut]) and fit_in_order(cards[cut..], spread_count - 1) { return true }
+  }
+
+  false
+}
+
+fn names_on(spreads: [Spread]) -> List<Text> {
+  spreads.flat_map(spread => spread.layout.placements.map(each => "{each.picture.name}"))
+}
+
+fn check_against_search(album: Album) {
+  approved = album.spreads.filter(spread => spread.partner1_approves and spread.partner2_approves)
+  waiting = album.selection.order
+    .filter(name => not names_on(approved).has(name))
+    .map(name => album.selection.cards[name])
+    .filter(card => card.partner1 is not :veto and card.partner2 is not :veto)
+  held = value_of(waiting.filter(card => names_on(album.spreads).has(card.picture.name)))
+
+  for subset in 0..(1 << waiting.size) {
+    var rival = List<Card>()
+    for at, card in waiting {
+      if ((subset >> at) & 1) == 1 { rival.push(card) }
+    }
+
+    expect value_of(rival) <= held or not fit_in_order(rival, album.spread_limit - approved.size)
+  }
+
+  for omission in omissions.unplaced(album) {
+    card = album.selection.cards[omission.name]
+    expect omission.reason
+      == if not waiting.has(card) {
+        omissions.Reason.vetoed
+      } else if fit_one_spread([card]) {
+        omissions.Reason.room
+      } else {
+        omissions.Reason.faces
+      }
+  }
+}
+
+// The pictures are named 0, 1, 2 and so on.
+fn album_of(shots: [Shot], limit: SpreadLimit) -> Album {
+  var album = Album()
+  album.apply(:limit(limit))
+  for at, shot in shots {
+    album.apply(:select(:add(sample("{at}", shot))))
+    album.apply(:select(:choose(["{at}"])))
+  }
+
+  album
+}
+
+fn Album.lock(edit self, number: Int) {
+  for partner in Partner.all {
+    @apply(:approve(partner, number, @spreads[number - 1].version))
+  }
+}
+
+fn Album.outline(self) -> Text {
+  @spreads.map(spread => names_on([spread]).join("")).join("|")
+}
+
+test "an approval makes room for a picture that belongs between two on that spread" {
+  var album = album_of([:portrait, :portrait, :long_group, :portrait, :long_group], 3)
+  expect album.outline() == "013|4"
+  album.lock(1)
+  expect album.outline() == "013|2|4"
+}
+
+test "an approval that makes no more room leaves the other spreads alone" {
+  var album = Album()
+  shots: List<Shot> = [
+    :landscape,
+    :landscape,
+    :square,
+    :long_group,
+    :landscape,
+    :landscape,
+    :long_group,
+  ]
+  for action in opening_actions(shots) + [:limit(3), :move(:f, :after, :b)] {
+    for command in commands_for(action, album) { album.apply(command) }
+  }
+
+  layouts = album.spreads.map(spread => spread.layout)
+  album.lock(2)
+  expect album.spreads.map(spread => spread.layout) == layouts
+
+  // A reflow would have changed them.
+  album.apply(:limit(3))
+  expect album.spreads.map(spread => spread.layout) != layouts
+}
+
+test "no other layout holds more, whichever spread of a small album is approved" {
+  shots = List.filled_by(5, _ => each(Shot.portrait, Shot.long_group))
+  album = album_of(shots, 3)
+  for number in 1..=album.spreads.size {
+    var approved = copy album
+    approved.lock(number)
+    check_against_search(approved)
+  }
+}
+
+test "after any edits, no other layout holds more, and each reason for leaving one out is true" (
+  shots: [Shot],
+  actions: [Action],
+) {
+  var album = Album()
+  for action in opening_actions(shots) + actions {
+    for command in commands_for(action, album) {
+      album.apply(command) catch _ { continue }
+      check_against_search(album)
+    }
+  }
+}
