@@ -1,4 +1,6 @@
 // Crops a picture for a frame, keeping its faces whole and out of the fold.
+part proofs/placement
+
 import server/store
 import ./geometry { Rect }
 import ./picture { Picture }
@@ -43,12 +45,42 @@ spec fn is_clear_of_fold(face: Rect, crop: Rect, frame: Rect) -> Bool {
     or (face.x - crop.x) * frame.width >= (310 - frame.x) * crop.width
 }
 
+spec fn is_safe_crop(crop: Rect, picture: Picture, frame: Rect) -> Bool {
+  is_inside(crop, picture)
+    and every face in picture.faces { is_whole(face, crop) and is_clear_of_fold(face, crop, frame) }
+}
+
+// The smallest size in whole pixels that has the frame's shape.
+pub spec fn shape_of(frame: Rect) -> (Int, Int) {
+  unit = frame.width.gcd(frame.height)
+  (frame.width / unit, frame.height / unit)
+}
+
+// The crop is the largest of this shape that the picture allows, or 95%, 90% and so on to 70% of
+// it.
+spec fn has_allowed_size(crop: Rect, picture: Picture, shape: (Int, Int)) -> Bool {
+  (across, down) = shape
+  across > 0 and down > 0 and any percent in [100, 95, 90, 85, 80, 75, 70] {
+    steps = (min(picture.width / across, picture.height / down) * percent).ceil_div(100)
+    crop.width == steps * across and crop.height == steps * down
+  }
+}
+
+// Some crop of an allowed size, anywhere in the picture, keeps its faces safe in this frame.
+pub spec fn suits(picture: Picture, frame: Rect) -> Bool {
+  opaque
+  any crop: Rect {
+    has_allowed_size(crop, picture, shape_of(frame)) and is_safe_crop(crop, picture, frame)
+  }
+}
+
 pub Placement is store.Row
 pub Placement is Equal
 
 // Returns none if no crop keeps the picture's faces safe in this frame.
 pub fn place(picture: Picture, frame: Rect) -> Placement? {
   claim if result is some(placed) { placed.picture == picture and placed.frame == frame }
+  claim (result is not none) == suits(picture, frame)
 
   Placement { picture, frame, crop: try find_crop(picture, frame) }
 }
@@ -60,19 +92,37 @@ pub fn find_crop(picture: Picture, frame: Rect) -> Rect? {
     }
   }
 
+  claim (result is not none) == suits(picture, frame)
+
   // A crop is a whole number of these steps, so it has exactly the frame's shape.
   unit = frame.width.gcd(frame.height)
   across = frame.width / unit
   down = frame.height / unit
   most_steps = min(picture.width / across, picture.height / down)
 
-  for zoom in zooms {
+  prove shape_of(frame) == (across, down)
+
+  for tried, zoom in zooms {
+    invariant every percent in zooms[..tried] {
+      steps = (most_steps * percent).ceil_div(100)
+      has_no_safe_crop(picture, frame, steps * across, steps * down)
+    }
+
     steps = (most_steps * zoom).ceil_div(100)
     if steps == 0 { return none }
-    if position_crop(picture, frame, steps * across, steps * down) is some(crop) { return crop }
+    if position_crop(picture, frame, steps * across, steps * down) is some(crop) {
+      prove has_allowed_size(crop, picture, shape_of(frame)) and is_safe_crop(crop, picture, frame)
+      return crop
+    }
   }
 
   none
+}
+
+spec fn has_no_safe_crop(picture: Picture, frame: Rect, width: Int, height: Int) -> Bool {
+  every crop: Rect {
+    if crop.width == width and crop.height == height { not is_safe_crop(crop, picture, frame) }
+  }
 }
 
 // Slides a crop of this size over the picture, to the safe position that best centers the faces.
@@ -87,6 +137,8 @@ fn position_crop(picture: Picture, frame: Rect, width: Int, height: Int) -> Rect
       }
   }
 
+  claim if result is none { has_no_safe_crop(picture, frame, width, height) }
+
   var columns = Span(picture.width, width), rows = Span(picture.height, height)
   for at, face in picture.faces {
     invariant every seen in picture.faces[..at] {
@@ -96,6 +148,16 @@ fn position_crop(picture: Picture, frame: Rect, width: Int, height: Int) -> Rect
         and rows.faces is some((top, bottom))
         and top <= seen.y
         and seen.y + seen.height <= bottom
+    }
+
+    invariant if columns.faces is some((left, right)) {
+      (any seen in picture.faces[..at] { seen.x == left })
+        and any seen in picture.faces[..at] { seen.x + seen.width == right }
+    }
+
+    invariant if rows.faces is some((top, bottom)) {
+      (any seen in picture.faces[..at] { seen.y == top })
+        and any seen in picture.faces[..at] { seen.y + seen.height == bottom }
     }
 
     columns.include(face.x, face.right())
@@ -115,18 +177,52 @@ fn position_crop(picture: Picture, frame: Rect, width: Int, height: Int) -> Rect
 
   // The nearest safe position has some face right beside the fold.
   var beside_fold = List<Int>()
-  for face in picture.faces { beside_fold.extend([face.right() - left, face.x - right]) }
+  for at, face in picture.faces {
+    invariant every seen in picture.faces[..at] {
+      beside_fold.has(seen.x + seen.width - left) and beside_fold.has(seen.x - right)
+    }
+
+    beside_fold.extend([face.right() - left, face.x - right])
+  }
+
   beside_fold.sort_by_int(x => (x - ideal_x).abs())
-  for x in beside_fold {
+  prove every face in picture.faces {
+    beside_fold.has(face.x + face.width - left) and beside_fold.has(face.x - right)
+  }
+
+  for tried, x in beside_fold {
+    invariant every other in beside_fold[..tried] {
+      not (columns.allows(other) and is_gap(picture.faces, other + left, other + right))
+    }
+
     if columns.allows(x) and avoids_fold(picture.faces, x + left, x + right) {
       return Rect { x, y, width, height }
     }
+  }
+
+  prove every crop: Rect {
+    if crop.width == width and crop.height == height and is_safe_crop(crop, picture, frame) {
+      false
+    }
+  } by {
+    prove every face in picture.faces {
+      face.x + face.width <= crop.x + left or face.x >= crop.x + right
+    } by {
+      fold_in_columns(face, crop, frame)
+    }
+
+    prove columns.allows(crop.x) and columns.allows(ideal_x)
+    spec edge = last_gap(picture.faces, left, right, crop.x, ideal_x)
+    prove beside_fold.has(edge)
+    prove columns.allows(edge)
   }
 
   none
 }
 
 fn avoids_fold(faces: [Rect], left: Int, right: Int) -> Bool {
+  claim result == is_gap(faces, left, right)
+
   faces.all(face => face.right() <= left or face.x >= right)
 }
 
