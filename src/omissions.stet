@@ -1,7 +1,5 @@
 // Works out which pictures are missing from the spreads, and why.
 import ./album { Album }
-import ./picture { Picture }
-import ./placement { find_crop }
 import ./selection { Card }
 import ./spread { appearances }
 import ./templates
@@ -15,11 +13,34 @@ pub table Reason | explanation: Str {
 
 pub data Omission { name: Text, reason: Reason }
 
+// The picture is on the table but not on a spread, and the reason is true.
+spec fn is_truthful(omission: Omission, album: Album) -> Bool {
+  appearances(album.spreads, omission.name) == 0
+    and album.selection.cards.get(omission.name) is some(card)
+    and is_true_of(card, album.selection.order.has(omission.name), omission.reason)
+}
+
+// `room` is what's left when nothing else is wrong with the picture. That no layout has room for it
+// is part of Album.is_laid_out.
+spec fn is_true_of(card: Card, is_chosen: Bool, reason: Reason) -> Bool {
+  has_veto = card.partner1 is :veto or card.partner2 is :veto
+  match reason {
+    :unchosen => not is_chosen
+    :vetoed => is_chosen and has_veto
+    :faces => is_chosen and not has_veto and not templates.suits_some_frame(card.picture)
+    :room => is_chosen and not has_veto and templates.suits_some_frame(card.picture)
+  }
+}
+
 // The chosen pictures that aren't on a spread, in their order.
 pub fn unplaced(album: Album) -> List<Omission> {
   // Every chosen picture is either printed once or listed once.
   claim every name in album.selection.order {
     appearances(album.spreads, name) + result.count(each => each.name == name) == 1
+  }
+
+  claim every each in result {
+    album.selection.order.has(each.name) and is_truthful(each, album)
   }
 
   placed = placed_names(album)
@@ -49,6 +70,8 @@ pub fn missing_favorites(album: Album) -> List<Omission> {
     result.any(each => each.name == name) == (is_favorite and appearances(album.spreads, name) == 0)
   }
 
+  claim every each in result { is_truthful(each, album) }
+
   placed = placed_names(album)
   var omissions = List<Omission>()
   for name, card in album.selection.cards {
@@ -73,12 +96,13 @@ fn placed_names(album: Album) -> Set<Text> {
 }
 
 fn why_unplaced(card: Card) -> Reason {
-  if card.is_vetoed() { :vetoed } else if suits_a_frame(card.picture) { :room } else { :faces }
-}
+  claim is_true_of(card, true, result)
 
-// A picture that suits any frame suits one that has a template to itself.
-fn suits_a_frame(picture: Picture) -> Bool {
-  templates.all.any(
-    template => template.frames is [frame] and find_crop(picture, frame) is not none
-  )
+  if card.is_vetoed() {
+    :vetoed
+  } else if templates.has_frame_for(card.picture) {
+    :room
+  } else {
+    :faces
+  }
 }

@@ -74,6 +74,20 @@ pub spec fn suits(picture: Picture, frame: Rect) -> Bool {
   }
 }
 
+// Any picture that suits `frame` also suits `other`, since that has its shape and is off the fold.
+pub fn can_stand_in(other: Rect, frame: Rect) -> Bool {
+  claim every picture: Picture {
+    if result and suits(picture, frame) { suits(picture, other) }
+  } by {
+    if result and other != frame { off_fold_is_no_harder(other, frame) }
+  }
+
+  (unit, other_unit) = (frame.width.gcd(frame.height), other.width.gcd(other.height))
+  has_same_shape = other.width / other_unit == frame.width / unit
+    and other.height / other_unit == frame.height / unit
+  other == frame or (has_same_shape and (other.right() <= fold_left or other.x >= fold_right))
+}
+
 pub Placement is store.Row
 pub Placement is Equal
 

@@ -1,5 +1,7 @@
 // The two-page templates. A spread is 600 by 300 millimeters, and folds at 300.
 import ./geometry { Rect }
+import ./picture { Picture }
+import ./placement { can_stand_in, find_crop, suits }
 
 // The frames are in reading order.
 pub data Template { name: Text, frames: List<Rect> }
@@ -37,7 +39,17 @@ const across_the_fold: List<Template> = [
 
 // Every kind of frame also has a template to itself, so a picture that suits any frame can be
 // placed whatever its neighbors are.
-pub const all: List<Template> = combine_pages() + across_the_fold
+pub type Catalog = List<Template> where has_every_kind_alone(it)
+
+fn has_every_kind_alone(templates: [Template]) -> Bool {
+  templates.all(template => {
+    template.frames.all(one => {
+      templates.any(other => other.frames is [alone] and can_stand_in(alone, one))
+    })
+  })
+}
+
+pub const all: Catalog = combine_pages() + across_the_fold
 
 fn combine_pages() -> List<Template> {
   var spreads = List<Template>()
@@ -56,4 +68,35 @@ fn combine_pages() -> List<Template> {
   }
 
   spreads
+}
+
+pub spec fn suits_some_frame(picture: Picture) -> Bool {
+  any template in all {
+    any one in template.frames { suits(picture, one) }
+  }
+}
+
+// Only the frames that have a template to themselves need to be tried.
+pub fn has_frame_for(picture: Picture) -> Bool {
+  claim result == suits_some_frame(picture)
+
+  proof a_frame_has_a_stand_in(all, picture)
+  all.any(template => template.frames is [alone] and find_crop(picture, alone) is not none)
+}
+
+proof fn a_frame_has_a_stand_in(catalog: Catalog, picture: Picture) {
+  claim every template in catalog {
+    every one in template.frames {
+      if suits(picture, one) {
+        any other in catalog { other.frames is [alone] and suits(picture, alone) }
+      }
+    }
+  }
+
+  prove has_every_kind_alone(catalog)
+  prove every template in catalog {
+    every one in template.frames {
+      any other in catalog { other.frames is [alone] and can_stand_in(alone, one) }
+    }
+  }
 }

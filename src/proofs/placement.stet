@@ -30,3 +30,16 @@ spec fn last_gap(faces: [Rect], left: Int, right: Int, from: Int, toward: Int) -
     from
   }
 }
+
+proof fn off_fold_is_no_harder(other: Rect, frame: Rect) {
+  require shape_of(other) == shape_of(frame), other.x + other.width <= 290 or other.x >= 310
+  claim every picture: Picture {
+    if suits(picture, frame) { suits(picture, other) }
+  }
+
+  prove every crop: Rect {
+    every face: Rect {
+      if is_whole(face, crop) { is_clear_of_fold(face, crop, other) }
+    }
+  }
+}
