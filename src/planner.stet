@@ -1,13 +1,22 @@
 // Divides a run of pictures among templates, keeping their order. It finds the plan with the best
 // score, by dynamic programming over spreads and pictures.
+part proofs/planner
+
 import ./geometry { Rect }
 import ./picture { Picture }
-import ./placement { find_crop }
+import ./placement { find_crop, suits }
+import ./plans { end_of, Entry, fills, is_plan, is_unbeaten, merit_for, merit_of, merit_on }
 import ./templates { Template }
+
+pub type Hearts = Int where 0 <= it <= 2
 
 // A section is the stretch between two approved spreads, numbered from 0. A picture's comes from
 // its place in the order.
-pub data Candidate { picture: Picture, hearts: Int, section: Int }
+pub data Candidate { picture: Picture, hearts: Hearts, section: Int }
+
+pub spec fn run_of(candidates: [Candidate]) -> [Entry] {
+  candidates.map(each => Entry { picture: each.picture, hearts: each.hearts })
+}
 
 // A spread that the planner may fill. One that's ahead of an approved spread is in the book even if
 // it's left blank.
@@ -18,6 +27,10 @@ pub data Proposal { template: Template, skips: List<Size> }
 
 // What placing a picture counts for. A heart outweighs the 800 pictures of a full album.
 pub fn merit(hearts: Int) -> Int { 1_000 * hearts + 1 }
+
+// With more than these, matters of taste could add up to more than a picture.
+const max_candidates = 2_000
+const max_openings = 100
 
 // What a plan scores, most important first. A point of merit outweighs everything below it in a
 // full album. The rest are matters of taste, which trade against each other.
@@ -32,15 +45,32 @@ const per_alternating_spread = 5
 
 // Proposes a spread for each of the first few openings. The others stay empty.
 pub fn plan(candidates: [Candidate], openings: [Opening]) -> List<Proposal> {
+  require candidates.size <= max_candidates, openings.size <= max_openings
+  spec run = run_of(candidates)
+  claim result.size <= openings.size and is_plan(run, 0, result)
+  claim is_unbeaten(run, openings.size, merit_of(run, 0, result))
+
   planner = Planner(candidates)
 
   // `stages[n]` has the best plans of exactly n spreads.
   var stages: List<Row> = [planner.empty_row()]
   stages[0][0] = Step { score: 0, via: 0 }
+  spec first = stages[0]
   var best_score = 0, spread_count = 0, end = 0
   for at, opening in openings.first_items(candidates.size) {
+    invariant stages.size == at + 1 and stages[0] == first and is_search(run, stages, best_score)
+    invariant 0 <= spread_count <= at and reaches(stages[spread_count], end, best_score)
+    invariant every done in 0..at {
+      stages[done + 1] == planner.next_stage(stages[done], openings[done])
+    }
+
     stage = planner.next_stage(stages[at], opening)
+    spec earlier_best = best_score
     for position, step in stage {
+      invariant best_score >= earlier_best and is_at_most(stage[..position], best_score)
+      invariant 0 <= spread_count <= at + 1
+        and reaches(if spread_count <= at { stages[spread_count] } else { stage }, end, best_score)
+
       if step is some(found) and found.score > best_score {
         (best_score, spread_count, end) = (found.score, at + 1, position)
       }
@@ -51,18 +81,82 @@ pub fn plan(candidates: [Candidate], openings: [Opening]) -> List<Proposal> {
 
   var proposals = List<Proposal>()
   for at in reverse 0..spread_count {
-    template = templates.all[step_at(stages[at + 1], end).via]
-    var skips = List<Size>()
-    for row in planner.fill(stages[at], template, openings[at]).reversed() {
-      previous_end = step_at(row, end).via
-      skips.insert(0, end - 1 - previous_end)
-      end = previous_end
-    }
+    invariant proposals.size == spread_count - at
+      and 0 <= end <= run.size
+      and is_plan(run, end, proposals)
+    invariant reaches(
+      stages[at],
+      end,
+      best_score
+        - per_merit * merit_of(run, end, proposals)
+        - taste_per_candidate * (run.size - end)
+        - taste_per_spread * proposals.size,
+    )
 
-    proposals.push(Proposal { template, skips })
+    spec later = proposals
+    template = templates.all[step_at(stages[at + 1], end).via]
+    rows = planner.fill(stages[at], template, openings[at])
+    skips = trace_back(
+      rows,
+      edit end,
+      proof_only(run),
+      proof_only(stages[at]),
+      proof_only(template.frames),
+    )
+    proposals.insert(0, Proposal { template, skips })
+    prove proposals[1..] == later
   }
 
-  proposals.reversed()
+  proof best_is_unbeaten(run, stages, best_score, openings.size, merit_of(run, 0, proposals))
+  proposals
+}
+
+// Returns the skips of the spread that ends at `end`, and moves `end` to the end of the one before.
+fn trace_back(
+  rows: [Row],
+  edit end: Int,
+  run: ProofOnly<List<Entry>>,
+  stage: ProofOnly<Row>,
+  frames: ProofOnly<List<Rect>>,
+) -> List<Size> {
+  proved require adds_frames(run, stage, frames, rows) and rows.size > 0
+  spec score = score_at(rows[rows.size - 1], old end) else 0
+  claim 0 <= end <= old end and fills(run, end, frames, result) and end_of(end, result) == old end
+  claim reaches(
+    stage,
+    end,
+    score - per_merit * merit_on(run, end, result) - taste_per_candidate * (old end - end),
+  )
+
+  var skips = List<Size>()
+  for at in reverse 0..rows.size {
+    invariant end <= old end
+      and fills(run, end, frames[at..], skips)
+      and end_of(end, skips) == old end
+    invariant at == rows.size
+      or reaches(
+        if at == 0 { stage } else { rows[at - 1] },
+        end,
+        score - per_merit * merit_on(run, end, skips) - taste_per_candidate * (old end - end),
+      )
+    invariant at < rows.size or (end == old end and skips.is_empty())
+
+    spec later = skips
+    previous_end = step_at(rows[at], end).via
+    prove adds_frame(run, if at == 0 { stage } else { rows[at - 1] }, frames[at], rows[at])
+    prove is_traceable(
+      run,
+      if at == 0 { stage } else { rows[at - 1] },
+      frames[at],
+      end - 1,
+      rows[at][end],
+    )
+    skips.insert(0, end - 1 - previous_end)
+    prove skips[1..] == later and frames[at..][1..] == frames[at + 1..]
+    end = previous_end
+  }
+
+  skips
 }
 
 // Entry i of a row is the best partial plan whose last picture is candidate i - 1, if there is one.
@@ -79,11 +173,22 @@ type Planner {
   sections: List<Int>,
   changes_outfit: List<Bool>,     // whether each candidate's outfit differs from the one before
   worths: Map<Rect, List<Int?>>,  // each candidate's score in each frame that it fits
+  run: ProofOnly<List<Entry>>,
+}
+  claim @sections.size == @run.size
+  claim every frame, fits in @worths { are_worths(@run, frame, fits) }
+
+spec fn are_worths(run: [Entry], frame: Rect, fits: [Int?]) -> Bool {
+  fits.size == run.size and every at, fit in fits { is_worth(run[at], frame, fit) }
 }
 
 fn Planner.new(candidates: [Candidate]) -> Planner {
+  claim result.run == run_of(candidates)
+
   var worths = Map<Rect, List<Int?>>()
   for frame in templates.all.flat_map(template => template.frames) {
+    invariant every known, fits in worths { are_worths(run_of(candidates), known, fits) }
+
     if not worths.has(frame) { worths[frame] = candidates.map(each => worth(each, frame)) }
   }
 
@@ -91,12 +196,20 @@ fn Planner.new(candidates: [Candidate]) -> Planner {
     at > 0 and candidates[at].picture.outfit != candidates[at - 1].picture.outfit
   })
 
-  Planner { sections: candidates.map(each => each.section), changes_outfit, worths }
+  Planner {
+    sections: candidates.map(each => each.section),
+    changes_outfit,
+    worths,
+    run: proof_only(run_of(candidates)),
+  }
 }
 
 // A picture looks better in a large frame. A trim costs it little, and a deep crop a lot. Both
 // count for more in a favorite, so it's mostly favorites that are worth running across the fold.
 fn worth(candidate: Candidate, frame: Rect) -> Int? {
+  require frame.width <= 600, frame.height <= 300
+  claim is_worth(Entry { picture: candidate.picture, hearts: candidate.hearts }, frame, result)
+
   picture = candidate.picture
   crop = try find_crop(picture, frame)
   percent_lost = 100 - 100 * crop.width * crop.height / (picture.width * picture.height)
@@ -109,13 +222,60 @@ fn Planner.empty_row(self) -> Row { List.filled(@sections.size + 1, none) }
 
 // Extends the plans in `stage` by one spread.
 fn Planner.next_stage(self, stage: Row, opening: Opening) -> Row {
+  claim adds_spread(@run, stage, result)
+  claim every position, entry in result {
+    if entry is some(step) {
+      step.via < templates.all.size
+        and reaches_last(
+          @fill(stage, templates.all[step.via], opening),
+          position,
+          step.score - taste_per_spread,
+        )
+    }
+  }
+
   var next = @empty_row()
   for index, template in templates.all {
+    invariant next.size == @run.size + 1
+    invariant every tried in templates.all[..index] {
+      covers(@run, stage, tried.frames, next, taste_per_spread)
+    }
+
+    invariant every position, entry in next {
+      if entry is some(step) {
+        step.via < templates.all.size
+          and reaches_last(
+            @fill(stage, templates.all[step.via], opening),
+            position,
+            step.score - taste_per_spread,
+          )
+      }
+    }
+
+    spec earlier = next
     bonus = spread_score(template, opening)
     rows = @fill(stage, template, opening)
     for position, step in rows[rows.size - 1] {
+      invariant next.size == earlier.size
+        and improves(earlier, next, 0)
+        and improves(rows[rows.size - 1][..position], next, taste_per_spread)
+      invariant every at, entry in next {
+        entry == earlier[at]
+          or (entry is some(added)
+            and added.via == index
+            and reaches_last(rows, at, added.score - taste_per_spread))
+      }
+
       score = (step else continue).score + bonus
       if beats(score, next[position]) { next[position] = Step { score, via: index } }
+    }
+
+    proof last_row_covers(@run, stage, template.frames, rows)
+    proof covers_with(@run, stage, template.frames, rows[rows.size - 1], 0, next, taste_per_spread)
+    prove every tried in templates.all[..index] {
+      covers(@run, stage, tried.frames, next, taste_per_spread)
+    } by {
+      covers_with(@run, stage, tried.frames, earlier, taste_per_spread, next, 0)
     }
   }
 
@@ -124,8 +284,12 @@ fn Planner.next_stage(self, stage: Row, opening: Opening) -> Row {
 
 // Returns a row for each of the template's frames.
 fn Planner.fill(self, stage: Row, template: Template, opening: Opening) -> List<Row> {
+  claim adds_frames(@run, stage, template.frames, result)
+
   var rows = List<Row>()
   for at, frame in template.frames {
+    invariant adds_frames(@run, stage, template.frames[..at], rows)
+
     rows.push(
       if at == 0 {
         @fill_frame(stage, frame, opening, per_outfit_change: 0)
@@ -146,8 +310,28 @@ fn Planner.fill_frame(
   opening: Opening,
   per_outfit_change: Int,
 ) -> Row {
+  proved require per_outfit_change_in_spread <= per_outfit_change <= 0
+  claim adds_frame(@run, before, frame, result)
+
   var row = @empty_row(), best: Step? = none
+  prove if @worths.get(frame) is some(fits) { are_worths(@run, frame, fits) }
   for at, fit in @worths[frame] {
+    invariant row.size == @run.size + 1
+      and row[0] is none
+      and every later in at..@run.size { row[later + 1] is none }
+    invariant every done in 0..at { is_traceable(@run, before, frame, done, row[done + 1]) }
+    invariant every done in 0..at { misses_none(@run, before, frame, done, row[done + 1]) }
+    invariant if best is some(leader) {
+      leader.via < at and reaches(before, leader.via, leader.score)
+    }
+
+    invariant every from, entry in before {
+      if from < at and entry is some(step) {
+        best is some(leader)
+          and leader.score >= step.score + per_outfit_change_in_spread * (at - from)
+      }
+    }
+
     if before[at] is some(step) and beats(step.score, best) {
       best = Step { score: step.score, via: at }
     }
@@ -165,6 +349,8 @@ fn beats(score: Int, rival: Step?) -> Bool { score > (rival else return true).sc
 
 // To give the book a rhythm, this prefers a busy page facing a calm one, on alternate sides.
 fn spread_score(template: Template, opening: Opening) -> Int {
+  claim -taste_per_spread <= result <= taste_per_spread
+
   on_left = template.frames.count(frame => frame.right() <= templates.page_width)
   on_right = template.frames.count(frame => frame.x >= templates.page_width)
   rhythm = if on_left == on_right and on_left > 0 {

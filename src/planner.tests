@@ -1,6 +1,6 @@
 import ./samples { sample, Shot }
 
-fn candidate(shot: Shot, hearts: Int = 0, outfit: Str = "hanbok") -> Candidate {
+fn candidate(shot: Shot, hearts: Hearts = 0, outfit: Str = "hanbok") -> Candidate {
   Candidate { picture: sample("shot", shot, outfit), hearts, section: 0 }
 }
 
@@ -89,7 +89,6 @@ fn can_all_be_placed(run: [Candidate], spread_count: Int) -> Bool {
   false
 }
 
-type Hearts = Int where 0 <= it <= 2
 type FewSpreads = Int where 0 <= it <= 3
 
 test "no other plan has more hearts, or as many and more pictures" (

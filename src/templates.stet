@@ -5,6 +5,7 @@ import ./placement { can_stand_in, find_crop, suits }
 
 // The frames are in reading order.
 pub data Template { name: Text, frames: List<Rect> }
+  where not frames.is_empty() and frames.all(each => each.right() <= 600 and each.bottom() <= 300)
 
 pub const page_width = 300
 

@@ -1,0 +1,244 @@
+// Why the best score belongs to a plan of the most merit. A score is `per_merit` times the merit,
+// give or take matters of taste, and over a whole album those add up to less than `per_merit`.
+part of planner
+
+// The most that taste can add to a score or take from it, for each candidate and for each spread.
+const taste_per_candidate = 60_000
+const taste_per_spread = 1_100_000
+
+spec fn reaches(row: [Step?], position: Int, score: Int) -> Bool {
+  0 <= position < row.size and row[position] is some(step) and step.score >= score
+}
+
+spec fn reaches_last(rows: [Row], position: Int, score: Int) -> Bool {
+  rows.size > 0 and reaches(rows[rows.size - 1], position, score)
+}
+
+spec fn score_at(row: [Step?], position: Int) -> Int? { (try (try row.get(position))).score }
+
+spec fn is_worth(entry: Entry, frame: Rect, fit: Int?) -> Bool {
+  (fit is not none) == suits(entry.picture, frame)
+    and if fit is some(score) {
+      -3_000 <= score - per_merit * merit_for(entry.hearts) <= 3_000
+    }
+}
+
+// The step that puts candidate `at` in `frame`, if there is one, continues a step in `before`.
+spec fn is_traceable(run: [Entry], before: [Step?], frame: Rect, at: Int, entry: Step?) -> Bool {
+  if entry is some(step) {
+    0 <= at < run.size
+      and suits(run[at].picture, frame)
+      and step.via <= at
+      and step.via < before.size
+      and before[step.via] is some(previous)
+      and step.score <= previous.score + per_merit * merit_for(run[at].hearts) + taste_per_candidate
+  }
+}
+
+// That step is as good as continuing any other.
+spec fn misses_none(run: [Entry], before: [Step?], frame: Rect, at: Int, entry: Step?) -> Bool {
+  every from, earlier in before {
+    if from <= at < run.size and earlier is some(previous) and suits(run[at].picture, frame) {
+      entry is some(step)
+        and step.score
+          >= previous.score
+            + per_merit * merit_for(run[at].hearts)
+            - taste_per_candidate * (at + 1 - from)
+    }
+  }
+}
+
+spec fn adds_frame(run: [Entry], before: [Step?], frame: Rect, row: [Step?]) -> Bool {
+  row.size == run.size + 1 and row[0] is none and every at in 0..run.size {
+    is_traceable(run, before, frame, at, row[at + 1])
+      and misses_none(run, before, frame, at, row[at + 1])
+  }
+}
+
+spec fn adds_frames(run: [Entry], stage: [Step?], frames: [Rect], rows: [Row]) -> Bool {
+  rows.size == frames.size and every at, row in rows {
+    adds_frame(run, if at == 0 { stage } else { rows[at - 1][..] }, frames[at], row)
+  }
+}
+
+// `next` is as good as any plan in `stage` with a spread of these frames added.
+spec fn covers(run: [Entry], stage: [Step?], frames: [Rect], next: [Step?], slack: Int) -> Bool {
+  every start, entry in stage {
+    every skips: List<Size> {
+      if entry is some(step) and fills(run, start, frames, skips) {
+        end = end_of(start, skips)
+        reaches(
+          next,
+          end,
+          step.score
+            + per_merit * merit_on(run, start, skips)
+            - taste_per_candidate * (end - start)
+            - slack,
+        )
+      }
+    }
+  }
+}
+
+spec fn adds_spread(run: [Entry], stage: [Step?], next: [Step?]) -> Bool {
+  opaque
+  every template in templates.all { covers(run, stage, template.frames, next, taste_per_spread) }
+}
+
+spec fn is_at_most(row: [Step?], score: Int) -> Bool {
+  every entry in row {
+    if entry is some(step) { step.score <= score }
+  }
+}
+
+spec fn improves(row: [Step?], better: [Step?], slack: Int) -> Bool {
+  every position, entry in row {
+    if entry is some(step) { reaches(better, position, step.score - slack) }
+  }
+}
+
+proof fn covers_with(
+  run: [Entry],
+  stage: [Step?],
+  frames: [Rect],
+  row: [Step?],
+  slack: Int,
+  better: [Step?],
+  more: Int,
+) {
+  require covers(run, stage, frames, row, slack), improves(row, better, more)
+  claim covers(run, stage, frames, better, slack + more)
+}
+
+proof fn last_row_covers(run: [Entry], stage: [Step?], frames: [Rect], rows: [Row]) {
+  require adds_frames(run, stage, frames, rows), frames.size > 0
+  claim covers(run, stage, frames, rows[rows.size - 1], 0)
+
+  prove every start, entry in stage {
+    every skips: List<Size> {
+      if entry is some(step) and fills(run, start, frames, skips) {
+        end = end_of(start, skips)
+        reaches(
+          rows[rows.size - 1],
+          end,
+          step.score
+            + per_merit * merit_on(run, start, skips)
+            - taste_per_candidate * (end - start),
+        )
+      }
+    }
+  } by {
+    last_row_reaches(run, stage, frames, rows, start, entry?.score else 0, skips)
+  }
+}
+
+proof fn last_row_reaches(
+  run: [Entry],
+  stage: [Step?],
+  frames: [Rect],
+  rows: [Row],
+  start: Int,
+  score: Int,
+  skips: [Size],
+) {
+  require adds_frames(run, stage, frames, rows), frames.size > 0
+  require reaches(stage, start, score), fills(run, start, frames, skips)
+  claim reaches(
+    rows[rows.size - 1],
+    end_of(start, skips),
+    score
+      + per_merit * merit_on(run, start, skips)
+      - taste_per_candidate * (end_of(start, skips) - start),
+  )
+  decreases frames.size
+
+  at = start + skips[0]
+  gained = score + per_merit * merit_for(run[at].hearts) - taste_per_candidate * (at + 1 - start)
+  prove adds_frame(run, stage, frames[0], rows[0])
+  prove misses_none(run, stage, frames[0], at, rows[0][at + 1])
+  prove reaches(rows[0], at + 1, gained)
+  prove end_of(at + 1, skips[1..]) == end_of(start, skips)
+  if frames.size > 1 {
+    last_row_reaches(run, rows[0], frames[1..], rows[1..], at + 1, gained, skips[1..])
+  }
+}
+
+proof fn fills_ends_inside(run: [Entry], start: Int, frames: [Rect], skips: [Size]) {
+  require fills(run, start, frames, skips), frames.size > 0
+  claim start < end_of(start, skips) <= run.size
+  decreases frames.size
+
+  if frames.size > 1 {
+    fills_ends_inside(run, start + skips[0] + 1, frames[1..], skips[1..])
+  }
+}
+
+proof fn has_a_picture_per_spread(run: [Entry], start: Int, rival: [Proposal]) {
+  require is_plan(run, start, rival), start <= run.size
+  claim rival.size <= run.size - start
+  decreases rival.size
+
+  if rival.size > 0 {
+    fills_ends_inside(run, start, rival[0].template.frames, rival[0].skips)
+    has_a_picture_per_spread(run, end_of(start, rival[0].skips), rival[1..])
+  }
+}
+
+// The stages go up a spread at a time, and no plan in them scores more than `best`.
+spec fn is_search(run: [Entry], stages: [Row], best: Int) -> Bool {
+  (every stage in stages { is_at_most(stage, best) })
+    and every at in 1..stages.size { adds_spread(run, stages[at - 1], stages[at]) }
+}
+
+proof fn best_reaches(
+  run: [Entry],
+  stages: [Row],
+  best: Int,
+  used: Int,
+  start: Int,
+  score: Int,
+  rival: [Proposal],
+) {
+  require is_search(run, stages, best),
+    0 <= used,
+    used + rival.size < stages.size,
+    start <= run.size
+  require reaches(stages[used], start, score), is_plan(run, start, rival)
+  claim best
+    >= score
+      + per_merit * merit_of(run, start, rival)
+      - taste_per_candidate * (run.size - start)
+      - taste_per_spread * rival.size
+  decreases rival.size
+
+  if rival.size > 0 {
+    (frames, skips) = (rival[0].template.frames, rival[0].skips)
+    end = end_of(start, skips)
+    gained = score
+      + per_merit * merit_on(run, start, skips)
+      - taste_per_candidate * (end - start)
+      - taste_per_spread
+    fills_ends_inside(run, start, frames, skips)
+    prove adds_spread(run, stages[used], stages[used + 1])
+    prove covers(run, stages[used], frames, stages[used + 1], taste_per_spread)
+    prove reaches(stages[used + 1], end, gained)
+    best_reaches(run, stages, best, used + 1, end, gained, rival[1..])
+  }
+}
+
+proof fn best_is_unbeaten(run: [Entry], stages: [Row], best: Int, spread_count: Int, merit: Int) {
+  require run.size <= max_candidates, 0 <= spread_count <= max_openings
+  require stages.size == min(spread_count, run.size) + 1,
+    reaches(stages[0], 0, 0),
+    is_search(run, stages, best)
+  require best
+    <= per_merit * merit + taste_per_candidate * run.size + taste_per_spread * spread_count
+  claim is_unbeaten(run, spread_count, merit)
+
+  prove every rival: List<Proposal> {
+    if rival.size <= spread_count and is_plan(run, 0, rival) { merit_of(run, 0, rival) <= merit }
+  } by {
+    has_a_picture_per_spread(run, 0, rival)
+    best_reaches(run, stages, best, 0, 0, 0, rival)
+  }
+}
