@@ -1,7 +1,14 @@
 // The album, and the edits that people make to it. An edit that's refused changes nothing.
+part proofs/album
+
 import server/store
+import ./fullness {
+  locked_count, waiting, flowing_merit, holds_the_most, other_cards_are_ignored,
+  same_locks_leave_the_same,
+}
 import ./ordering { follows_order }
 import ./people { Partner, Person }
+import ./plans { is_unbeaten }
 import ./promises {
   forges_no_approval, keeps_approved_spreads, keeps_opinions, keeps_other_edits, loses_no_approval,
   reuses_no_version,
@@ -48,7 +55,10 @@ pub Album is store.Row
 
 // What holds of the spreads that aren't locked. It's too slow to test as the album is read from
 // disk, so state.stet has it proved of a new album, and of every change.
-pub spec fn Album.is_laid_out(self) -> Bool { follows_order(@spreads, @selection.order) }
+pub spec fn Album.is_laid_out(self) -> Bool {
+  opaque
+  follows_order(@spreads, @selection.order) and holds_the_most(@spreads, @selection, @spread_limit)
+}
 
 pub fn Album.new() -> Album { Album {} }
 
@@ -120,6 +130,8 @@ fn Album.select(edit self, change: Edit) {
   // Adding or removing a picture can't affect the spreads, since it isn't among the chosen.
   if change is not (:add(_) | :remove(_)) {
     @spreads = reflow(selection, @spreads, @spread_limit, @revision + 1)
+  } else {
+    proof other_cards_are_ignored(@spreads, @selection, selection)
   }
 
   @selection = selection
@@ -137,28 +149,31 @@ fn Album.set_limit(edit self, limit: SpreadLimit) {
 fn Album.approve(edit self, partner: Partner, number: Int, version: Int) {
   claim if (old self).is_laid_out() { @is_laid_out() }
 
-  edit spread = @spreads[@index_of(number)]
-  if spread.version != version { fail Refusal.stale }
-  if spread.layout.placements.is_empty() { fail Refusal.blank }
-  was_locked = spread.is_locked()
-  spread.set_approval(partner, true)
+  at = @index_of(number)
+  if @spreads[at].version != version { fail Refusal.stale }
+  if @spreads[at].layout.placements.is_empty() { fail Refusal.blank }
+  was_locked = @spreads[at].is_locked()
+  @set_approval(at, partner, true)
+  if @spreads[at].is_locked() and not was_locked { @use_new_room() }
+}
 
-  // Pictures may cross a spread once it's locked, which can make room for one that was left out.
-  // If it doesn't, the other spreads stay as they are, since the couple may be about to approve
-  // them.
-  if spread.is_locked() and not was_locked {
-    prove every name: Text {
-      appearances(@spreads, name) == appearances(old @spreads, name)
-    }
+// Pictures may cross a spread once it's locked, which can make room for one that was left out. If
+// it doesn't, the other spreads stay as they are, since the couple may be about to approve them.
+fn Album.use_new_room(edit self) {
+  claim is_reflow_of(old self, self)
+    and identical(@selection, old @selection)
+    and @spread_limit == old @spread_limit
+  claim if follows_order(old @spreads, @selection.order) { @is_laid_out() }
 
-    prove every name: Text {
-      locked_appearances(@spreads, name) <= appearances(@spreads, name)
-    }
-
-    prove every name: Text { appearances(old @spreads, name) <= 1 }
-    reflowed = reflow(@selection, @spreads, @spread_limit, @revision + 1)
-    if merit_held(reflowed, @selection) > merit_held(@spreads, @selection) { @spreads = reflowed }
-  }
+  proof locked_pictures_appear_once(self)
+  reflowed = reflow(@selection, @spreads, @spread_limit, @revision + 1)
+  proof same_locks_leave_the_same(@spreads, reflowed, @selection)
+  prove is_unbeaten(
+    waiting(@spreads, @selection),
+    @spread_limit - locked_count(@spreads),
+    flowing_merit(reflowed, @selection),
+  )
+  if merit_held(reflowed, @selection) > merit_held(@spreads, @selection) { @spreads = reflowed }
 }
 
 fn Album.withdraw(edit self, partner: Partner, number: Int) {
@@ -167,9 +182,40 @@ fn Album.withdraw(edit self, partner: Partner, number: Int) {
   at = @index_of(number)
   if not @spreads[at].is_approved_by(partner) { fail Refusal.unapproved }
   was_locked = @spreads[at].is_locked()
-  @spreads[at].set_approval(partner, false)
+  @set_approval(at, partner, false)
   if was_locked {
+    proof locked_pictures_appear_once(self)
     @spreads = reflow(@selection, @spreads, @spread_limit, @revision + 1)
+  }
+}
+
+fn Album.set_approval(edit self, at: Size, partner: Partner, approves: Bool) {
+  require at < @spreads.size
+  spec was = (old @spreads)[at]
+  claim @spreads.size == (old @spreads).size
+    and every other, spread in @spreads { other == at or spread == (old @spreads)[other] }
+  claim @spreads[at].layout == was.layout and @spreads[at].version == was.version
+  claim every each: Partner {
+    @spreads[at].is_approved_by(each)
+      == if each == partner { approves } else { was.is_approved_by(each) }
+  }
+
+  claim identical(@selection, old @selection)
+    and @spread_limit == old @spread_limit
+    and @revision == old @revision
+  claim if (old self).is_laid_out() and @spreads[at].is_locked() == was.is_locked() {
+    @is_laid_out()
+  }
+
+  claim if (old self).is_laid_out() and approves { follows_order(@spreads, @selection.order) }
+
+  @spreads[at].set_approval(partner, approves)
+  prove if @spreads[at].is_locked() == was.is_locked() {
+    holds_the_most(@spreads, @selection, @spread_limit)
+      == holds_the_most(old @spreads, @selection, @spread_limit)
+  } by {
+    same_locks_leave_the_same(old @spreads, @spreads, @selection)
+    prove flowing_merit(@spreads, @selection) == flowing_merit(old @spreads, @selection)
   }
 }
 

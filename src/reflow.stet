@@ -1,8 +1,13 @@
 // Lays the chosen pictures out again, around the spreads that both partners have approved. Those
 // are locked: they keep their pages, and the other pictures flow through the pages that are left.
+import ./fullness {
+  entry_for, favors, flowing_merit, holds_the_most, locked_count, merit_among,
+  same_locks_leave_the_same, waiting,
+}
 import ./ordering { candidates_follow, follows_order, is_ordered, layouts_follow, precedes, rank }
 import ./placement { place, Placement }
-import ./planner { Candidate, Opening, Proposal }
+import ./planner { Candidate, Opening, Proposal, run_of }
+import ./plans { end_of, fills, is_plan, merit_of, merit_on }
 import ./selection { Selection }
 import ./spread {
   appearances, Layout, locked_appearances, locked_extent, locked_pictures, Spread, times_among,
@@ -49,6 +54,14 @@ spec fn times_laid_out(layouts: [Layout], name: Text) -> Int {
   layouts.sum(layout => times_among(layout.placements, name))
 }
 
+spec fn has_hearts_of(candidates: [Candidate], selection: Selection) -> Bool {
+  every each in candidates { each.hearts == favors(each.picture.name, selection) }
+}
+
+spec fn merit_laid_out(layouts: [Layout], selection: Selection) -> Int {
+  layouts.sum(layout => merit_among(layout.placements, selection))
+}
+
 // Returns the spreads that replace `before`. Those that change get `revision` as their version.
 pub fn reflow(selection: Selection, before: [Spread], limit: Int, revision: Int) -> List<Spread> {
   proved require every name: Text { locked_appearances(before, name) <= 1 }
@@ -62,15 +75,19 @@ pub fn reflow(selection: Selection, before: [Spread], limit: Int, revision: Int)
   claim every name: Text { appearances(result, name) <= 1 }
   claim every spread in result { is_offered(spread.layout, selection) }
   claim keeps_locked(before, result) and renews(before, result, revision)
-  claim follows_order(result, selection.order)
+  claim follows_order(result, selection.order) and holds_the_most(result, selection, limit)
 
   candidates = find_candidates(selection, before)
   layouts = lay_out(candidates, planner.plan(candidates, find_openings(before, limit)))
-  weave(before, layouts, limit, revision)
+  spreads = weave(before, layouts, limit, revision)
+  proof same_locks_leave_the_same(before, spreads, selection)
+  spreads
 }
 
 // What the pictures on the spreads that aren't locked count for.
 pub fn merit_held(spreads: [Spread], selection: Selection) -> Int {
+  claim result == flowing_merit(spreads, selection)
+
   var total = 0
   for spread in spreads {
     if spread.is_locked() { continue }
@@ -85,6 +102,7 @@ pub fn merit_held(spreads: [Spread], selection: Selection) -> Int {
 fn find_candidates(selection: Selection, before: [Spread]) -> List<Candidate> {
   claim every candidate in result { selection.offers(candidate.picture) }
   claim candidates_follow(result, selection.order)
+  claim run_of(result) == waiting(before, selection) and has_hearts_of(result, selection)
   claim every name: Text {
     times_offered(result, name) <= if locked_appearances(before, name) > 0 { 0 } else { 1 }
   }
@@ -93,6 +111,9 @@ fn find_candidates(selection: Selection, before: [Spread]) -> List<Candidate> {
   var candidates = List<Candidate>(), locks_passed = Set<Size>()
   for position, name in selection.order {
     invariant candidates_follow(candidates, selection.order)
+      and has_hearts_of(candidates, selection)
+    invariant run_of(candidates)
+      == selection.order[..position].flat_map(each => entry_for(each, before, selection))
     invariant every candidate in candidates { rank(candidate.picture, selection.order) < position }
     invariant every other: Text {
       times_offered(candidates, other)
@@ -117,9 +138,17 @@ fn find_candidates(selection: Selection, before: [Spread]) -> List<Candidate> {
 }
 
 fn find_openings(before: [Spread], limit: Int) -> List<Opening> {
+  proved require limit >= 0 and every at, spread in before {
+    if spread.is_locked() { at < limit }
+  }
+
+  claim result.size == limit - locked_count(before)
+
   extent = locked_extent(before)
   var openings = List<Opening>(), section = 0
   for at in 0..limit {
+    invariant openings.size == at - locked_count(before[..min(at, before.size)])
+
     if at < before.size and before[at].is_locked() {
       section += 1
     } else {
@@ -127,11 +156,22 @@ fn find_openings(before: [Spread], limit: Int) -> List<Opening> {
     }
   }
 
+  prove locked_count(before[min(limit, before.size)..]) == 0
   openings
 }
 
 // This only moves forward through the candidates, so no plan can make it use one twice.
 fn lay_out(candidates: [Candidate], proposals: [Proposal]) -> List<Layout> {
+  spec run = run_of(candidates)
+  proved require is_plan(run, 0, proposals)
+
+  claim result.size == proposals.size
+  claim every selection: Selection {
+    if has_hearts_of(candidates, selection) {
+      merit_laid_out(result, selection) == merit_of(run, 0, proposals)
+    }
+  }
+
   claim every name: Text {
     times_laid_out(result, name) <= times_offered(candidates, name)
   }
@@ -142,15 +182,35 @@ fn lay_out(candidates: [Candidate], proposals: [Proposal]) -> List<Layout> {
   }
 
   var layouts = List<Layout>(), next = 0
-  for proposal in proposals {
+  for done, proposal in proposals {
+    invariant layouts.size == done and is_plan(run, next, proposals[done..])
+    invariant every selection: Selection {
+      if has_hearts_of(candidates, selection) {
+        merit_laid_out(layouts, selection) + merit_of(run, next, proposals[done..])
+          == merit_of(run, 0, proposals)
+      }
+    }
+
     invariant 0 <= next <= candidates.size
     invariant every layout in layouts { comes_from(layout.placements, candidates[..next]) }
     invariant every order: List<Text> {
       if candidates_follow(candidates, order) { layouts_follow(layouts, order) }
     }
 
+    spec start = next
+    prove proposals[done..][1..] == proposals[done + 1..]
     var placements = List<Placement>()
     for at, frame in proposal.template.frames {
+      invariant at <= proposal.skips.size
+        and fills(run, next, proposal.template.frames[at..], proposal.skips[at..])
+      invariant end_of(next, proposal.skips[at..]) == end_of(start, proposal.skips)
+      invariant every selection: Selection {
+        if has_hearts_of(candidates, selection) {
+          merit_among(placements, selection) + merit_on(run, next, proposal.skips[at..])
+            == merit_on(run, start, proposal.skips)
+        }
+      }
+
       invariant 0 <= next <= candidates.size and comes_from(placements, candidates[..next])
       invariant every layout in layouts { comes_from(layout.placements, candidates[..next]) }
       invariant every order: List<Text> {
@@ -165,6 +225,7 @@ fn lay_out(candidates: [Candidate], proposals: [Proposal]) -> List<Layout> {
           <= times_offered(candidates[..next], name)
       }
 
+      proof taking_one_more(candidates, next, next + proposal.skips[at])
       next += proposal.skips[at]
       placement = place(candidates[next].picture, frame) else panic("the planner found a crop")
       placements.push(placement)
@@ -175,6 +236,15 @@ fn lay_out(candidates: [Candidate], proposals: [Proposal]) -> List<Layout> {
   }
 
   layouts
+}
+
+proof fn taking_one_more(candidates: [Candidate], next: Int, taken: Int) {
+  require 0 <= next <= taken < candidates.size
+  claim every name: Text {
+    times_offered(candidates[..taken + 1], name)
+      >= times_offered(candidates[..next], name)
+        + if candidates[taken].picture.name == name { 1 } else { 0 }
+  }
 }
 
 // Puts the layouts on the pages that aren't locked. If they run out before the last locked spread,
@@ -191,6 +261,12 @@ fn weave(before: [Spread], layouts: [Layout], limit: Int, revision: Int) -> List
     appearances(result, name) <= locked_appearances(before, name) + times_laid_out(layouts, name)
   }
 
+  claim every selection: Selection {
+    if layouts.size <= limit - locked_count(before) {
+      flowing_merit(result, selection) == merit_laid_out(layouts, selection)
+    }
+  }
+
   claim every spread in result { has_source(spread, before, layouts) }
   claim every order: List<Text> {
     if layouts_follow(layouts, order) { follows_order(result, order) }
@@ -200,6 +276,11 @@ fn weave(before: [Spread], layouts: [Layout], limit: Int, revision: Int) -> List
   var spreads = List<Spread>(), used = 0
   for at in 0..limit {
     invariant spreads.size == at and 0 <= used <= layouts.size
+    invariant used == layouts.size or used == at - locked_count(before[..min(at, before.size)])
+    invariant every selection: Selection {
+      flowing_merit(spreads, selection) == merit_laid_out(layouts[..used], selection)
+    }
+
     invariant keeps_locked(before[..min(at, before.size)], spreads)
       and renews(before, spreads, revision)
     invariant every spread in spreads { has_source(spread, before, layouts[..used]) }
@@ -225,6 +306,7 @@ fn weave(before: [Spread], layouts: [Layout], limit: Int, revision: Int) -> List
     }
   }
 
+  prove locked_count(before[min(limit, before.size)..]) == 0
   spreads
 }
 
