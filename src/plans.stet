@@ -57,3 +57,39 @@ pub spec fn merit_on(run: [Entry], start: Int, skips: [Size]) -> Int {
   at = start + skips[0]
   merit_for(run.get(at)?.hearts else 0) + merit_on(run, at + 1, skips[1..])
 }
+
+// A check on the definitions above: given a spread for each picture, an unbeaten plan has all the
+// merit of those that suit a frame, so it has left none of them out.
+pub proof fn enough_spreads_hold_everything(run: [Entry], spread_count: Int, merit: Int) {
+  require is_unbeaten(run, spread_count, merit), run.size <= spread_count, run.size <= 2_000
+  claim merit >= run.sum(entry => merit_if_suited(entry))
+
+  rival = one_to_a_spread(run, 0, 0)
+  prove is_plan(run, 0, rival) and rival.size <= spread_count
+}
+
+spec fn merit_if_suited(entry: Entry) -> Int {
+  if templates.suits_some_frame(entry.picture) { merit_for(entry.hearts) } else { 0 }
+}
+
+// Gives each picture from `at` on a spread to itself, if it suits one.
+spec fn one_to_a_spread(run: [Entry], start: Int, at: Int) -> [Proposal] {
+  require 0 <= start <= at <= run.size <= 2_000
+  decreases run.size - at
+  claim result.size <= run.size - at and is_plan(run, start, result)
+  claim merit_of(run, start, result) == run[at..].sum(entry => merit_if_suited(entry))
+
+  if at == run.size { return [] }
+  prove run[at..].sum(entry => merit_if_suited(entry))
+    == merit_if_suited(run[at]) + run[at + 1..].sum(entry => merit_if_suited(entry))
+  proof templates.a_frame_has_a_stand_in(templates.all, run[at].picture)
+  found = templates.all.find_where(each => each.frames is [alone] and suits(run[at].picture, alone))
+    else return one_to_a_spread(run, start, at + 1)
+  first = Proposal { template: templates.all[found], skips: [at - start] }
+  rest = one_to_a_spread(run, at + 1, at + 1)
+  prove templates.suits_some_frame(run[at].picture)
+  prove ([first] + rest)[1..] == rest and end_of(start, first.skips) == at + 1
+  prove fills(run, start, first.template.frames, first.skips)
+  prove merit_on(run, start, first.skips) == merit_for(run[at].hearts)
+  [first] + rest
+}

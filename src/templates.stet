@@ -85,7 +85,7 @@ pub fn has_frame_for(picture: Picture) -> Bool {
   all.any(template => template.frames is [alone] and find_crop(picture, alone) is not none)
 }
 
-proof fn a_frame_has_a_stand_in(catalog: Catalog, picture: Picture) {
+pub proof fn a_frame_has_a_stand_in(catalog: Catalog, picture: Picture) {
   claim every template in catalog {
     every one in template.frames {
       if suits(picture, one) {
