@@ -3,6 +3,7 @@ import tasks
 import server/scenarios {
   checkpoint, power_loss, send_sigterm, set_disk_fault, start, wait, write_bytes,
 }
+import ./client { Client }
 
 with scenarios
 
@@ -189,6 +190,66 @@ test "when everyone adds the same name at once, one of them succeeds" {
     })
 
     expect replies.sorted() == ["ERR exists", "ERR exists", "OK 1"]
+  })
+}
+
+// What a client knows after reading these lines, which may have replies among them.
+fn client_after(received: Str) -> Client {
+  var client = Client {}
+  for update in received.split_text("END\n") {
+    if update.cut_text("UPDATE ").1 is some(rest) { client.read("UPDATE {rest}") }
+  }
+
+  client
+}
+
+test "when everyone edits at once, they all end up with the album that's saved" {
+  with_table(() => {
+    choose_portraits("abcdef")
+    opening = greeting("watcher")
+    scripts: List<(Text, List<Text>)> = [
+      ("partner1", ["APPROVE 1 10", "VETO e", "WITHDRAW 1"]),
+      ("partner2", ["APPROVE 1 10", "FAVOR e", "PAGES 2"]),
+      ("photographer", ["MOVE c BEFORE a", "ADD g 30x20 suit", "CHOOSE g"]),
+    ]
+    expect opening.contains("SPREAD 1 10 ")
+    streams = simulate(only: [], () => tasks.map(scripts, ((person, lines)) => {
+      lines.map(line => send(person, line)).join("")
+    }))
+
+    rests = everyone.map(person => receive(person)) + [receive("watcher")]
+    power_loss()
+    start([])
+    album = greeting("after")
+    saved = client_after(album)
+    saved.check_rules()
+    for at, rest in rests {
+      expect client_after("{opening}{streams.get(at) else ""}{rest}") == saved
+    }
+
+    // Each confirmed edit has a revision of its own, and the last of those is the saved one.
+    confirmed = streams.join("").lines().filter_map(line => (try line.strip_prefix("OK ")).to_int())
+    expect confirmed.sorted() == List.filled_by(confirmed.size, at => 13 + at)
+    expect album.starts_with("UPDATE {12 + confirmed.size}\n")
+    expect saved.pictures["e"].contains(" veto favor ") and saved.order.has("g")
+  })
+}
+
+test "nobody can give or withdraw another's approval, and approvals outlast a restart" {
+  with_table(() => {
+    choose_portraits("a")
+    expect outcome("partner1", "APPROVE 1 2") == "OK 3"
+    expect outcome("partner2", "WITHDRAW 1") == "ERR unapproved"
+    for line in ["APPROVE 1 2", "WITHDRAW 1", "VETO a"] {
+      expect outcome("photographer", line) == "ERR partners"
+    }
+
+    expect outcome("partner2", "APPROVE 1 2") == "OK 4"
+    power_loss()
+    start([])
+    expect send("back", "HELLO {token_of("partner2")}").contains(" partner1 partner2\nFRAME a ")
+    expect outcome("back", "DROP a") == "ERR locked"
+    expect send("back", "WITHDRAW 1").contains("SPREAD 1 2 blank+portrait partner1\nFRAME a ")
   })
 }
 
