@@ -129,6 +129,7 @@ fn Album.select(edit self, change: Edit) {
 
   // Adding or removing a picture can't affect the spreads, since it isn't among the chosen.
   if change is not (:add(_) | :remove(_)) {
+    proof locked_pictures_appear_once(self)
     @spreads = reflow(selection, @spreads, @spread_limit, @revision + 1)
   } else {
     proof other_cards_are_ignored(@spreads, @selection, selection)
@@ -142,6 +143,7 @@ fn Album.set_limit(edit self, limit: SpreadLimit) {
   claim is_reflow_of(old self, self) and identical(@selection, old @selection)
 
   if limit < locked_extent(@spreads) { fail Refusal.locked }
+  proof locked_pictures_appear_once(self)
   @spreads = reflow(@selection, @spreads, limit, @revision + 1)
   @spread_limit = limit
 }
