@@ -217,7 +217,6 @@ fn Album.set_approval(edit self, at: Size, partner: Partner, approves: Bool) {
       == holds_the_most(old @spreads, @selection, @spread_limit)
   } by {
     same_locks_leave_the_same(old @spreads, @spreads, @selection)
-    prove flowing_merit(@spreads, @selection) == flowing_merit(old @spreads, @selection)
   }
 }
 

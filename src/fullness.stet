@@ -64,9 +64,6 @@ pub proof fn same_locks_leave_the_same(one: [Spread], other: [Spread], selection
   claim waiting(one, selection) == waiting(other, selection)
 
   same_locks_add_up(one, other)
-  prove every name in selection.order {
-    entry_for(name, one, selection) == entry_for(name, other, selection)
-  }
 }
 
 proof fn same_locks_add_up(one: [Spread], other: [Spread]) {

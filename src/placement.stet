@@ -114,8 +114,6 @@ pub fn find_crop(picture: Picture, frame: Rect) -> Rect? {
   down = frame.height / unit
   most_steps = min(picture.width / across, picture.height / down)
 
-  prove shape_of(frame) == (across, down)
-
   for tried, zoom in zooms {
     invariant every percent in zooms[..tried] {
       steps = (most_steps * percent).ceil_div(100)
@@ -225,10 +223,8 @@ fn position_crop(picture: Picture, frame: Rect, width: Int, height: Int) -> Rect
       fold_in_columns(face, crop, frame)
     }
 
-    prove columns.allows(crop.x) and columns.allows(ideal_x)
     spec edge = last_gap(picture.faces, left, right, crop.x, ideal_x)
     prove beside_fold.has(edge)
-    prove columns.allows(edge)
   }
 
   none

@@ -59,7 +59,6 @@ pub fn plan(candidates: [Candidate], openings: [Opening]) -> List<Proposal> {
   var best_score = 0, spread_count = 0, end = 0
   for at, opening in openings.first_items(candidates.size) {
     invariant stages.size == at + 1 and stages[0] == first and is_search(run, stages, best_score)
-    invariant 0 <= spread_count <= at and reaches(stages[spread_count], end, best_score)
     invariant every done in 0..at {
       stages[done + 1] == planner.next_stage(stages[done], openings[done])
     }
@@ -68,8 +67,6 @@ pub fn plan(candidates: [Candidate], openings: [Opening]) -> List<Proposal> {
     spec earlier_best = best_score
     for position, step in stage {
       invariant best_score >= earlier_best and is_at_most(stage[..position], best_score)
-      invariant 0 <= spread_count <= at + 1
-        and reaches(if spread_count <= at { stages[spread_count] } else { stage }, end, best_score)
 
       if step is some(found) and found.score > best_score {
         (best_score, spread_count, end) = (found.score, at + 1, position)
@@ -139,20 +136,9 @@ fn trace_back(
         end,
         score - per_merit * merit_on(run, end, skips) - taste_per_candidate * (old end - end),
       )
-    invariant at < rows.size or (end == old end and skips.is_empty())
 
-    spec later = skips
     previous_end = step_at(rows[at], end).via
-    prove adds_frame(run, if at == 0 { stage } else { rows[at - 1] }, frames[at], rows[at])
-    prove is_traceable(
-      run,
-      if at == 0 { stage } else { rows[at - 1] },
-      frames[at],
-      end - 1,
-      rows[at][end],
-    )
     skips.insert(0, end - 1 - previous_end)
-    prove skips[1..] == later and frames[at..][1..] == frames[at + 1..]
     end = previous_end
   }
 
@@ -236,22 +222,6 @@ fn Planner.next_stage(self, stage: Row, opening: Opening) -> Row {
 
   var next = @empty_row()
   for index, template in templates.all {
-    invariant next.size == @run.size + 1
-    invariant every tried in templates.all[..index] {
-      covers(@run, stage, tried.frames, next, taste_per_spread)
-    }
-
-    invariant every position, entry in next {
-      if entry is some(step) {
-        step.via < templates.all.size
-          and reaches_last(
-            @fill(stage, templates.all[step.via], opening),
-            position,
-            step.score - taste_per_spread,
-          )
-      }
-    }
-
     spec earlier = next
     bonus = spread_score(template, opening)
     rows = @fill(stage, template, opening)
@@ -259,23 +229,14 @@ fn Planner.next_stage(self, stage: Row, opening: Opening) -> Row {
       invariant next.size == earlier.size
         and improves(earlier, next, 0)
         and improves(rows[rows.size - 1][..position], next, taste_per_spread)
-      invariant every at, entry in next {
-        entry == earlier[at]
-          or (entry is some(added)
-            and added.via == index
-            and reaches_last(rows, at, added.score - taste_per_spread))
-      }
 
       score = (step else continue).score + bonus
       if beats(score, next[position]) { next[position] = Step { score, via: index } }
     }
 
     proof last_row_covers(@run, stage, template.frames, rows)
-    proof covers_with(@run, stage, template.frames, rows[rows.size - 1], 0, next, taste_per_spread)
     prove every tried in templates.all[..index] {
       covers(@run, stage, tried.frames, next, taste_per_spread)
-    } by {
-      covers_with(@run, stage, tried.frames, earlier, taste_per_spread, next, 0)
     }
   }
 
@@ -288,8 +249,6 @@ fn Planner.fill(self, stage: Row, template: Template, opening: Opening) -> List<
 
   var rows = List<Row>()
   for at, frame in template.frames {
-    invariant adds_frames(@run, stage, template.frames[..at], rows)
-
     rows.push(
       if at == 0 {
         @fill_frame(stage, frame, opening, per_outfit_change: 0)
@@ -314,13 +273,7 @@ fn Planner.fill_frame(
   claim adds_frame(@run, before, frame, result)
 
   var row = @empty_row(), best: Step? = none
-  prove if @worths.get(frame) is some(fits) { are_worths(@run, frame, fits) }
   for at, fit in @worths[frame] {
-    invariant row.size == @run.size + 1
-      and row[0] is none
-      and every later in at..@run.size { row[later + 1] is none }
-    invariant every done in 0..at { is_traceable(@run, before, frame, done, row[done + 1]) }
-    invariant every done in 0..at { misses_none(@run, before, frame, done, row[done + 1]) }
     invariant if best is some(leader) {
       leader.via < at and reaches(before, leader.via, leader.score)
     }

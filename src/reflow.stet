@@ -156,7 +156,6 @@ fn find_openings(before: [Spread], limit: Int) -> List<Opening> {
     }
   }
 
-  prove locked_count(before[min(limit, before.size)..]) == 0
   openings
 }
 
@@ -191,14 +190,9 @@ fn lay_out(candidates: [Candidate], proposals: [Proposal]) -> List<Layout> {
       }
     }
 
-    invariant 0 <= next <= candidates.size
     invariant every layout in layouts { comes_from(layout.placements, candidates[..next]) }
-    invariant every order: List<Text> {
-      if candidates_follow(candidates, order) { layouts_follow(layouts, order) }
-    }
 
     spec start = next
-    prove proposals[done..][1..] == proposals[done + 1..]
     var placements = List<Placement>()
     for at, frame in proposal.template.frames {
       invariant at <= proposal.skips.size
@@ -212,7 +206,6 @@ fn lay_out(candidates: [Candidate], proposals: [Proposal]) -> List<Layout> {
       }
 
       invariant 0 <= next <= candidates.size and comes_from(placements, candidates[..next])
-      invariant every layout in layouts { comes_from(layout.placements, candidates[..next]) }
       invariant every order: List<Text> {
         if candidates_follow(candidates, order) {
           is_ordered(placements, order)

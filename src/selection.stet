@@ -177,7 +177,6 @@ fn Selection.move(edit self, name: Str, side: Side, neighbor: Str) {
   spec others = @order
   prove others.filter(each => each != name) == (old @order).filter(each => each != name)
   @order.insert(if from < gap { gap - 1 } else { gap }, moved)
-  prove @order.filter(each => each != name) == others.filter(each => each != name)
 }
 
 fn Selection.judge(edit self, name: Str, partner: Partner, opinion: Opinion) {

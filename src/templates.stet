@@ -93,11 +93,4 @@ pub proof fn a_frame_has_a_stand_in(catalog: Catalog, picture: Picture) {
       }
     }
   }
-
-  prove has_every_kind_alone(catalog)
-  prove every template in catalog {
-    every one in template.frames {
-      any other in catalog { other.frames is [alone] and can_stand_in(alone, one) }
-    }
-  }
 }

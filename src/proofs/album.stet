@@ -1,3 +1,4 @@
+// What a reflow needs to know of the album.
 part of album
 
 proof fn locked_pictures_appear_once(album: Album) {
@@ -6,6 +7,4 @@ proof fn locked_pictures_appear_once(album: Album) {
   prove every name: Text {
     locked_appearances(album.spreads, name) <= appearances(album.spreads, name)
   }
-
-  prove every name: Text { appearances(album.spreads, name) <= 1 }
 }

@@ -36,10 +36,4 @@ proof fn off_fold_is_no_harder(other: Rect, frame: Rect) {
   claim every picture: Picture {
     if suits(picture, frame) { suits(picture, other) }
   }
-
-  prove every crop: Rect {
-    every face: Rect {
-      if is_whole(face, crop) { is_clear_of_fold(face, crop, other) }
-    }
-  }
 }

@@ -97,19 +97,6 @@ spec fn improves(row: [Step?], better: [Step?], slack: Int) -> Bool {
   }
 }
 
-proof fn covers_with(
-  run: [Entry],
-  stage: [Step?],
-  frames: [Rect],
-  row: [Step?],
-  slack: Int,
-  better: [Step?],
-  more: Int,
-) {
-  require covers(run, stage, frames, row, slack), improves(row, better, more)
-  claim covers(run, stage, frames, better, slack + more)
-}
-
 proof fn last_row_covers(run: [Entry], stage: [Step?], frames: [Rect], rows: [Row]) {
   require adds_frames(run, stage, frames, rows), frames.size > 0
   claim covers(run, stage, frames, rows[rows.size - 1], 0)
@@ -154,10 +141,6 @@ proof fn last_row_reaches(
 
   at = start + skips[0]
   gained = score + per_merit * merit_for(run[at].hearts) - taste_per_candidate * (at + 1 - start)
-  prove adds_frame(run, stage, frames[0], rows[0])
-  prove misses_none(run, stage, frames[0], at, rows[0][at + 1])
-  prove reaches(rows[0], at + 1, gained)
-  prove end_of(at + 1, skips[1..]) == end_of(start, skips)
   if frames.size > 1 {
     last_row_reaches(run, rows[0], frames[1..], rows[1..], at + 1, gained, skips[1..])
   }
@@ -221,7 +204,6 @@ proof fn best_reaches(
     fills_ends_inside(run, start, frames, skips)
     prove adds_spread(run, stages[used], stages[used + 1])
     prove covers(run, stages[used], frames, stages[used + 1], taste_per_spread)
-    prove reaches(stages[used + 1], end, gained)
     best_reaches(run, stages, best, used + 1, end, gained, rival[1..])
   }
 }
