@@ -3,8 +3,8 @@ part proofs/album
 
 import server/store
 import ./fullness {
-  locked_count, waiting, flowing_merit, holds_the_most, other_cards_are_ignored,
-  same_locks_leave_the_same,
+  flowing_merit, holds_the_most, locked_count, other_cards_are_ignored, same_locks_leave_the_same,
+  waiting,
 }
 import ./ordering { follows_order }
 import ./people { Partner, Person }
@@ -15,7 +15,7 @@ import ./promises {
 }
 import ./reflow { is_offered, keeps_locked, merit_held, reflow, renews }
 import ./refusal { Refusal }
-import ./selection { Edit, follows_edit, Selection }
+import ./selection { Edit, follows_edit, Opinion, Selection }
 import ./spread { appearances, locked_appearances, locked_extent, locked_pictures, Spread }
 
 const max_spreads = 100
@@ -98,6 +98,13 @@ pub fn Album.apply(edit self, command: Command) {
       }
   }
 
+  // Only an approved spread can stand in the way of a veto or a page limit.
+  claim if command is :select(:judge(name, _, opinion)) {
+    succeeds == can_judge(old self, name, opinion)
+  }
+
+  claim if command is :limit(limit) { succeeds == spares_locked(old @spreads, limit) }
+
   match command {
     :select(change) => @select(change)
     :limit(limit) => @set_limit(limit)
@@ -106,6 +113,17 @@ pub fn Album.apply(edit self, command: Command) {
   }
 
   @revision += 1
+}
+
+spec fn can_judge(album: Album, name: Text, opinion: Opinion) -> Bool {
+  album.selection.cards.has(name)
+    and (opinion is not :veto or locked_appearances(album.spreads, name) == 0)
+}
+
+spec fn spares_locked(spreads: [Spread], limit: Int) -> Bool {
+  every at, spread in spreads {
+    if spread.is_locked() { at < limit }
+  }
 }
 
 // Nothing has changed in the spreads but what a reflow may change.
@@ -118,11 +136,13 @@ spec fn is_reflow_of(before: Album, after: Album) -> Bool {
 fn Album.select(edit self, change: Edit) {
   claim if fails { identical(self, old self) }
   claim if succeeds { follows_edit(old @selection, change, @selection) }
+  claim if change is :judge(name, _, opinion) { succeeds == can_judge(old self, name, opinion) }
   claim is_reflow_of(old self, self) and @spread_limit == old @spread_limit
   claim if (old self).is_laid_out() { @is_laid_out() }
 
   var selection = @selection
   selection.apply(change)
+  prove every name: Text { locked_appearances(@spreads, name) >= 0 }
   if change.disturbed_picture() is some(name) and locked_pictures(@spreads).has(name) {
     fail Refusal.locked
   }
@@ -140,6 +160,7 @@ fn Album.select(edit self, change: Edit) {
 
 fn Album.set_limit(edit self, limit: SpreadLimit) {
   claim if fails { identical(self, old self) } else { @spread_limit == limit and @is_laid_out() }
+  claim succeeds == spares_locked(old @spreads, limit)
   claim is_reflow_of(old self, self) and identical(@selection, old @selection)
 
   if limit < locked_extent(@spreads) { fail Refusal.locked }

@@ -75,6 +75,11 @@ pub fn missing_favorites(album: Album) -> List<Omission> {
   placed = placed_names(album)
   var omissions = List<Omission>()
   for name, card in album.selection.cards {
+    invariant every each in omissions {
+      album.selection.cards.get(each.name) is some(listed)
+        and (listed.partner1 is :favor or listed.partner2 is :favor)
+    }
+
     if card.hearts() > 0 and not placed.has(name) {
       reason = if album.selection.order.has(name) { why_unplaced(card) } else { Reason.unchosen }
       omissions.push(Omission { name, reason })

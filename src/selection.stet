@@ -123,6 +123,7 @@ pub fn Selection.apply(edit self, change: Edit) {
   }
 
   claim if succeeds { follows_edit(old self, change, self) }
+  claim if change is :judge(name, _, _) { succeeds == (old @cards).has(name) }
 
   match change {
     :add(picture) => @add(picture)
