@@ -2,7 +2,7 @@
 // code with the commands.
 import ./album { Album, Command }
 import ./people { Partner }
-import ./selection { follows_edit, Selection }
+import ./selection { follows_edit, Opinion, Selection }
 import ./spread { Spread }
 
 // A spread that both partners approved stays on its pages, with the same pictures, crops and
@@ -55,11 +55,24 @@ pub fn keeps_opinions(
   after: Selection,
   command: Command,
 ) -> Bool {
-  (before.cards.keys() + after.cards.keys()).all(name => {
-    opinion = after.opinion_of(partner, name)
-    opinion == before.opinion_of(partner, name)
-      or command == :select(:judge(name, partner, opinion))
+  keeps_earlier = before.cards.all((name, card) => {
+    may_become(partner, name, card.opinion_of(partner), after.opinion_of(partner, name), command)
   })
+
+  keeps_earlier and after.cards.all((name, card) => {
+    card.opinion_of(partner) is :neutral
+      or may_become(
+        partner,
+        name,
+        before.opinion_of(partner, name),
+        card.opinion_of(partner),
+        command,
+      )
+  })
+}
+
+fn may_become(partner: Partner, name: Str, was: Opinion, now: Opinion, command: Command) -> Bool {
+  now == was or command == :select(:judge(name, partner, now))
 }
 
 // The pictures, their order and the page limit are as they were, but for what the command asks.
