@@ -4,6 +4,7 @@
 - **Does an approved spread keep its page numbers, or only its look?** Here it keeps both, and the other pictures flow around it. So a spread ahead of it is blank if too few pictures are left to fill it.
 - **What if a partner vetoes a picture on an approved spread?** Here the veto is refused until one of them withdraws approval, since only a withdrawal may change that spread.
 - **What makes a favorite "not fit"?** The spec gives no size of book. Here the three can set a page limit, and a picture is also left out if no frame can hold its faces.
+- **May an approval move the other spreads?** Here the second approval of a spread reflows the others if that lets more in, since pictures may then cross it. One partner's approval of a spread that changes lapses, as after any edit.
 - **What are the "three different places"?** Here they're where the three people sit. A picture has no location.
 
 ## Rules that must always hold
@@ -22,7 +23,6 @@
 - Pictures go on the spreads in their order, apart from those on approved spreads. They stay on their own side of an approved spread where they can, but cross it rather than be left out or leave a spread blank.
 - A change of outfit starts a new spread, unless pages are short there. Favorites tend to get larger frames.
 - A vetoed picture stays chosen, and returns to its place when the veto is lifted. A veto beats the other partner's favor.
-- The second approval of a spread reflows the others only if that makes room for more, since pictures may then cross it.
 - A picture can be left out for `room` while pages are spare, if keeping the order would take more of them than there are.
 - One partner's approval doesn't hold a spread in place. It lapses if that spread changes or moves to other pages.
 - While both approve a spread, its pictures can't be moved, dropped, vetoed or marked again, and the page limit can't cut it off.
