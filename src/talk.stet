@@ -25,6 +25,8 @@ pub const options: listener.Options = listener.Options {
 pub fn handle_connection(edit connection: listener.Connection, tokens: config.Tokens) {
   // A stranger is sent nothing of the album, since it isn't even read.
   claim before saved_state.Database.state(_) { sign_in returned _ }
+  claim before saved_state.Database.watch { sign_in returned _ }
+  claim before saved_state.Database.change { sign_in returned _ }
 
   // A command acts only as the person who signed in on this connection.
   claim before State.apply(_, command) {
