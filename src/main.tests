@@ -171,6 +171,13 @@ test "a blank line or a bad argument is refused, and the connection stays open" 
   })
 }
 
+test "a picture whose outfit was left out is refused, so that its first face isn't lost" {
+  with_table(() => {
+    expect outcome("photographer", "ADD palace 6000x4000 400x400+2800+1000") == "ERR syntax"
+    expect receive("partner1") == ""
+  })
+}
+
 test "someone who only watches stays connected, and doesn't delay a shutdown" {
   with_table(() => {
     wait(3h)
