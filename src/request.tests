@@ -39,6 +39,25 @@ test "a rectangle reads back as it was written" (rect: Rect) {
   expect parse_rect(rect.notation()) == rect
 }
 
+type Corner = Int where 0 <= it <= 3_000
+type FaceSide = Int where 1 <= it <= 1_000
+
+test "ADD marks every face on its line, or is refused, whichever words are missing or doubled" (
+  marks: [(Corner, Corner, FaceSide)],
+) {
+  faces = marks.first_items(50).map(((x, y, side)) => Rect { x, y, width: side, height: side })
+  (names, sizes, outfits) = (each(0..=2), each(0..=2), each(0..=2))
+  start = "ADD{" gate".repeat(names)}{" 6000x4000".repeat(sizes)}{" hanbok".repeat(outfits)}"
+  is_well_formed = names == 1 and sizes == 1 and outfits == 1
+
+  change = edit_in("{start}{faces.map(face => " {face.notation()}").join("")}") catch _ {
+    expect not is_well_formed
+    return
+  }
+
+  expect change is :add(picture) and picture.faces == faces
+}
+
 test "CHOOSE, MOVE and MARK read their arguments" {
   expect edit_in("CHOOSE a b") == :choose(["a", "b"])
   expect edit_in("MOVE a BEFORE b") == :move("a", :before, "b")
