@@ -73,6 +73,9 @@ fn parse_move(arguments: [Str]) -> Edit? {
 fn parse_picture(arguments: [Str]) -> Picture {
   [name, size, outfit, ..] = arguments else fail Refusal.syntax
   (width, height) = parse_size(size) else fail Refusal.syntax
+
+  // If the outfit was left out, the first face would pass for it, and a crop could cut that face.
+  if parse_rect(outfit) is not none { fail Refusal.syntax }
   faces = parse_faces(arguments[3..])
   if not are_valid_faces(faces, width, height) { fail Refusal.faces }
   Picture { name: parse_word(name), width, height, outfit: parse_word(outfit), faces }
