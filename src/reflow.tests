@@ -116,6 +116,37 @@ test "an approval that makes no more room leaves the other spreads alone" {
   expect album.spreads.map(spread => spread.layout) != layouts
 }
 
+test "a picture doesn't cross an approved spread if that would only move a blank one" {
+  var album = album_of(List.filled(4, :long_group), 4)
+  for number in [2, 4] { album.lock(number) }
+  album.apply(:approve(:partner1, 3, album.spreads[2].version))
+  album.apply(:select(:drop("0")))
+  expect album.outline() == "|1|2|3" and album.spreads[2].partner1_approves
+}
+
+test "a picture with no room on its own side crosses as few approved spreads as it can" {
+  var album = album_of([:portrait, :long_group, :long_group, :long_group, :portrait], 9)
+  for number in 2..=4 { album.lock(number) }
+  album.apply(:select(:move("4", :before, "3")))
+  expect album.outline() == "0|1|2|3|4"
+}
+
+test "a picture isn't put on the wrong side of two approved spreads that are out of order" {
+  var album = album_of([:long_group, :long_group, :portrait, :long_group, :portrait, :portrait], 9)
+  album.lock(2)
+  for name in ["2", "3"] { album.apply(:select(:move(name, :before, "1"))) }
+  album.lock(4)
+  album.apply(:select(:move("4", :before, "1")))
+  expect album.outline() == "0|1|2|3|45"
+}
+
+test "pictures fill a blank spread, however many approved spreads they have to cross" {
+  var album = album_of(List.filled(2, Shot.portrait) + List.filled(45, Shot.long_group), 50)
+  for number in 2..=46 by 2 { album.lock(number) }
+  album.apply(:select(:drop("45")))
+  expect album.outline().starts_with("0|2|1|4|3|") and album.outline().ends_with("|44|43|46")
+}
+
 test "no other layout holds more, whichever spread of a small album is approved" {
   shots = List.filled_by(5, _ => each(Shot.portrait, Shot.long_group))
   album = album_of(shots, 3)
