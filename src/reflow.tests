@@ -169,3 +169,86 @@ test "after any edits, no other layout holds more, and each reason for leaving o
     }
   }
 }
+
+// How many approved spreads the picture would be on the wrong side of, if it were on spread `at`.
+fn wrong_sides(album: Album, name: Str, at: Int) -> Int {
+  order = album.selection.order
+  var count = 0
+  for other, spread in album.spreads {
+    if not spread.is_locked() { continue }
+    start = order.find_where(each => names_on([spread]).has(each))
+    if order[..start else panic("its pictures are chosen")].has(name) != (at < other) { count += 1 }
+  }
+
+  count
+}
+
+// The fewest blank spreads, and then wrong sides, with which these pictures fit in the album.
+fn fewest_flaws(album: Album, cards: [Card]) -> (Int, Int)? {
+  // `fewest[n]` is for the first n pictures, on the spreads so far.
+  var fewest = List.filled_by(cards.size + 1, n => if n == 0 { some((0, 0)) } else { none })
+  for at in 0..album.spread_limit {
+    if album.spreads.get(at)?.is_locked() else false { continue }
+    is_in_book = at < locked_extent(album.spreads)
+    fewest = List.filled_by(cards.size + 1, end => {
+      var options = List<(Int, Int)>()
+      for start in 0..=end {
+        (blanks, wrong) = fewest[start] else continue
+        if start == end {
+          options.push((blanks + Int(is_in_book), wrong))
+        } else if fit_one_spread(cards[start..end]) {
+          here = cards[start..end].sum(card => wrong_sides(album, card.picture.name, at))
+          options.push((blanks, wrong + here))
+        }
+      }
+
+      options.min()
+    })
+  }
+
+  fewest[cards.size]
+}
+
+fn check_flaws(album: Album) {
+  var cards = List<Card>(), blanks = 0, wrong = 0
+  for at, spread in album.spreads {
+    if spread.is_locked() { continue }
+    names = names_on([spread])
+    cards.extend(names.map(name => album.selection.cards[name]))
+    blanks += Int(names.is_empty())
+    wrong += names.sum(name => wrong_sides(album, name, at))
+  }
+
+  expect fewest_flaws(album, cards) == (blanks, wrong)
+}
+
+type Place = Int where 0 <= it <= 7
+type Step = lock(Place) | move(Place, Place) | drop(Place)
+
+fn Album.take_step(edit self, step: Step) {
+  match step {
+    :lock(at) => if at < @spreads.size { @lock(at + 1) }
+    :move(one, other) => @apply(:select(:move("{one}", :before, "{other}")))
+    :drop(one) => @apply(:select(:drop("{one}")))
+  }
+}
+
+test "no other layout has fewer blanks, or as few and fewer pictures on the wrong side" (
+  is_long: [Bool; 8],
+  is_locked: [Bool; 8],
+  steps: [Step],
+) {
+  shots = is_long.map(long => if long { Shot.long_group } else { Shot.portrait })
+  var album = album_of(shots, 8)
+  for at in 0..album.spreads.size {
+    if is_locked[at] { album.lock(at + 1) }
+  }
+
+  for step in steps {
+    album.take_step(step) catch _ { continue }
+
+    // An approval may leave the other spreads as they were, so this asks for a reflow.
+    album.apply(:limit(8))
+    check_flaws(album)
+  }
+}
