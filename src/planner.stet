@@ -10,9 +10,12 @@ import ./templates { Template }
 
 pub type Hearts = Int where 0 <= it <= 2
 
-// A section is the stretch between two approved spreads, numbered from 0. A picture's comes from
-// its place in the order.
-pub data Candidate { picture: Picture, hearts: Hearts, section: Int }
+// How many approved spreads a picture is on the wrong side of.
+pub type Crossings = Int where 0 <= it <= 100
+
+// A section is the stretch between two approved spreads, numbered from 0. `crossings` has what the
+// picture's would be in each section.
+pub data Candidate { picture: Picture, hearts: Hearts, crossings: List<Crossings> }
 
 pub spec fn run_of(candidates: [Candidate]) -> [Entry] {
   candidates.map(each => Entry { picture: each.picture, hearts: each.hearts })
@@ -33,10 +36,11 @@ const max_candidates = 2_000
 const max_openings = 100
 
 // What a plan scores, most important first. A point of merit outweighs everything below it in a
-// full album. The rest are matters of taste, which trade against each other.
-const per_merit = 1_000_000_000
-const per_blank_filled = 1_000_000
-const per_picture_out_of_section = -50_000
+// full album, and so does filling a blank, since an album can have only 20,000 crossings. The rest
+// trade against each other.
+const per_merit = 1_000_000_000_000
+const per_blank_filled = 2_000_000_000
+const per_crossing = -50_000
 const per_outfit_change_in_spread = -5_000
 const per_spread = -280
 const per_picture_across_fold = -130
@@ -156,12 +160,12 @@ fn step_at(row: Row, position: Int) -> Step {
 }
 
 type Planner {
-  sections: List<Int>,
-  changes_outfit: List<Bool>,     // whether each candidate's outfit differs from the one before
-  worths: Map<Rect, List<Int?>>,  // each candidate's score in each frame that it fits
+  crossings: List<List<Crossings>>,  // each candidate's, by section
+  changes_outfit: List<Bool>,        // whether each candidate's outfit differs from the one before
+  worths: Map<Rect, List<Int?>>,     // each candidate's score in each frame that it fits
   run: ProofOnly<List<Entry>>,
 }
-  claim @sections.size == @run.size
+  claim @crossings.size == @run.size
   claim every frame, fits in @worths { are_worths(@run, frame, fits) }
 
 spec fn are_worths(run: [Entry], frame: Rect, fits: [Int?]) -> Bool {
@@ -183,7 +187,7 @@ fn Planner.new(candidates: [Candidate]) -> Planner {
   })
 
   Planner {
-    sections: candidates.map(each => each.section),
+    crossings: candidates.map(each => each.crossings),
     changes_outfit,
     worths,
     run: proof_only(run_of(candidates)),
@@ -204,7 +208,7 @@ fn worth(candidate: Candidate, frame: Rect) -> Int? {
   per_merit * merit(candidate.hearts) + looks * (1 + candidate.hearts) + fold
 }
 
-fn Planner.empty_row(self) -> Row { List.filled(@sections.size + 1, none) }
+fn Planner.empty_row(self) -> Row { List.filled(@crossings.size + 1, none) }
 
 // Extends the plans in `stage` by one spread.
 fn Planner.next_stage(self, stage: Row, opening: Opening) -> Row {
@@ -291,7 +295,7 @@ fn Planner.fill_frame(
 
     edit leader = best else continue
     if @changes_outfit[at] { leader.score += per_outfit_change }
-    stray = if @sections[at] == opening.section { 0 } else { per_picture_out_of_section }
+    stray = per_crossing * @crossings[at][opening.section]
     row[at + 1] = Step { score: leader.score + (fit else continue) + stray, via: leader.via }
   }
 

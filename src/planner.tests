@@ -1,7 +1,7 @@
 import ./samples { sample, Shot }
 
 fn candidate(shot: Shot, hearts: Hearts = 0, outfit: Str = "hanbok") -> Candidate {
-  Candidate { picture: sample("shot", shot, outfit), hearts, section: 0 }
+  Candidate { picture: sample("shot", shot, outfit), hearts, crossings: [0] }
 }
 
 fn empty_book(spread_count: Int) -> List<Opening> {
@@ -64,6 +64,11 @@ test "a picture that fits no frame doesn't part its neighbors" {
 test "a favorite keeps its place at the cost of any number of other pictures" {
   run = List.filled(8, candidate(:square)) + [candidate(:long_group, hearts: 1)]
   expect picks(plan(run, empty_book(1))) == [[8]]
+}
+
+test "the score of a full album that both partners favor doesn't overflow" {
+  proposals = plan(List.filled(801, candidate(:square, hearts: 2)), empty_book(100))
+  expect proposals.sum(proposal => proposal.skips.size) == 800
 }
 
 fn fits(template: Template, run: [Candidate]) -> Bool {

@@ -6,7 +6,7 @@ import ./fullness {
 }
 import ./ordering { candidates_follow, follows_order, is_ordered, layouts_follow, precedes, rank }
 import ./placement { place, Placement }
-import ./planner { Candidate, Opening, Proposal, run_of }
+import ./planner { Candidate, Crossings, Opening, Proposal, run_of }
 import ./plans { end_of, fills, is_plan, merit_of, merit_on }
 import ./selection { Selection }
 import ./spread {
@@ -129,12 +129,26 @@ fn find_candidates(selection: Selection, before: [Spread]) -> List<Candidate> {
     if locked.get(name) is some(at) {
       locks_passed.add(at)
     } else if not card.is_vetoed() {
-      section = locks_passed.size
-      candidates.push(Candidate { picture: card.picture, hearts: card.hearts(), section })
+      crossings = count_crossings(before, locks_passed)
+      candidates.push(Candidate { picture: card.picture, hearts: card.hearts(), crossings })
     }
   }
 
   candidates
+}
+
+// For each section, how many locked spreads a picture there would be on the wrong side of. `passed`
+// has those that begin ahead of it in the order, which may not be the first ones in the book.
+fn count_crossings(spreads: [Spread], passed: Set<Size>) -> List<Crossings> {
+  var count = passed.size
+  var counts: List<Crossings> = [count]
+  for at, spread in spreads {
+    if not spread.is_locked() { continue }
+    count += if passed.has(at) { -1 } else { 1 }
+    counts.push(count)
+  }
+
+  counts
 }
 
 fn find_openings(before: [Spread], limit: Int) -> List<Opening> {

@@ -3,8 +3,8 @@
 part of planner
 
 // The most that taste can add to a score or take from it, for each candidate and for each spread.
-const taste_per_candidate = 60_000
-const taste_per_spread = 1_100_000
+const taste_per_candidate = 5_010_000
+const taste_per_spread = 2_100_000_000
 
 spec fn reaches(row: [Step?], position: Int, score: Int) -> Bool {
   0 <= position < row.size and row[position] is some(step) and step.score >= score
