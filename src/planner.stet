@@ -47,7 +47,7 @@ const per_picture_across_fold = -130
 const per_even_spread = -40
 const per_alternating_spread = 5
 
-// Proposes a spread for each of the first few openings. The others stay empty.
+// Proposes a spread, which may be blank, for each of the first few openings. The others stay empty.
 pub fn plan(candidates: [Candidate], openings: [Opening]) -> List<Proposal> {
   require candidates.size <= max_candidates, openings.size <= max_openings
   spec run = run_of(candidates)
@@ -61,7 +61,9 @@ pub fn plan(candidates: [Candidate], openings: [Opening]) -> List<Proposal> {
   stages[0][0] = Step { score: 0, via: 0 }
   spec first = stages[0]
   var best_score = 0, spread_count = 0, end = 0
-  for at, opening in openings.first_items(candidates.size) {
+  most_blanks = openings.count(opening => opening.is_ahead_of_approved)
+  for at, opening in openings.first_items(candidates.size + most_blanks) {
+    invariant 0 <= end <= run.size
     invariant stages.size == at + 1 and stages[0] == first and is_search(run, stages, best_score)
     invariant every done in 0..at {
       stages[done + 1] == planner.next_stage(stages[done], openings[done])
@@ -70,6 +72,7 @@ pub fn plan(candidates: [Candidate], openings: [Opening]) -> List<Proposal> {
     stage = planner.next_stage(stages[at], opening)
     spec earlier_best = best_score
     for position, step in stage {
+      invariant 0 <= end <= run.size
       invariant best_score >= earlier_best and is_at_most(stage[..position], best_score)
 
       if step is some(found) and found.score > best_score {
@@ -120,8 +123,9 @@ fn trace_back(
   stage: ProofOnly<Row>,
   frames: ProofOnly<List<Rect>>,
 ) -> List<Size> {
-  proved require adds_frames(run, stage, frames, rows) and rows.size > 0
-  spec score = score_at(rows[rows.size - 1], old end) else 0
+  proved require adds_frames(run, stage, frames, rows)
+  proved require score_at(last_row(stage, rows), end) is not none
+  spec score = score_at(last_row(stage, rows), old end) else 0
   claim 0 <= end <= old end and fills(run, end, frames, result) and end_of(end, result) == old end
   claim reaches(
     stage,
@@ -212,12 +216,12 @@ fn Planner.empty_row(self) -> Row { List.filled(@crossings.size + 1, none) }
 
 // Extends the plans in `stage` by one spread.
 fn Planner.next_stage(self, stage: Row, opening: Opening) -> Row {
-  claim adds_spread(@run, stage, result)
+  claim result.size == @run.size + 1 and adds_spread(@run, stage, result)
   claim every position, entry in result {
     if entry is some(step) {
       step.via < templates.all.size
-        and reaches_last(
-          @fill(stage, templates.all[step.via], opening),
+        and reaches(
+          last_row(stage, @fill(stage, templates.all[step.via], opening)),
           position,
           step.score - taste_per_spread,
         )
@@ -229,10 +233,10 @@ fn Planner.next_stage(self, stage: Row, opening: Opening) -> Row {
     spec earlier = next
     bonus = spread_score(template, opening)
     rows = @fill(stage, template, opening)
-    for position, step in rows[rows.size - 1] {
+    for position, step in last_row(stage, rows) {
       invariant next.size == earlier.size
         and improves(earlier, next, 0)
-        and improves(rows[rows.size - 1][..position], next, taste_per_spread)
+        and improves(last_row(stage, rows)[..position], next, taste_per_spread)
 
       score = (step else continue).score + bonus
       if beats(score, next[position]) { next[position] = Step { score, via: index } }
@@ -245,6 +249,11 @@ fn Planner.next_stage(self, stage: Row, opening: Opening) -> Row {
   }
 
   next
+}
+
+// The plans after a spread's last frame. A blank spread has none, and leaves them as they were.
+fn last_row(stage: [Step?], rows: [Row]) -> [Step?] {
+  if rows.is_empty() { stage } else { rows[rows.size - 1] }
 }
 
 // Returns a row for each of the template's frames.
@@ -318,5 +327,6 @@ fn spread_score(template: Template, opening: Opening) -> Int {
     0
   }
 
-  per_spread + rhythm + if opening.is_ahead_of_approved { per_blank_filled } else { 0 }
+  blanks_filled = Int(opening.is_ahead_of_approved) - Int(template.frames.is_empty())
+  per_spread + rhythm + per_blank_filled * blanks_filled
 }

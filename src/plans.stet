@@ -58,6 +58,24 @@ pub spec fn merit_on(run: [Entry], start: Int, skips: [Size]) -> Int {
   merit_for(run.get(at)?.hearts else 0) + merit_on(run, at + 1, skips[1..])
 }
 
+pub proof fn no_pictures_have_no_merit(spread_count: Int) {
+  claim is_unbeaten([], spread_count, 0)
+
+  prove every rival: List<Proposal> {
+    if is_plan([], 0, rival) { merit_of([], 0, rival) == 0 }
+  } by {
+    blanks_have_no_merit(rival)
+  }
+}
+
+proof fn blanks_have_no_merit(spreads: [Proposal]) {
+  require is_plan([], 0, spreads)
+  claim merit_of([], 0, spreads) == 0
+  decreases spreads.size
+
+  if spreads.size > 0 { blanks_have_no_merit(spreads[1..]) }
+}
+
 // A check on the definitions above: given a spread for each picture, an unbeaten plan has all the
 // merit of those that suit a frame, so it has left none of them out.
 pub proof fn enough_spreads_hold_everything(run: [Entry], spread_count: Int, merit: Int) {

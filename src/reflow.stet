@@ -12,6 +12,7 @@ import ./selection { Selection }
 import ./spread {
   appearances, Layout, locked_appearances, locked_extent, locked_pictures, Spread, times_among,
 }
+import ./templates
 
 pub spec fn is_offered(layout: Layout, selection: Selection) -> Bool {
   every placement in layout.placements { selection.offers(placement.picture) }
@@ -307,7 +308,9 @@ fn weave(before: [Spread], layouts: [Layout], limit: Int, revision: Int) -> List
       spreads.push(renew(before.get(at), layouts[used], revision))
       used += 1
     } else if at < extent {
-      spreads.push(renew(before.get(at), Layout { template: "blank", placements: [] }, revision))
+      spreads.push(
+        renew(before.get(at), Layout { template: templates.blank.name, placements: [] }, revision)
+      )
     } else {
       break
     }

@@ -3,6 +3,7 @@ import server/saved_state
 import server/store
 import ./album { Album, Command }
 import ./people { Partner }
+import ./plans { no_pictures_have_no_merit }
 import ./promises {
   forges_no_approval, keeps_approved_spreads, keeps_opinions, keeps_other_edits, loses_no_approval,
   reuses_no_version,
@@ -63,6 +64,10 @@ pub State is saved_state.Stored {
   }
 }
 
-pub proof fn a_new_album_is_laid_out() { claim State {}.album.is_laid_out() }
+pub proof fn a_new_album_is_laid_out() {
+  claim State {}.album.is_laid_out()
+
+  no_pictures_have_no_merit(State {}.album.spread_limit)
+}
 
 pub const database = saved_state.Database<State>.new()

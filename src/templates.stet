@@ -5,7 +5,7 @@ import ./placement { can_stand_in, find_crop, suits }
 
 // The frames are in reading order.
 pub data Template { name: Text, frames: List<Rect> }
-  where not frames.is_empty() and frames.all(each => each.right() <= 600 and each.bottom() <= 300)
+  where frames.all(each => each.right() <= 600 and each.bottom() <= 300)
 
 pub const page_width = 300
 
@@ -50,7 +50,9 @@ fn has_every_kind_alone(templates: [Template]) -> Bool {
   })
 }
 
-pub const all: Catalog = combine_pages() + across_the_fold
+pub const blank: Template = Template { name: "blank", frames: [] }
+
+pub const all: Catalog = combine_pages() + across_the_fold + [blank]
 
 fn combine_pages() -> List<Template> {
   var spreads = List<Template>()

@@ -10,10 +10,6 @@ spec fn reaches(row: [Step?], position: Int, score: Int) -> Bool {
   0 <= position < row.size and row[position] is some(step) and step.score >= score
 }
 
-spec fn reaches_last(rows: [Row], position: Int, score: Int) -> Bool {
-  rows.size > 0 and reaches(rows[rows.size - 1], position, score)
-}
-
 spec fn score_at(row: [Step?], position: Int) -> Int? { (try (try row.get(position))).score }
 
 spec fn is_worth(entry: Entry, frame: Rect, fit: Int?) -> Bool {
@@ -98,15 +94,15 @@ spec fn improves(row: [Step?], better: [Step?], slack: Int) -> Bool {
 }
 
 proof fn last_row_covers(run: [Entry], stage: [Step?], frames: [Rect], rows: [Row]) {
-  require adds_frames(run, stage, frames, rows), frames.size > 0
-  claim covers(run, stage, frames, rows[rows.size - 1], 0)
+  require adds_frames(run, stage, frames, rows)
+  claim covers(run, stage, frames, last_row(stage, rows), 0)
 
   prove every start, entry in stage {
     every skips: List<Size> {
       if entry is some(step) and fills(run, start, frames, skips) {
         end = end_of(start, skips)
         reaches(
-          rows[rows.size - 1],
+          last_row(stage, rows),
           end,
           step.score
             + per_merit * merit_on(run, start, skips)
@@ -115,7 +111,9 @@ proof fn last_row_covers(run: [Entry], stage: [Step?], frames: [Rect], rows: [Ro
       }
     }
   } by {
-    last_row_reaches(run, stage, frames, rows, start, entry?.score else 0, skips)
+    if frames.size > 0 {
+      last_row_reaches(run, stage, frames, rows, start, entry?.score else 0, skips)
+    }
   }
 }
 
@@ -156,17 +154,6 @@ proof fn fills_ends_inside(run: [Entry], start: Int, frames: [Rect], skips: [Siz
   }
 }
 
-proof fn has_a_picture_per_spread(run: [Entry], start: Int, rival: [Proposal]) {
-  require is_plan(run, start, rival), start <= run.size
-  claim rival.size <= run.size - start
-  decreases rival.size
-
-  if rival.size > 0 {
-    fills_ends_inside(run, start, rival[0].template.frames, rival[0].skips)
-    has_a_picture_per_spread(run, end_of(start, rival[0].skips), rival[1..])
-  }
-}
-
 // The stages go up a spread at a time, and no plan in them scores more than `best`.
 spec fn is_search(run: [Entry], stages: [Row], best: Int) -> Bool {
   (every stage in stages { is_at_most(stage, best) })
@@ -184,7 +171,7 @@ proof fn best_reaches(
 ) {
   require is_search(run, stages, best),
     0 <= used,
-    used + rival.size < stages.size,
+    used + min(rival.size, run.size - start) < stages.size,
     start <= run.size
   require reaches(stages[used], start, score), is_plan(run, start, rival)
   claim best
@@ -194,7 +181,10 @@ proof fn best_reaches(
       - taste_per_spread * rival.size
   decreases rival.size
 
-  if rival.size > 0 {
+  // A rival gains nothing by a blank spread, so each one that counts uses up a picture.
+  if rival.size > 0 and rival[0].template.frames.is_empty() {
+    best_reaches(run, stages, best, used, start, score, rival[1..])
+  } else if rival.size > 0 {
     (frames, skips) = (rival[0].template.frames, rival[0].skips)
     end = end_of(start, skips)
     gained = score
@@ -210,7 +200,7 @@ proof fn best_reaches(
 
 proof fn best_is_unbeaten(run: [Entry], stages: [Row], best: Int, spread_count: Int, merit: Int) {
   require run.size <= max_candidates, 0 <= spread_count <= max_openings
-  require stages.size == min(spread_count, run.size) + 1,
+  require stages.size > min(spread_count, run.size),
     reaches(stages[0], 0, 0),
     is_search(run, stages, best)
   require best
@@ -220,7 +210,6 @@ proof fn best_is_unbeaten(run: [Entry], stages: [Row], best: Int, spread_count: 
   prove every rival: List<Proposal> {
     if rival.size <= spread_count and is_plan(run, 0, rival) { merit_of(run, 0, rival) <= merit }
   } by {
-    has_a_picture_per_spread(run, 0, rival)
     best_reaches(run, stages, best, 0, 0, 0, rival)
   }
 }
