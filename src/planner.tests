@@ -61,6 +61,11 @@ test "a picture that fits no frame doesn't part its neighbors" {
   expect picks(plan(run, empty_book(9))) == [[0, 2]]
 }
 
+test "a picture that fits no frame doesn't part its neighbors by its outfit" {
+  run = [candidate(:portrait), candidate(:whole_party, outfit: "dress"), candidate(:portrait)]
+  expect picks(plan(run, empty_book(9))) == [[0, 2]]
+}
+
 test "a favorite keeps its place at the cost of any number of other pictures" {
   run = List.filled(8, candidate(:square)) + [candidate(:long_group, hearts: 1)]
   expect picks(plan(run, empty_book(1))) == [[8]]
