@@ -66,6 +66,26 @@ test "a picture that fits no frame doesn't part its neighbors by its outfit" {
   expect picks(plan(run, empty_book(9))) == [[0, 2]]
 }
 
+// The template of each spread, and the candidates on it.
+fn spreads_for(run: [Candidate], spread_count: Int) -> List<(Text, List<Candidate>)> {
+  proposals = plan(run, empty_book(spread_count))
+  picked = picks(proposals)
+  List.filled_by(proposals.size, at => {
+    (proposals[at].template.name, picked[at].map(index => run[index]))
+  })
+}
+
+test "the spreads are the same with and without the pictures that fit no frame" (
+  shots: [(Shot, Hearts, Bool)],
+  spread_count: FewSpreads,
+) {
+  run = shots.first_items(12).map(((shot, hearts, outfit)) => candidate(shot, hearts, "{outfit}"))
+  fitting = run.filter(one => templates.has_frame_for(one.picture))
+  for count in [Int(spread_count), 12] {
+    expect spreads_for(run, count) == spreads_for(fitting, count)
+  }
+}
+
 test "a favorite keeps its place at the cost of any number of other pictures" {
   run = List.filled(8, candidate(:square)) + [candidate(:long_group, hearts: 1)]
   expect picks(plan(run, empty_book(1))) == [[8]]
