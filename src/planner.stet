@@ -186,16 +186,24 @@ fn Planner.new(candidates: [Candidate]) -> Planner {
     if not worths.has(frame) { worths[frame] = candidates.map(each => worth(each, frame)) }
   }
 
-  changes_outfit = List.filled_by(candidates.size, at => {
-    at > 0 and candidates[at].picture.outfit != candidates[at - 1].picture.outfit
-  })
-
   Planner {
     crossings: candidates.map(each => each.crossings),
-    changes_outfit,
+    changes_outfit: find_outfit_changes(candidates),
     worths,
     run: proof_only(run_of(candidates)),
   }
+}
+
+// A picture that fits no frame is never printed, so its outfit doesn't count.
+fn find_outfit_changes(candidates: [Candidate]) -> List<Bool> {
+  var changes = List<Bool>(), outfit: Str? = none
+  for each in candidates {
+    can_be_printed = templates.has_frame_for(each.picture)
+    changes.push(can_be_printed and outfit is some(last) and last != each.picture.outfit)
+    if can_be_printed { outfit = each.picture.outfit }
+  }
+
+  changes
 }
 
 // A picture looks better in a large frame. A trim costs it little, and a deep crop a lot. Both
