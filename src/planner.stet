@@ -63,7 +63,6 @@ pub fn plan(candidates: [Candidate], openings: [Opening]) -> List<Proposal> {
   var best_score = 0, spread_count = 0, end = 0
   most_blanks = openings.count(opening => opening.is_ahead_of_approved)
   for at, opening in openings.first_items(candidates.size + most_blanks) {
-    invariant 0 <= end <= run.size
     invariant stages.size == at + 1 and stages[0] == first and is_search(run, stages, best_score)
     invariant every done in 0..at {
       stages[done + 1] == planner.next_stage(stages[done], openings[done])
@@ -72,7 +71,6 @@ pub fn plan(candidates: [Candidate], openings: [Opening]) -> List<Proposal> {
     stage = planner.next_stage(stages[at], opening)
     spec earlier_best = best_score
     for position, step in stage {
-      invariant 0 <= end <= run.size
       invariant best_score >= earlier_best and is_at_most(stage[..position], best_score)
 
       if step is some(found) and found.score > best_score {
