@@ -24,6 +24,7 @@ pub spec fn run_of(candidates: [Candidate]) -> [Entry] {
 // A spread that the planner may fill. One that's ahead of an approved spread is in the book even if
 // it's left blank.
 pub data Opening { number: Int, section: Int, is_ahead_of_approved: Bool }
+  where 1 <= number <= max_openings
 
 // A template, and for each of its frames, how many candidates to pass over before taking one.
 pub data Proposal { template: Template, skips: List<Size> }
@@ -45,6 +46,7 @@ const per_outfit_change_in_spread = -5_000
 const per_spread = -280
 const per_picture_across_fold = -130
 const per_even_spread = -40
+const per_later_blank_filled = -10
 const per_alternating_spread = 5
 
 // Proposes a spread, which may be blank, for each of the first few openings. The others stay empty.
@@ -323,6 +325,10 @@ fn beats(score: Int, rival: Step?) -> Bool { score > (rival else return true).sc
 fn spread_score(template: Template, opening: Opening) -> Int {
   claim -taste_per_spread <= result <= taste_per_spread
 
+  if template.frames.is_empty() {
+    return if opening.is_ahead_of_approved { 0 } else { -per_blank_filled }
+  }
+
   on_left = template.frames.count(frame => frame.right() <= templates.page_width)
   on_right = template.frames.count(frame => frame.x >= templates.page_width)
   rhythm = if on_left == on_right and on_left > 0 {
@@ -333,6 +339,7 @@ fn spread_score(template: Template, opening: Opening) -> Int {
     0
   }
 
-  blanks_filled = Int(opening.is_ahead_of_approved) - Int(template.frames.is_empty())
-  per_spread + rhythm + per_blank_filled * blanks_filled
+  // Where some have to stay blank, the earlier ones are filled, whatever the rhythm.
+  filling = per_blank_filled + per_later_blank_filled * opening.number
+  per_spread + rhythm + if opening.is_ahead_of_approved { filling } else { 0 }
 }

@@ -124,6 +124,14 @@ test "a picture doesn't cross an approved spread if that would only move a blank
   expect album.outline() == "|1|2|3" and album.spreads[2].partner1_approves
 }
 
+test "a blank spread comes after the pictures on its side, so they keep their pages" {
+  shots: List<Shot> = [:long_group, :portrait, :long_group, :long_group, :long_group, :long_group]
+  var album = album_of(shots, 6)
+  for number in [1, 4, 6] { album.lock(number) }
+  album.apply(:select(:drop("2")))
+  expect album.outline() == "0|1||3|4|5"
+}
+
 test "a picture with no room on its own side crosses as few approved spreads as it can" {
   var album = album_of([:portrait, :long_group, :long_group, :long_group, :portrait], 9)
   for number in 2..=4 { album.lock(number) }
@@ -216,6 +224,10 @@ fn check_flaws(album: Album) {
     names = names_on([spread])
     cards.extend(names.map(name => album.selection.cards[name]))
     blanks += Int(names.is_empty())
+    if names.is_empty() {
+      expect album.spreads[at + 1].is_locked() or album.spreads[at + 1].layout.placements.is_empty()
+    }
+
     wrong += names.sum(name => wrong_sides(album, name, at))
   }
 
