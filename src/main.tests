@@ -3,7 +3,7 @@ import tasks
 import server/scenarios {
   checkpoint, power_loss, send_sigterm, set_disk_fault, start, wait, write_bytes,
 }
-import ./client { Client }
+import ./client { Client, words_of }
 
 with scenarios
 
@@ -277,5 +277,86 @@ test "an edit that can't be saved isn't shown to anyone" {
 
     set_disk_fault(:ok)
     expect outcome("photographer", "ADD gate 30x20 hanbok") == "OK 1"
+  })
+}
+
+// p1 to p8 are on three spreads of version 9, and partner1 has approved them all.
+fn with_approved_book(scenario: fn()) {
+  with_table(() => {
+    for n in 1..=8 {
+      expect outcome("photographer", "ADD p{n} 6000x4000 hanbok") == "OK {n}"
+    }
+
+    expect outcome("photographer", "CHOOSE p1 p2 p3 p4 p5 p6 p7 p8") == "OK 9"
+    for n in 1..=3 { expect outcome("partner1", "APPROVE {n} 9") == "OK {9 + n}" }
+    expect spreads_in(greeting("first"))
+      == ["1 v9 partner1: p1 p2 p3", "2 v9 partner1: p4 p5 p6", "3 v9 partner1: p7 p8"]
+    _ = receive("partner2")
+    scenario()
+  })
+}
+
+// The number, version, approvers and pictures of each spread that's sent.
+fn spreads_in(update: Str) -> List<Text> {
+  var spreads = List<Text>()
+  for line in update.lines() {
+    words = words_of(line)
+    if words[0] == "SPREAD" {
+      spreads.push("{words[1]} v{words[2]}{words[4..].map(name => " {name}").join("")}:")
+    } else if words[0] == "FRAME" {
+      spreads[spreads.size - 1].add(" {words[1]}")
+    }
+  }
+
+  spreads
+}
+
+test "a favor leaves one partner's approved spreads as they are" {
+  with_approved_book(() => {
+    update = send("partner2", "FAVOR p1")
+    expect spreads_in(update) == [] and update.ends_with("PAGES 6 200\nEND\nOK 13\n")
+  })
+}
+
+test "a drop spares the approved spreads after it, and so does a withdrawal" {
+  with_approved_book(() => {
+    update = send("partner2", "DROP p1")
+    expect spreads_in(update) == ["1 v13: p2 p3"] and update.contains("PAGES 6 200\n")
+    expect outcome("partner2", "APPROVE 2 9") == "OK 14"
+    expect spreads_in(send("partner2", "WITHDRAW 2")) == ["2 v9 partner1: p4 p5 p6"]
+  })
+}
+
+test "one more picture gets a new spread, to spare the approved ones" {
+  with_approved_book(() => {
+    expect outcome("partner2", "ADD p9 6000x4000 hanbok") == "OK 13"
+    update = send("partner2", "CHOOSE p9")
+    expect spreads_in(update) == ["4 v14: p9"] and update.contains("PAGES 8 200\n")
+  })
+}
+
+test "a move spares the approved spread that it passes over" {
+  with_approved_book(() => {
+    update = send("partner2", "MOVE p8 BEFORE p1")
+    expect spreads_in(update) == ["1 v13: p8 p1 p2 p3", "3 v13: p7"]
+  })
+}
+
+test "a page limit spares an approved spread, unless that would leave a picture out" {
+  with_approved_book(() => {
+    shorter = send("partner2", "PAGES 4")
+    expect spreads_in(shorter) == ["2 v13: p4 p5 p6 p7 p8"] and shorter.contains("PAGES 4 4\nEND\n")
+    shortest = send("partner2", "PAGES 2")
+    expect spreads_in(shortest) == ["1 v14: p1 p2 p3 p4 p5 p6 p7 p8"]
+    expect shortest.contains("PAGES 2 2\nEND\n")
+  })
+}
+
+test "an approved spread gives up pictures so that no spread is blank" {
+  with_approved_book(() => {
+    for n in 1..=3 { expect outcome("partner2", "DROP p{n}") == "OK {12 + n}" }
+    spreads = spreads_in(greeting("later"))
+    expect spreads[..2] is ["1 v15: p4", "2 v15: p5 p6"] | ["1 v15: p4 p5", "2 v15: p6"]
+    expect spreads[2..] == ["3 v9 partner1: p7 p8"]
   })
 }
