@@ -1,6 +1,6 @@
 // Compares whole albums, approved spreads included, with a search of every way to lay them out.
-import ./actions { Action, commands_for, opening_actions }
-import ./album { Album, SpreadLimit }
+import ./actions { Action, commands_for, Name, opening_actions }
+import ./album { Album, Command, SpreadLimit }
 import ./omissions
 import ./people { Partner }
 import ./samples { sample, Shot }
@@ -33,12 +33,20 @@ fn names_on(spreads: [Spread]) -> List<Text> {
   spreads.flat_map(spread => spread.layout.placements.map(each => "{each.picture.name}"))
 }
 
-fn check_against_search(album: Album) {
-  approved = album.spreads.filter(spread => spread.partner1_approves and spread.partner2_approves)
-  waiting = album.selection.order
-    .filter(name => not names_on(approved).has(name))
+fn approver_count(spread: Spread) -> Int { Partner.all.count(each => spread.is_approved_by(each)) }
+
+// The chosen pictures that aren't vetoed, or on a spread that both partners approved.
+fn waiting_cards(album: Album) -> List<Card> {
+  settled = names_on(album.spreads.filter(spread => approver_count(spread) == 2))
+  album.selection.order
+    .filter(name => not settled.has(name))
     .map(name => album.selection.cards[name])
     .filter(card => card.partner1 is not :veto and card.partner2 is not :veto)
+}
+
+fn check_against_search(album: Album) {
+  approved = album.spreads.filter(spread => approver_count(spread) == 2)
+  waiting = waiting_cards(album)
   held = value_of(waiting.filter(card => names_on(album.spreads).has(card.picture.name)))
 
   for subset in 0..(1 << waiting.size) {
@@ -262,5 +270,146 @@ test "no other layout has fewer blanks, or as few and fewer pictures on the wron
     // An approval may leave the other spreads as they were, so this asks for a reflow.
     album.apply(:limit(8))
     check_flaws(album)
+  }
+}
+
+// What a reflow goes by, most important first. Matters of taste come after these.
+data Standing {
+  favors: Int = 0,
+  pictures: Int = 0,
+  blanks: Int = 0,
+  crossings: Int = 0,
+  spared: Int = 0,  // spreads with one approval that are left as they were
+}
+
+fn Standing.key(self) -> List<Int> { [@favors, @pictures, -@blanks, -@crossings, @spared] }
+
+// Adds spread `at`, with these pictures on it.
+fn Standing.with_spread(self, album: Album, at: Int, cards: [Card], is_spared: Bool) -> Standing {
+  (favor_count, picture_count) = value_of(cards)
+  Standing {
+    favors: @favors + favor_count,
+    pictures: @pictures + picture_count,
+    blanks: @blanks + Int(cards.is_empty()),
+    crossings: @crossings + cards.sum(card => wrong_sides(album, card.picture.name, at)),
+    spared: @spared + Int(is_spared),
+  }
+}
+
+fn standing_of(album: Album, before: [Spread]) -> Standing {
+  var standing = Standing {}
+  for at, spread in album.spreads {
+    if spread.is_locked() { continue }
+    cards = names_on([spread]).map(name => album.selection.cards[name])
+    is_spared = approver_count(spread) == 1 and before.get(at) == spread
+    standing = standing.with_spread(album, at, cards, is_spared)
+  }
+
+  standing
+}
+
+// Pictures that can share a spread. They're some of those from `start` up to `end`.
+data Group { cards: List<Card>, start: Int, end: Int }
+
+fn groups_among(cards: [Card]) -> List<Group> {
+  var groups = List<Group>()
+  for subset in 1..(1 << cards.size) {
+    picked = List.filled_by(cards.size, at => at).filter(at => ((subset >> at) & 1) == 1)
+    members = picked.map(at => cards[at])
+    if fit_one_spread(members) {
+      groups.push(Group { cards: members, start: picked[0], end: picked[picked.size - 1] + 1 })
+    }
+  }
+
+  groups
+}
+
+// Tries a blank and every group on each spread, in books of every length.
+fn best_standing(album: Album, before: [Spread]) -> Standing? {
+  groups = groups_among(waiting_cards(album))
+
+  // The best for the spreads so far, by the position after their last picture.
+  var best: Map<Int, Standing> = Map.of_pairs([(0, Standing {})]), books = best.values()
+  for at in 0..album.spread_limit {
+    if album.spreads.get(at)?.is_locked() else false {
+      books = best.values()  // The book can't end before this spread.
+      continue
+    }
+
+    approved = if before.get(at) is some(spread) and approver_count(spread) == 1 {
+      spread.layout.placements.map(each => each.picture)
+    } else {
+      []
+    }
+
+    var next = Map<Int, Standing>()
+    for end, so_far in best { next[end] = so_far.with_spread(album, at, [], false) }
+    for group in groups {
+      is_spared = group.cards.map(card => card.picture) == approved
+      earlier = best.entry_list().filter(each => each.key <= group.start).map(each => each.value)
+      so_far = earlier.max_by(each => each.key()) else continue
+      rival = so_far.with_spread(album, at, group.cards, is_spared)
+      if rival.key() > next.get_or_insert(group.end, rival).key() { next[group.end] = rival }
+    }
+
+    best = next
+    books.extend(best.values())
+  }
+
+  books.max_by(each => each.key())
+}
+
+// Makes the edit, unless it's refused, and checks what it did to the spreads.
+fn Album.apply_and_check(edit self, command: Command) {
+  var before = copy @spreads
+  @apply(command) catch _ { return }
+  must_reflow = match command {
+    :select(:add(_) | :remove(_)) | :approve(_, _, _) => false
+    :select(_) | :limit(_) => true
+    :withdraw(_, number) => before[number - 1].is_locked()
+  }
+
+  if command is :withdraw(partner, number) { before[number - 1].set_approval(partner, false) }
+  if must_reflow or @spreads.map(each => each.layout) != before.map(each => each.layout) {
+    expect standing_of(self, before) == best_standing(self, before)
+  }
+}
+
+type Review = unseen | approved_by(Partner) | approved_by_both
+
+// The actions reach only the first four spreads, so this also reviews the later ones.
+fn Album.review(edit self, reviews: [Review]) {
+  for at, review in reviews {
+    for partner in Partner.all {
+      version = @spreads.get(at)?.version else return
+      if review == :approved_by(partner) or review is :approved_by_both {
+        @apply_and_check(:approve(partner, at + 1, version))
+      }
+    }
+  }
+}
+
+test "a reflow spares the most approvals that it can without holding less or adding a flaw" (
+  shots: [(Shot, Bool); 7],
+  spare_spreads: Place,
+  rounds: [([Review; 7], Action); 6],
+) {
+  var album = Album()
+  album.apply(:limit(1 + spare_spreads))
+  for at, name in Name.all {
+    (shot, outfit) = shots[at]
+    album.apply(:select(:add(sample(name.name, shot, "{outfit}"))))
+    album.apply(:select(:choose([name.name])))
+  }
+
+  for (reviews, action) in rounds {
+    album.review(reviews)
+    for command in commands_for(action, album) { album.apply_and_check(command) }
+
+    // Otherwise the whole book would soon be locked.
+    for at, review in reviews {
+      if review is :approved_by_both { continue }
+      album.apply_and_check(:withdraw(Partner.all[at % 2], at + 1))
+    }
   }
 }
