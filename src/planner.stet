@@ -36,10 +36,12 @@ pub fn merit(hearts: Int) -> Int { 1_000 * hearts + 1 }
 const max_candidates = 2_000
 const max_openings = 100
 
+type Score = i128
+
 // What a plan scores, most important first. A point of merit outweighs everything below it in a
 // full album, and so does filling a blank, since an album can have only 20,000 crossings. The rest
 // trade against each other.
-const per_merit = 1_000_000_000_000
+const per_merit: Score = 1_000_000_000_000
 const per_blank_filled = 2_000_000_000
 const per_crossing = -50_000
 const per_outfit_change_in_spread = -5_000
@@ -62,7 +64,7 @@ pub fn plan(candidates: [Candidate], openings: [Opening]) -> List<Proposal> {
   var stages: List<Row> = [planner.empty_row()]
   stages[0][0] = Step { score: 0, via: 0 }
   spec first = stages[0]
-  var best_score = 0, spread_count = 0, end = 0
+  var best_score: Score = 0, spread_count = 0, end = 0
   most_blanks = openings.count(opening => opening.is_ahead_of_approved)
   for at, opening in openings.first_items(candidates.size + most_blanks) {
     invariant stages.size == at + 1 and stages[0] == first and is_search(run, stages, best_score)
@@ -157,7 +159,7 @@ fn trace_back(
 // In a stage, `via` is the index of its last template. In a frame's row, it's the entry of the row
 // before that it continues.
 type Row = List<Step?>
-data Step { score: Int, via: Size }
+data Step { score: Score, via: Size }
 
 fn step_at(row: Row, position: Int) -> Step {
   row[position] else panic("a step continues one that exists")
@@ -166,20 +168,20 @@ fn step_at(row: Row, position: Int) -> Step {
 type Planner {
   crossings: List<List<Crossings>>,  // each candidate's, by section
   changes_outfit: List<Bool>,        // whether each candidate's outfit differs from the one before
-  worths: Map<Rect, List<Int?>>,     // each candidate's score in each frame that it fits
+  worths: Map<Rect, List<Score?>>,   // each candidate's score in each frame that it fits
   run: ProofOnly<List<Entry>>,
 }
   claim @crossings.size == @run.size
   claim every frame, fits in @worths { are_worths(@run, frame, fits) }
 
-spec fn are_worths(run: [Entry], frame: Rect, fits: [Int?]) -> Bool {
+spec fn are_worths(run: [Entry], frame: Rect, fits: [Score?]) -> Bool {
   fits.size == run.size and every at, fit in fits { is_worth(run[at], frame, fit) }
 }
 
 fn Planner.new(candidates: [Candidate]) -> Planner {
   claim result.run == run_of(candidates)
 
-  var worths = Map<Rect, List<Int?>>()
+  var worths = Map<Rect, List<Score?>>()
   for frame in templates.all.flat_map(template => template.frames) {
     invariant every known, fits in worths { are_worths(run_of(candidates), known, fits) }
 
@@ -208,7 +210,7 @@ fn find_outfit_changes(candidates: [Candidate]) -> List<Bool> {
 
 // A picture looks better in a large frame. A trim costs it little, and a deep crop a lot. Both
 // count for more in a favorite, so it's mostly favorites that are worth running across the fold.
-fn worth(candidate: Candidate, frame: Rect) -> Int? {
+fn worth(candidate: Candidate, frame: Rect) -> Score? {
   require frame.width <= 600, frame.height <= 300
   claim is_worth(Entry { picture: candidate.picture, hearts: candidate.hearts }, frame, result)
 
@@ -319,7 +321,7 @@ fn Planner.fill_frame(
   row
 }
 
-fn beats(score: Int, rival: Step?) -> Bool { score > (rival else return true).score }
+fn beats(score: Score, rival: Step?) -> Bool { score > (rival else return true).score }
 
 // To give the book a rhythm, this prefers a busy page facing a calm one, on alternate sides.
 fn spread_score(template: Template, opening: Opening) -> Int {

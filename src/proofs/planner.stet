@@ -12,7 +12,7 @@ spec fn reaches(row: [Step?], position: Int, score: Int) -> Bool {
 
 spec fn score_at(row: [Step?], position: Int) -> Int? { (try (try row.get(position))).score }
 
-spec fn is_worth(entry: Entry, frame: Rect, fit: Int?) -> Bool {
+spec fn is_worth(entry: Entry, frame: Rect, fit: Score?) -> Bool {
   (fit is not none) == suits(entry.picture, frame)
     and if fit is some(score) {
       -3_000 <= score - per_merit * merit_for(entry.hearts) <= 3_000
