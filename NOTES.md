@@ -5,7 +5,7 @@
 - **What if a partner vetoes a picture on an approved spread?** Here the veto is refused until one of them withdraws approval, since only a withdrawal may change that spread.
 - **What makes a favorite "not fit"?** The spec gives no size of book. Here the three can set a page limit, and a picture is also left out if no frame can hold its faces.
 - **May an approval move the other spreads?** Here the second approval of a spread reflows the others if that lets more in, since pictures may then cross it. One partner's approval of a spread that changes lapses, as after any edit.
-- **Should a reflow spare the spreads that one partner has approved?** Here it doesn't. One favor near the front can change every spread, and lapse all of that partner's approvals. After a second approval, even an edit that changes nothing can move other spreads.
+- **Should a crossing always count for more than taste?** The order of preference says so, but layouts without single approvals were to stay as they were, and there a picture crosses if that saves about ten changes of outfit inside spreads. Here the order is strict whenever there's an approval to spare, and not otherwise. So a reflow may undo such a crossing once one partner has approved something, and lapse approvals to do it.
 - **Should a picture that fits no frame be printed whole, with borders?** Here it's left out, as a 16:9 picture of a row of guests can be.
 - **May a picture change places to use spare pages?** Here it never does. So it can be left out for `room` while pages are spare, if keeping the order would take more of them than there are.
 - **Are two spellings that look the same one name?** Here names and outfits are compared byte for byte. So Hangul from a Mac's file names can differ from the same Hangul typed, and a veto of one doesn't cover the other.
@@ -19,16 +19,24 @@
 5. A picture that either of us vetoed isn't in the album, and we're told of any favorite that isn't.
 6. Only I can give or withdraw my approval, and it counts only for the spread that I saw.
 7. We all see the same album, and an edit that was confirmed is never lost.
+8. A spread that one of us approved changes only if keeping it would hold less, leave a blank, add a crossing or cost as many other approvals, or if the edit itself rules it out.
+9. Sparing an approval never makes the album hold less.
 
 ## Other rules
 - A crop keeps every marked face. It never leaves one out altogether.
 - A crop is as large as its frame's shape allows. To get a face out of the fold it slides, and then shrinks in steps of 5% to 70% of that width. The server doesn't judge print resolution.
-- When pages run short, the layout keeps the most favorites, counting twice one that both partners favor, and then the most pictures.
+- A reflow prefers, in this order:
+  1. the most favorites, counting twice one that both partners favor, and then the most pictures;
+  2. the fewest blank spreads;
+  3. the fewest crossings of spreads that both approved;
+  4. the most spreads with one approval, of either partner, left exactly as they are;
+  5. matters of taste, such as outfits, larger frames for favorites and a shorter book.
 - Pictures go on the spreads in their order, apart from those on approved spreads. They stay on their own side of an approved spread where they can, but cross it rather than be left out or leave one more spread blank. They cross as few as they can.
 - An approved spread's place in the order is that of its first picture. So a picture that's moved between two of its pictures belongs after it.
-- A change of outfit starts a new spread, unless pages are short there. A picture that's vetoed or fits no frame doesn't count. Favorites tend to get larger frames.
+- A change of outfit starts a new spread, unless pages are short there or that would cost an approval. A picture that's vetoed or fits no frame doesn't count. Favorites tend to get larger frames.
 - A vetoed picture stays chosen, and returns to its place when the veto is lifted. A veto beats the other partner's favor.
-- One partner's approval doesn't hold a spread in place. It lapses if that spread changes or moves to other pages.
+- Sparing one partner's approval never breaks the order or refuses a command. The approval lapses if its spread changes or moves to other pages, or a picture on it is given different faces. A spread has one approval as soon as the other partner withdraws from it.
+- A spread that nobody approved may change at any reflow.
 - While both approve a spread, its pictures can't be moved, dropped, vetoed or marked again, and the page limit can't cut it off.
 - A blank spread can't be approved. The page count includes blank pages, and no cover.
 - All three may add, choose and order pictures and set the page limit, which starts at 200. Each may be connected more than once.

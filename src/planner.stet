@@ -10,10 +10,10 @@ import ./templates { Template }
 
 pub type Hearts = Int where 0 <= it <= 2
 
-// How many approved spreads a picture is on the wrong side of.
+// How many locked spreads a picture is on the wrong side of.
 pub type Crossings = Int where 0 <= it <= 100
 
-// A section is the stretch between two approved spreads, numbered from 0. `crossings` has what the
+// A section is the stretch between two locked spreads, numbered from 0. `crossings` has what the
 // picture's would be in each section.
 pub data Candidate { picture: Picture, hearts: Hearts, crossings: List<Crossings> }
 
@@ -21,10 +21,23 @@ pub spec fn run_of(candidates: [Candidate]) -> [Entry] {
   candidates.map(each => Entry { picture: each.picture, hearts: each.hearts })
 }
 
-// A spread that the planner may fill. One that's ahead of an approved spread is in the book even if
-// it's left blank.
-pub data Opening { number: Int, section: Int, is_ahead_of_approved: Bool }
+// A way to fill a spread. If it has `picks`, each frame has to take the candidate with that index.
+pub data Choice { template: Template, picks: List<Size>? = none } where templates.all.has(template)
+
+// A spread that the planner may fill. One that's ahead of a locked spread is in the book even if
+// it's left blank. If one partner has approved it, `sparing` leaves it as it is.
+pub data Opening { number: Int, section: Int, is_ahead_of_approved: Bool, sparing: Choice? = none }
   where 1 <= number <= max_openings
+
+fn Opening.choices(self) -> List<Choice> {
+  claim every template in templates.all {
+    any choice in result { choice.template == template and choice.picks is none }
+  }
+
+  var choices = templates.all.map(template => Choice { template })
+  if @sparing is some(choice) { choices.push(choice) }
+  choices
+}
 
 // A template, and for each of its frames, how many candidates to pass over before taking one.
 pub data Proposal { template: Template, skips: List<Size> }
@@ -38,12 +51,15 @@ const max_openings = 100
 
 type Score = i128
 
-// What a plan scores, most important first. A point of merit outweighs everything below it in a
-// full album, and so does filling a blank, since an album can have only 20,000 crossings. The rest
-// trade against each other.
-const per_merit: Score = 1_000_000_000_000
-const per_blank_filled = 2_000_000_000
-const per_crossing = -50_000
+// What a plan scores, most important first. Each of these four outweighs everything below it in a
+// full album, which has at most 100 spreads and 20,000 crossings.
+const per_merit: Score = 100_000_000_000_000_000
+const per_blank_filled = 50_000_000_000_000
+const per_crossing_if_sparing = -2_100_000_000
+const per_spread_spared = 20_000_000
+
+// These trade against each other. A crossing is among them only if there's no approval to spare.
+const per_crossing_otherwise = -50_000
 const per_outfit_change_in_spread = -5_000
 const per_spread = -280
 const per_picture_across_fold = -130
@@ -58,7 +74,7 @@ pub fn plan(candidates: [Candidate], openings: [Opening]) -> List<Proposal> {
   claim result.size <= openings.size and is_plan(run, 0, result)
   claim is_unbeaten(run, openings.size, merit_of(run, 0, result))
 
-  planner = Planner(candidates)
+  planner = Planner(candidates, is_sparing: openings.any(opening => opening.sparing is not none))
 
   // `stages[n]` has the best plans of exactly n spreads.
   var stages: List<Row> = [planner.empty_row()]
@@ -100,8 +116,9 @@ pub fn plan(candidates: [Candidate], openings: [Opening]) -> List<Proposal> {
     )
 
     spec later = proposals
-    template = templates.all[step_at(stages[at + 1], end).via]
-    rows = planner.fill(stages[at], template, openings[at])
+    choice = openings[at].choices()[step_at(stages[at + 1], end).via]
+    template = choice.template
+    rows = planner.fill(stages[at], choice, openings[at])
     skips = trace_back(
       rows,
       edit end,
@@ -125,7 +142,7 @@ fn trace_back(
   stage: ProofOnly<Row>,
   frames: ProofOnly<List<Rect>>,
 ) -> List<Size> {
-  proved require adds_frames(run, stage, frames, rows)
+  proved require traces_frames(run, stage, frames, rows)
   proved require score_at(last_row(stage, rows), end) is not none
   spec score = score_at(last_row(stage, rows), old end) else 0
   claim 0 <= end <= old end and fills(run, end, frames, result) and end_of(end, result) == old end
@@ -156,7 +173,7 @@ fn trace_back(
 }
 
 // Entry i of a row is the best partial plan whose last picture is candidate i - 1, if there is one.
-// In a stage, `via` is the index of its last template. In a frame's row, it's the entry of the row
+// In a stage, `via` is the index of its last choice. In a frame's row, it's the entry of the row
 // before that it continues.
 type Row = List<Step?>
 data Step { score: Score, via: Size }
@@ -167,18 +184,19 @@ fn step_at(row: Row, position: Int) -> Step {
 
 type Planner {
   crossings: List<List<Crossings>>,  // each candidate's, by section
-  changes_outfit: List<Bool>,        // whether each candidate's outfit differs from the one before
-  worths: Map<Rect, List<Score?>>,   // each candidate's score in each frame that it fits
+  per_crossing: Int,
+  changes_outfit: List<Bool>,       // whether each candidate's outfit differs from the one before
+  worths: Map<Rect, List<Score?>>,  // each candidate's score in each frame that it fits
   run: ProofOnly<List<Entry>>,
 }
-  claim @crossings.size == @run.size
+  claim @crossings.size == @run.size and per_crossing_if_sparing <= @per_crossing <= 0
   claim every frame, fits in @worths { are_worths(@run, frame, fits) }
 
 spec fn are_worths(run: [Entry], frame: Rect, fits: [Score?]) -> Bool {
   fits.size == run.size and every at, fit in fits { is_worth(run[at], frame, fit) }
 }
 
-fn Planner.new(candidates: [Candidate]) -> Planner {
+fn Planner.new(candidates: [Candidate], is_sparing: Bool) -> Planner {
   claim result.run == run_of(candidates)
 
   var worths = Map<Rect, List<Score?>>()
@@ -190,6 +208,7 @@ fn Planner.new(candidates: [Candidate]) -> Planner {
 
   Planner {
     crossings: candidates.map(each => each.crossings),
+    per_crossing: if is_sparing { per_crossing_if_sparing } else { per_crossing_otherwise },
     changes_outfit: find_outfit_changes(candidates),
     worths,
     run: proof_only(run_of(candidates)),
@@ -229,20 +248,21 @@ fn Planner.next_stage(self, stage: Row, opening: Opening) -> Row {
   claim result.size == @run.size + 1 and adds_spread(@run, stage, result)
   claim every position, entry in result {
     if entry is some(step) {
-      step.via < templates.all.size
+      step.via < opening.choices().size
         and reaches(
-          last_row(stage, @fill(stage, templates.all[step.via], opening)),
+          last_row(stage, @fill(stage, opening.choices()[step.via], opening)),
           position,
           step.score - taste_per_spread,
         )
     }
   }
 
+  choices = opening.choices()
   var next = @empty_row()
-  for index, template in templates.all {
+  for index, choice in choices {
     spec earlier = next
-    bonus = spread_score(template, opening)
-    rows = @fill(stage, template, opening)
+    bonus = spread_score(choice, opening)
+    rows = @fill(stage, choice, opening)
     for position, step in last_row(stage, rows) {
       invariant next.size == earlier.size
         and improves(earlier, next, 0)
@@ -252,9 +272,16 @@ fn Planner.next_stage(self, stage: Row, opening: Opening) -> Row {
       if beats(score, next[position]) { next[position] = Step { score, via: index } }
     }
 
-    proof last_row_covers(@run, stage, template.frames, rows)
-    prove every tried in templates.all[..index] {
-      covers(@run, stage, tried.frames, next, taste_per_spread)
+    prove if choice.picks is none {
+      covers(@run, stage, choice.template.frames, next, taste_per_spread)
+    } by {
+      last_row_covers(@run, stage, choice.template.frames, rows)
+    }
+
+    prove every tried in choices[..index] {
+      if tried.picks is none {
+        covers(@run, stage, tried.template.frames, next, taste_per_spread)
+      }
     }
   }
 
@@ -266,17 +293,19 @@ fn last_row(stage: [Step?], rows: [Row]) -> [Step?] {
   if rows.is_empty() { stage } else { rows[rows.size - 1] }
 }
 
-// Returns a row for each of the template's frames.
-fn Planner.fill(self, stage: Row, template: Template, opening: Opening) -> List<Row> {
-  claim adds_frames(@run, stage, template.frames, result)
+// Returns a row for each frame of the choice's template.
+fn Planner.fill(self, stage: Row, choice: Choice, opening: Opening) -> List<Row> {
+  claim traces_frames(@run, stage, choice.template.frames, result)
+  claim if choice.picks is none { adds_frames(@run, stage, choice.template.frames, result) }
 
   var rows = List<Row>()
-  for at, frame in template.frames {
+  for at, frame in choice.template.frames {
+    pick = choice.picks.map(picks => picks[at])
     rows.push(
       if at == 0 {
-        @fill_frame(stage, frame, opening, per_outfit_change: 0)
+        @fill_frame(stage, frame, pick, opening, per_outfit_change: 0)
       } else {
-        @fill_frame(rows[at - 1], frame, opening, per_outfit_change_in_spread)
+        @fill_frame(rows[at - 1], frame, pick, opening, per_outfit_change_in_spread)
       }
     )
   }
@@ -284,16 +313,19 @@ fn Planner.fill(self, stage: Row, template: Template, opening: Opening) -> List<
   rows
 }
 
-// Extends the plans in `before` by one picture, which goes in `frame`.
+// Extends the plans in `before` by one picture, which goes in `frame`. If there's a `pick`, it has
+// to be that one.
 fn Planner.fill_frame(
   self,
   before: Row,
   frame: Rect,
+  pick: Size?,
   opening: Opening,
   per_outfit_change: Int,
 ) -> Row {
   proved require per_outfit_change_in_spread <= per_outfit_change <= 0
-  claim adds_frame(@run, before, frame, result)
+  claim traces_frame(@run, before, frame, result)
+  claim if pick is none { adds_frame(@run, before, frame, result) }
 
   var row = @empty_row(), best: Step? = none
   for at, fit in @worths[frame] {
@@ -314,7 +346,8 @@ fn Planner.fill_frame(
 
     edit leader = best else continue
     if @changes_outfit[at] { leader.score += per_outfit_change }
-    stray = per_crossing * @crossings[at][opening.section]
+    if pick is some(only) and only != at { continue }
+    stray = @per_crossing * @crossings[at][opening.section]
     row[at + 1] = Step { score: leader.score + (fit else continue) + stray, via: leader.via }
   }
 
@@ -324,9 +357,10 @@ fn Planner.fill_frame(
 fn beats(score: Score, rival: Step?) -> Bool { score > (rival else return true).score }
 
 // To give the book a rhythm, this prefers a busy page facing a calm one, on alternate sides.
-fn spread_score(template: Template, opening: Opening) -> Int {
+fn spread_score(choice: Choice, opening: Opening) -> Int {
   claim -taste_per_spread <= result <= taste_per_spread
 
+  template = choice.template
   if template.frames.is_empty() {
     return if opening.is_ahead_of_approved { 0 } else { -per_blank_filled }
   }
@@ -343,5 +377,6 @@ fn spread_score(template: Template, opening: Opening) -> Int {
 
   // Where some have to stay blank, the earlier ones are filled, whatever the rhythm.
   filling = per_blank_filled + per_later_blank_filled * opening.number
-  per_spread + rhythm + if opening.is_ahead_of_approved { filling } else { 0 }
+  spared = if choice == opening.sparing { per_spread_spared } else { 0 }
+  per_spread + rhythm + spared + if opening.is_ahead_of_approved { filling } else { 0 }
 }

@@ -148,3 +148,14 @@ test "no other plan has more hearts, or as many and more pictures" (
 
   expect placed.sum(one => one.hearts) == best.0 and placed.size == best.1
 }
+
+test "an approval outweighs all the changes of outfit that an album can have" {
+  between = List.filled_by(1_991, at => candidate(:long_group, outfit: "{at}"))
+  run = List.filled(8, candidate(:square)) + between + [candidate(:square)]
+  var book = empty_book(1)
+  expect picks(plan(run, book)) == [[0, 1, 2, 3, 4, 5, 6, 7]]
+
+  approved: List<Size> = [0, 1, 2, 3, 4, 5, 6, 1_999]
+  book[0].sparing = Choice { template: plan(run, book)[0].template, picks: approved }
+  expect picks(plan(run, book)) == [[0, 1, 2, 3, 4, 5, 6, 1_999]]
+}

@@ -1,12 +1,13 @@
 // Lays the chosen pictures out again, around the spreads that both partners have approved. Those
-// are locked: they keep their pages, and the other pictures flow through the pages that are left.
+// are locked: they keep their pages, and the other pictures flow through the pages that are left. A
+// spread that just one partner has approved is spared where it can be.
 import ./fullness {
   entry_for, favors, flowing_merit, holds_the_most, locked_count, merit_among,
   same_locks_leave_the_same, waiting,
 }
 import ./ordering { candidates_follow, follows_order, is_ordered, layouts_follow, precedes, rank }
 import ./placement { place, Placement }
-import ./planner { Candidate, Crossings, Opening, Proposal, run_of }
+import ./planner { Candidate, Choice, Crossings, Opening, Proposal, run_of }
 import ./plans { end_of, fills, is_plan, merit_of, merit_on }
 import ./selection { Selection }
 import ./spread {
@@ -79,7 +80,8 @@ pub fn reflow(selection: Selection, before: [Spread], limit: Int, revision: Int)
   claim follows_order(result, selection.order) and holds_the_most(result, selection, limit)
 
   candidates = find_candidates(selection, before)
-  layouts = lay_out(candidates, planner.plan(candidates, find_openings(before, limit)))
+  openings = find_openings(before, candidates, limit)
+  layouts = lay_out(candidates, planner.plan(candidates, openings))
   spreads = weave(before, layouts, limit, revision)
   proof same_locks_leave_the_same(before, spreads, selection)
   spreads
@@ -152,7 +154,7 @@ fn count_crossings(spreads: [Spread], passed: Set<Size>) -> List<Crossings> {
   counts
 }
 
-fn find_openings(before: [Spread], limit: Int) -> List<Opening> {
+fn find_openings(before: [Spread], candidates: [Candidate], limit: Int) -> List<Opening> {
   proved require limit >= 0 and every at, spread in before {
     if spread.is_locked() { at < limit }
   }
@@ -167,11 +169,25 @@ fn find_openings(before: [Spread], limit: Int) -> List<Opening> {
     if at < before.size and before[at].is_locked() {
       section += 1
     } else {
-      openings.push(Opening { number: at + 1, section, is_ahead_of_approved: at < extent })
+      sparing = if before.get(at) is some(spread) { way_to_spare(spread, candidates) } else { none }
+      openings.push(Opening { number: at + 1, section, is_ahead_of_approved: at < extent, sparing })
     }
   }
 
   openings
+}
+
+// Returns none if nobody has approved the spread, or if one of its pictures has been dropped,
+// vetoed or given other faces. The same picture in the same frame always gets the same crop.
+fn way_to_spare(spread: Spread, candidates: [Candidate]) -> Choice? {
+  if not spread.partner1_approves and not spread.partner2_approves { return none }
+  template = try templates.all.first_where(each => each.name == spread.layout.template)
+  var picks = List<Size>()
+  for placement in spread.layout.placements {
+    picks.push(try candidates.find_where(each => each.picture == placement.picture))
+  }
+
+  Choice { template, picks }
 }
 
 // This only moves forward through the candidates, so no plan can make it use one twice.

@@ -159,6 +159,7 @@ test "a picture isn't put on the wrong side of two approved spreads that are out
 test "pictures fill a blank spread, however many approved spreads they have to cross" {
   var album = album_of(List.filled(2, Shot.portrait) + List.filled(45, Shot.long_group), 50)
   for number in 2..=46 by 2 { album.lock(number) }
+  if each(false, true) { album.approve_all(:partner1) }
   album.apply(:select(:drop("45")))
   expect album.outline().starts_with("0|2|1|4|3|") and album.outline().ends_with("|44|43|46")
 }
@@ -412,4 +413,42 @@ test "a reflow spares the most approvals that it can without holding less or add
       album.apply_and_check(:withdraw(Partner.all[at % 2], at + 1))
     }
   }
+}
+
+fn Album.approve_all(edit self, partner: Partner) {
+  for at in 0..@spreads.size { @apply(:approve(partner, at + 1, @spreads[at].version)) }
+}
+
+test "one more picture in a book of 70 on 40 pages lapses one approval" {
+  var album = album_of(List.filled_by(70, at => Shot.all[at % 3 % 2]), 20)
+  album.approve_all(each(Partner.all))
+  album.apply(:select(:add(sample("70", :landscape))))
+  album.apply(:select(:choose(["70"])))
+  expect names_on(album.spreads).size == 71
+  expect album.spreads.count(spread => approver_count(spread) == 1) == 19
+}
+
+test "a whole book of approvals doesn't outweigh one crossing" {
+  var album =
+    album_of([Shot.portrait, :long_group, :portrait] + List.filled(97, Shot.long_group), 100)
+  album.approve_all(:partner1)
+  album.lock(2)
+  album.apply(:select(:move("2", :before, "1")))
+  expect album.outline().starts_with("02|1|3|4|")
+}
+
+test "many changes of outfit can outweigh a crossing, but only with no approval to spare" {
+  var album = album_of([:portrait, :portrait, :long_group, :portrait, :long_group], 4)
+  album.lock(2)
+  for name in ["0", "1", "3", "4"] { album.apply(:select(:judge(name, :partner1, :favor))) }
+  for at in 0..12 {
+    album.apply(:select(:add(sample("extra{at}", :long_group, "outfit{at}"))))
+    album.apply(:select(:choose(["extra{at}"])))
+    album.apply(:select(:move("extra{at}", :before, "1")))
+  }
+
+  expect album.outline() == "0|2|13|4"
+  album.apply(:approve(:partner1, 4, album.spreads[3].version))
+  album.apply(:limit(4))
+  expect album.outline() == "01|2|3|4"
 }

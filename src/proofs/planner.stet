@@ -3,8 +3,8 @@
 part of planner
 
 // The most that taste can add to a score or take from it, for each candidate and for each spread.
-const taste_per_candidate = 5_010_000
-const taste_per_spread = 2_100_000_000
+const taste_per_candidate = 211_000_000_000
+const taste_per_spread = 51_000_000_000_000
 
 spec fn reaches(row: [Step?], position: Int, score: Int) -> Bool {
   0 <= position < row.size and row[position] is some(step) and step.score >= score
@@ -44,11 +44,21 @@ spec fn misses_none(run: [Entry], before: [Step?], frame: Rect, at: Int, entry: 
   }
 }
 
-spec fn adds_frame(run: [Entry], before: [Step?], frame: Rect, row: [Step?]) -> Bool {
-  row.size == run.size + 1 and row[0] is none and every at in 0..run.size {
-    is_traceable(run, before, frame, at, row[at + 1])
-      and misses_none(run, before, frame, at, row[at + 1])
+spec fn traces_frame(run: [Entry], before: [Step?], frame: Rect, row: [Step?]) -> Bool {
+  row.size == run.size + 1
+    and row[0] is none
+    and every at in 0..run.size { is_traceable(run, before, frame, at, row[at + 1]) }
+}
+
+spec fn traces_frames(run: [Entry], stage: [Step?], frames: [Rect], rows: [Row]) -> Bool {
+  rows.size == frames.size and every at, row in rows {
+    traces_frame(run, if at == 0 { stage } else { rows[at - 1][..] }, frames[at], row)
   }
+}
+
+spec fn adds_frame(run: [Entry], before: [Step?], frame: Rect, row: [Step?]) -> Bool {
+  row.size == run.size + 1
+    and every at in 0..run.size { misses_none(run, before, frame, at, row[at + 1]) }
 }
 
 spec fn adds_frames(run: [Entry], stage: [Step?], frames: [Rect], rows: [Row]) -> Bool {
