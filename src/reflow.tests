@@ -390,19 +390,25 @@ fn Album.review(edit self, reviews: [Review]) {
   }
 }
 
-test "a reflow spares the most approvals that it can without holding less or adding a flaw" (
-  shots: [(Shot, Bool); 7],
-  spare_spreads: Place,
-  rounds: [([Review; 7], Action); 6],
-) {
+// The pictures have the names that actions use. Each shot comes with one of two outfits.
+fn lettered_album(shots: [(Shot, Bool)], limit: SpreadLimit) -> Album {
   var album = Album()
-  album.apply(:limit(1 + spare_spreads))
+  album.apply(:limit(limit))
   for at, name in Name.all {
     (shot, outfit) = shots[at]
     album.apply(:select(:add(sample(name.name, shot, "{outfit}"))))
     album.apply(:select(:choose([name.name])))
   }
 
+  album
+}
+
+test "a reflow spares the most approvals that it can without holding less or adding a flaw" (
+  shots: [(Shot, Bool); 7],
+  spare_spreads: Place,
+  rounds: [([Review; 7], Action); 6],
+) {
+  var album = lettered_album(shots, 1 + spare_spreads)
   for (reviews, action) in rounds {
     album.review(reviews)
     for command in commands_for(action, album) { album.apply_and_check(command) }
@@ -413,6 +419,45 @@ test "a reflow spares the most approvals that it can without holding less or add
       album.apply_and_check(:withdraw(Partner.all[at % 2], at + 1))
     }
   }
+}
+
+test "an edit anywhere in a small album spares the most, whoever approved what" {
+  shots =
+    Name.all.map(name => (if name is :c | :f { Shot.long_group } else { Shot.portrait }, true))
+  (limit, outline) = each((6, "ab|c|de|f|g"), (3, "ab|c|deg"))
+  var album = lettered_album(shots, limit)
+  expect album.outline() == outline
+  reviews = List.filled_by(3, at => {
+    each(Review.unseen, Review.approved_by(Partner.all[at % 2]), Review.approved_by_both)
+  })
+
+  album.review(reviews + List.filled(2, Review.approved_by(:partner1)))
+  var actions: List<Action> = [
+    :limit(2),
+    :limit(4),
+    :withdraw(:partner1, 1),
+    :withdraw(:partner1, 2),
+  ]
+  for name in Name.all {
+    actions.extend([:drop(name), :move(name, :before, :a), :judge(name, :partner2, :favor)])
+  }
+
+  for command in actions.flat_map(action => commands_for(action, album)) {
+    var edited = copy album
+    edited.apply_and_check(command)
+  }
+}
+
+test "new faces rule out sparing a spread, and the same faces don't" {
+  var album = album_of(List.filled(3, Shot.landscape), 9)
+  album.approve_all(:partner1)
+  approved = copy album.spreads
+  for partner in Partner.all { album.apply(:select(:judge("0", partner, :favor))) }
+  album.apply(:select(:mark("0", sample("0", :landscape).faces)))
+  expect album.spreads == approved
+
+  album.apply(:select(:mark("0", [])))
+  expect album.outline() == "0|12" and not album.spreads[0].partner1_approves
 }
 
 fn Album.approve_all(edit self, partner: Partner) {
