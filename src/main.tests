@@ -360,3 +360,42 @@ test "an approved spread gives up pictures so that no spread is blank" {
     expect spreads[2..] == ["3 v9 partner1: p7 p8"]
   })
 }
+
+// 궁, as a Mac's file names spell it and as a keyboard types it.
+const decomposed = "\u{1100}\u{116e}\u{11bc}"
+const composed = "\u{ad81}"
+
+test "a typed name finds the picture that was added from a Mac's file name" {
+  with_table(() => {
+    expect outcome("photographer", "ADD {decomposed} 6000x4000 hanbok") == "OK 1"
+    expect outcome("photographer", "CHOOSE {decomposed}") == "OK 2"
+    update = send("partner1", "VETO {composed}")
+    expect update.ends_with("UNPLACED {decomposed} vetoed\nEND\nOK 3\n")
+    expect not update.contains(composed)
+    expect outcome("partner1", "MOVE {composed} BEFORE {decomposed}") == "ERR itself"
+    expect outcome("partner1", "ADD {composed} 6000x4000 hanbok") == "ERR exists"
+
+    power_loss()
+    start([])
+    expect greeting("after").contains("PICTURE {decomposed} 6000x4000 hanbok veto neutral\n")
+    expect outcome("after", "ADD {composed} 6000x4000 hanbok") == "ERR exists"
+  })
+}
+
+test "the limit of 100 bytes is on a name as it's added" {
+  with_table(() => {
+    expect outcome("photographer", "ADD {decomposed.repeat(33)} 30x20 suit") == "ERR syntax"
+    expect outcome("photographer", "ADD {composed.repeat(33)} 30x20 suit") == "OK 1"
+    expect outcome("photographer", "CHOOSE {decomposed.repeat(33)}") == "OK 2"
+  })
+}
+
+test "two spellings of an outfit don't part two pictures" {
+  with_table(() => {
+    (from_mac, typed) = ("\u{1112}\u{1161}\u{11ab}\u{1107}\u{1169}\u{11a8}", "\u{d55c}\u{bcf5}")
+    expect send("photographer", "ADD a 6000x4000 {from_mac}").contains(" a 6000x4000 {from_mac} ")
+    expect send("photographer", "ADD b 6000x4000 {typed}").contains(" b 6000x4000 {typed} ")
+    update = send("photographer", "CHOOSE a b")
+    expect spreads_in(update) == ["1 v3: a b"] and update.contains(" landscape+landscape\n")
+  })
+}
