@@ -15,7 +15,7 @@ import ./promises {
 }
 import ./reflow { is_offered, keeps_locked, merit_held, reflow, renews }
 import ./refusal { Refusal }
-import ./selection { Edit, follows_edit, Opinion, Selection }
+import ./selection { adds_no_namesake, Edit, follows_edit, Opinion, Selection }
 import ./spread { appearances, locked_appearances, locked_extent, locked_pictures, Spread }
 
 const max_spreads = 100
@@ -76,6 +76,7 @@ pub fn Album.apply(edit self, command: Command) {
 
   claim if (old self).is_laid_out() { @is_laid_out() }
   claim if succeeds { keeps_other_edits(old self, self, command) }
+  claim adds_no_namesake(old @selection, @selection)
 
   // A partner can always approve the current version of a spread that isn't blank.
   claim if command is :approve(partner, number, version) {
@@ -136,6 +137,7 @@ spec fn is_reflow_of(before: Album, after: Album) -> Bool {
 fn Album.select(edit self, change: Edit) {
   claim if fails { identical(self, old self) }
   claim if succeeds { follows_edit(old @selection, change, @selection) }
+  claim adds_no_namesake(old @selection, @selection)
   claim if change is :judge(name, _, opinion) { succeeds == can_judge(old self, name, opinion) }
   claim is_reflow_of(old self, self) and @spread_limit == old @spread_limit
   claim if (old self).is_laid_out() { @is_laid_out() }

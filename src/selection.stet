@@ -4,6 +4,7 @@ import ./geometry { Rect }
 import ./people { Partner }
 import ./picture { are_valid_faces, Picture }
 import ./refusal { Refusal }
+import ./spelling { are_equivalent }
 
 pub const max_pictures = 2_000
 
@@ -113,6 +114,14 @@ spec fn has_asked_picture(name: Text, before: Picture?, change: Edit, after: Pic
   }
 }
 
+// No picture has come to the table under a name that's equivalent to another one there.
+pub spec fn adds_no_namesake(before: Selection, after: Selection) -> Bool {
+  every name, _ in after.cards {
+    before.cards.has(name)
+      or every other, _ in after.cards { other == name or not are_equivalent(other, name) }
+  }
+}
+
 pub fn Selection.new() -> Selection { Selection {} }
 
 pub fn Selection.apply(edit self, change: Edit) {
@@ -122,7 +131,10 @@ pub fn Selection.apply(edit self, change: Edit) {
     }
   }
 
-  claim if succeeds { follows_edit(old self, change, self) }
+  claim if succeeds {
+    follows_edit(old self, change, self) and adds_no_namesake(old self, self)
+  }
+
   claim if change is :judge(name, _, _) { succeeds == (old @cards).has(name) }
 
   match change {

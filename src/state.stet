@@ -8,6 +8,7 @@ import ./promises {
   forges_no_approval, keeps_approved_spreads, keeps_opinions, keeps_other_edits, loses_no_approval,
   reuses_no_version,
 }
+import ./selection { adds_no_namesake }
 
 // The album is saved whole, since its size is limited and an edit can touch any part of it.
 pub type State {
@@ -56,9 +57,10 @@ pub State is saved_state.Stored {
     )
     proved require kept_opinions
 
-    // These two are proved, and never run.
+    // These are proved, and never run.
     if not tx.skips_proof {
       proved require keeps_other_edits(was, now, command)
+      proved require adds_no_namesake(was.selection, now.selection)
       proved require if was.is_laid_out() { now.is_laid_out() }
     }
   }
