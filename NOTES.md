@@ -8,7 +8,6 @@
 - **Should a crossing always count for more than taste?** The order of preference says so, but layouts without single approvals were to stay as they were, and there a picture crosses if that saves about ten changes of outfit inside spreads. Here the order is strict whenever there's an approval to spare, and not otherwise. So a reflow may undo such a crossing once one partner has approved something, and lapse approvals to do it.
 - **Should a picture that fits no frame be printed whole, with borders?** Here it's left out, as a 16:9 picture of a row of guests can be.
 - **May a picture change places to use spare pages?** Here it never does. So it can be left out for `room` while pages are spare, if keeping the order would take more of them than there are.
-- **Are two spellings that look the same one name?** Here names and outfits are compared byte for byte. So Hangul from a Mac's file names can differ from the same Hangul typed, and a veto of one doesn't cover the other.
 - **What are the "three different places"?** Here they're where the three people sit. A picture has no location.
 
 ## Rules that must always hold
@@ -21,6 +20,7 @@
 7. We all see the same album, and an edit that was confirmed is never lost.
 8. A spread that one of us approved changes only if keeping it would hold less, leave a blank, add a crossing or cost as many other approvals, or if the edit itself rules it out.
 9. Sparing an approval never makes the album hold less.
+10. No picture can be added under a name that's equivalent to one on the table.
 
 ## Other rules
 - A crop keeps every marked face. It never leaves one out altogether.
@@ -40,4 +40,6 @@
 - While both approve a spread, its pictures can't be moved, dropped, vetoed or marked again, and the page limit can't cut it off.
 - A blank spread can't be approved. The page count includes blank pages, and no cover.
 - All three may add, choose and order pictures and set the page limit, which starts at 200. Each may be connected more than once.
+- Names that are canonically equivalent in Unicode are one name, in every command, and likewise outfits. Upper and lower case differ. Updates give a name and an outfit just as they were added, and the limit on their size applies to that spelling.
+- An album that an earlier build saved may have two such spellings as two pictures, and opens with both. So a name means the picture that's spelled exactly so, or else the only picture with an equivalent name. If there's neither, it's `missing`.
 - Commands may be in either case.

@@ -116,7 +116,8 @@ pub fn Album.apply(edit self, command: Command) {
   @revision += 1
 }
 
-spec fn can_judge(album: Album, name: Text, opinion: Opinion) -> Bool {
+spec fn can_judge(album: Album, spelled: Text, opinion: Opinion) -> Bool {
+  name = album.selection.meaning(spelled)
   album.selection.cards.has(name)
     and (opinion is not :veto or locked_appearances(album.spreads, name) == 0)
 }
@@ -145,7 +146,8 @@ fn Album.select(edit self, change: Edit) {
   var selection = @selection
   selection.apply(change)
   prove every name: Text { locked_appearances(@spreads, name) >= 0 }
-  if change.disturbed_picture() is some(name) and locked_pictures(@spreads).has(name) {
+  if change.disturbed_picture() is some(name)
+      and locked_pictures(@spreads).has(@selection.directory().name_for(name)) {
     fail Refusal.locked
   }
 

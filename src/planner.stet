@@ -6,6 +6,7 @@ import ./geometry { Rect }
 import ./picture { Picture }
 import ./placement { find_crop, suits }
 import ./plans { end_of, Entry, fills, is_plan, is_unbeaten, merit_for, merit_of, merit_on }
+import ./spelling
 import ./templates { Template }
 
 pub type Hearts = Int where 0 <= it <= 2
@@ -217,11 +218,12 @@ fn Planner.new(candidates: [Candidate], is_sparing: Bool) -> Planner {
 
 // A picture that fits no frame is never printed, so its outfit doesn't count.
 fn find_outfit_changes(candidates: [Candidate]) -> List<Bool> {
-  var changes = List<Bool>(), outfit: Str? = none
+  var changes = List<Bool>(), previous: Text? = none
   for each in candidates {
     can_be_printed = templates.has_frame_for(each.picture)
-    changes.push(can_be_printed and outfit is some(last) and last != each.picture.outfit)
-    if can_be_printed { outfit = each.picture.outfit }
+    outfit = spelling.key(each.picture.outfit)
+    changes.push(can_be_printed and previous is some(last) and last != outfit)
+    if can_be_printed { previous = outfit }
   }
 
   changes

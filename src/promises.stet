@@ -1,5 +1,5 @@
-// What a command may do to the album. These compare it before and after, and share no
-// code with the commands.
+// What a command may do to the album. These compare it before and after, and share no code with
+// the commands, apart from looking up a name, which has a claim of its own.
 import ./album { Album, Command }
 import ./people { Partner }
 import ./selection { follows_edit, Opinion, Selection }
@@ -55,24 +55,25 @@ pub fn keeps_opinions(
   after: Selection,
   command: Command,
 ) -> Bool {
+  asked: (Text, Opinion)? = if command is :select(:judge(name, judge, opinion))
+      and judge == partner {
+    (before.directory().name_for(name), opinion)
+  } else {
+    none
+  }
+
   keeps_earlier = before.cards.all((name, card) => {
-    may_become(partner, name, card.opinion_of(partner), after.opinion_of(partner, name), command)
+    may_become(name, card.opinion_of(partner), after.opinion_of(partner, name), asked)
   })
 
   keeps_earlier and after.cards.all((name, card) => {
     card.opinion_of(partner) is :neutral
-      or may_become(
-        partner,
-        name,
-        before.opinion_of(partner, name),
-        card.opinion_of(partner),
-        command,
-      )
+      or may_become(name, before.opinion_of(partner, name), card.opinion_of(partner), asked)
   })
 }
 
-fn may_become(partner: Partner, name: Str, was: Opinion, now: Opinion, command: Command) -> Bool {
-  now == was or command == :select(:judge(name, partner, now))
+fn may_become(name: Str, was: Opinion, now: Opinion, asked: (Text, Opinion)?) -> Bool {
+  now == was or (asked is some((judged, opinion)) and judged == name and opinion == now)
 }
 
 // The pictures, their order and the page limit are as they were, but for what the command asks.

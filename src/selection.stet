@@ -4,7 +4,7 @@ import ./geometry { Rect }
 import ./people { Partner }
 import ./picture { are_valid_faces, Picture }
 import ./refusal { Refusal }
-import ./spelling { are_equivalent }
+import ./spelling { are_equivalent, Directory }
 
 pub const max_pictures = 2_000
 
@@ -27,6 +27,7 @@ pub fn Card.hearts(self) -> Int { Int(@partner1 is :favor) + Int(@partner2 is :f
 // A move names a neighbor and not a position, so it means the same after someone else's edit.
 pub type Side = before | after
 
+// An edit has its names as the sender spelled them.
 pub type Edit =
   | add(Picture)
   | mark(name: Text, faces: List<Rect>)
@@ -44,8 +45,9 @@ pub fn Edit.disturbed_picture(self) -> Text? {
   }
 }
 
+// One that was saved by an earlier build may have pictures whose names are equivalent.
 pub type Selection {
-  pub readonly cards: Map<Text, Card> = Map(),  // by the picture's name
+  pub readonly cards: Map<Text, Card> = Map(),  // by the picture's name, as it was added
   pub readonly order: List<Text> = [],          // the chosen pictures' names
 }
   claim every name, card in @cards { card.picture.name == name }
@@ -64,6 +66,12 @@ pub spec fn Selection.offers(self, picture: Picture) -> Bool {
     and card.partner2 is not :veto
 }
 
+pub spec fn Selection.meaning(self, spelled: Text) -> Text {
+  spelling.meaning(spelled, @cards.keys())
+}
+
+pub fn Selection.directory(self) -> Directory { Directory(@cards.keys()) }
+
 // Nobody has an opinion of a picture that isn't on the table.
 pub fn Selection.opinion_of(self, partner: Partner, name: Str) -> Opinion {
   (@cards.get(name) else return :neutral).opinion_of(partner)
@@ -71,23 +79,25 @@ pub fn Selection.opinion_of(self, partner: Partner, name: Str) -> Opinion {
 
 // `after` is `before` with just this edit made.
 pub spec fn follows_edit(before: Selection, change: Edit, after: Selection) -> Bool {
-  has_asked_order(before.order, change, after.order) and every name: Text {
-    has_asked_picture(name, before.cards.get(name)?.picture, change, after.cards.get(name)?.picture)
+  has_asked_order(before, change, after.order) and every name: Text {
+    has_asked_picture(name, before, change, after.cards.get(name)?.picture)
       and every partner: Partner {
         after.opinion_of(partner, name) == match change {
-          :judge(judged, judge, opinion) if judged == name and judge == partner => opinion
+          :judge(judged, judge, opinion) if before.meaning(judged) == name and judge == partner =>
+            opinion
           else => before.opinion_of(partner, name)
         }
       }
   }
 }
 
-spec fn has_asked_order(before: [Text], change: Edit, after: [Text]) -> Bool {
+spec fn has_asked_order(before: Selection, change: Edit, after: [Text]) -> Bool {
   match change {
-    :choose(names) => after == before + names
-    :drop(name) => after == before.filter(each => each != name)
-    :move(name, side, neighbor) => is_moved(before, name, side, neighbor, after)
-    :add(_) | :mark(_, _) | :remove(_) | :judge(_, _, _) => after == before
+    :choose(names) => after == before.order + names.map(name => before.meaning(name))
+    :drop(name) => after == before.order.filter(each => each != before.meaning(name))
+    :move(name, side, neighbor) =>
+      is_moved(before.order, before.meaning(name), side, before.meaning(neighbor), after)
+    :add(_) | :mark(_, _) | :remove(_) | :judge(_, _, _) => after == before.order
   }
 }
 
@@ -98,10 +108,11 @@ spec fn is_moved(before: [Text], name: Str, side: Side, neighbor: Str, after: [T
 }
 
 // A picture has the size and the faces that it was last given, which are what a crop goes by.
-spec fn has_asked_picture(name: Text, before: Picture?, change: Edit, after: Picture?) -> Bool {
+spec fn has_asked_picture(name: Text, selection: Selection, change: Edit, after: Picture?) -> Bool {
+  before = selection.cards.get(name)?.picture
   match change {
     :add(picture) if picture.name == name => before is none and after == picture
-    :mark(marked, faces) if marked == name => {
+    :mark(marked, faces) if selection.meaning(marked) == name => {
       before is some(was)
         and after is some(now)
         and now.width == was.width
@@ -109,7 +120,7 @@ spec fn has_asked_picture(name: Text, before: Picture?, change: Edit, after: Pic
         and now.outfit == was.outfit
         and now.faces == faces
     }
-    :remove(removed) if removed == name => after is none
+    :remove(removed) if selection.meaning(removed) == name => after is none
     else => after == before
   }
 }
@@ -126,7 +137,8 @@ pub fn Selection.new() -> Selection { Selection {} }
 
 pub fn Selection.apply(edit self, change: Edit) {
   claim every picture: Picture {
-    if (old self).offers(picture) and change.disturbed_picture() != picture.name {
+    if (old self).offers(picture)
+        and change.disturbed_picture().map(name => (old self).meaning(name)) != picture.name {
       @offers(picture)
     }
   }
@@ -135,21 +147,23 @@ pub fn Selection.apply(edit self, change: Edit) {
     follows_edit(old self, change, self) and adds_no_namesake(old self, self)
   }
 
-  claim if change is :judge(name, _, _) { succeeds == (old @cards).has(name) }
+  claim if change is :judge(name, _, _) { succeeds == (old @cards).has((old self).meaning(name)) }
 
+  directory = @directory()
   match change {
-    :add(picture) => @add(picture)
-    :mark(name, faces) => @mark(name, faces)
-    :remove(name) => @remove(name)
-    :choose(names) => for name in names { @choose(name) }
-    :drop(name) => @drop(name)
-    :move(name, side, neighbor) => @move(name, side, neighbor)
-    :judge(name, partner, opinion) => @judge(name, partner, opinion)
+    :add(picture) => @add(picture, directory)
+    :mark(name, faces) => @mark(directory.name_for(name), faces)
+    :remove(name) => @remove(directory.name_for(name))
+    :choose(names) => for name in names.map(each => directory.name_for(each)) { @choose(name) }
+    :drop(name) => @drop(directory.name_for(name))
+    :move(name, side, neighbor) =>
+      @move(directory.name_for(name), side, directory.name_for(neighbor))
+    :judge(name, partner, opinion) => @judge(directory.name_for(name), partner, opinion)
   }
 }
 
-fn Selection.add(edit self, picture: Picture) {
-  if @cards.has(picture.name) { fail Refusal.exists }
+fn Selection.add(edit self, picture: Picture, directory: Directory) {
+  if directory.has_equivalent(picture.name) { fail Refusal.exists }
   if @cards.size >= max_pictures { fail Refusal.full }
   @cards[picture.name] = Card { picture }
 }

@@ -66,3 +66,36 @@ test "the table holds 2,000 pictures" {
   for number in 0..2_000 { selection.apply(:add(plain("{number}"))) }
   expect selection.apply(:add(plain("another"))) fails Refusal.full
 }
+
+// Three spellings of 궁.
+const composed = "\u{ad81}"
+const decomposed = "\u{1100}\u{116e}\u{11bc}"
+const half_composed = "\u{ad6c}\u{11bc}"
+
+// An earlier build could save this.
+fn with_namesakes() -> Selection {
+  Selection {
+    cards: Map.of([composed, decomposed], name => ("{name}", Card { picture: plain(name) })),
+  }
+}
+
+test "two pictures with equivalent names each go by their exact spelling" {
+  var selection = with_namesakes()
+  (one, other) = each((composed, decomposed), (decomposed, composed))
+  selection.apply(:choose([one, other]))
+  selection.apply(:move(other, :before, one))
+  selection.apply(:judge(one, :partner1, :veto))
+  expect selection.order == [other, one]
+  expect selection.cards[one].is_vetoed() and not selection.cards[other].is_vetoed()
+}
+
+test "a third spelling is missing while it could mean either of two pictures" {
+  var selection = with_namesakes()
+  expect selection.apply(:choose([half_composed])) fails Refusal.missing
+  expect selection.apply(:add(plain(half_composed))) fails Refusal.exists
+
+  selection.apply(:remove(composed))
+  expect selection.apply(:add(plain(composed))) fails Refusal.exists
+  selection.apply(:choose([each(half_composed, composed)]))
+  expect selection.order == [decomposed]
+}
