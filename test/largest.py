@@ -78,10 +78,25 @@ def arrange():
     assert having("FRAME", update)[0][1] == NAMES[-1]
 
 
+def spare():
+    first = Client("partner1")
+    for _, number, version, *_ in having("SPREAD", first.greeting):
+        first.send(f"APPROVE {number} {version}")
+
+    # The book is full, so this favorite has to take another picture's place on one spread.
+    name = having("UNPLACED", first.greeting)[0][1]
+    began = time.monotonic()
+    update = first.send(f"FAVOR {name}")
+    print(f"an edit that spares approvals takes {time.monotonic() - began:.2f} s")
+    assert len(having("SPREAD", update)) == 1
+    assert name in [line[1] for line in having("FRAME", update)]
+
+
 server = start_server()
 try:
     fill(Client("photographer"))
     arrange()
+    spare()
     album = Client("partner2").greeting
     placed = [line[1] for line in having("FRAME", album)]
     assert len(placed) == 800 and having("PAGES", album) == [["PAGES", "200", "200"]]
