@@ -1,7 +1,7 @@
 # Notes
 
 ## Open questions
-- **Should a crossing always count for more than taste?** The order of preference says so, but layouts without single approvals were to stay as they were, and there a picture crosses if that saves about ten changes of outfit inside spreads. Here the order is strict whenever there's an approval to spare, and not otherwise. So a reflow may undo such a crossing once one partner has approved something, and lapse approvals to do it.
+None.
 
 ## Rules that must always hold
 1. No crop cuts a marked face.
@@ -14,6 +14,8 @@
 8. A spread that one of us approved changes only if keeping it would hold less, leave a blank, add a crossing or cost as many other approvals, or if the edit itself rules it out.
 9. Sparing an approval never makes the album hold less.
 10. No picture can be added under a name that's equivalent to one on the table.
+11. A design is printed exactly as we made it, or not at all. None of its pictures ever appears in any other way.
+12. A design changes or ends only by a command that names one of its pictures.
 
 ## Other rules
 - A crop keeps every marked face. It never leaves one out altogether.
@@ -21,24 +23,28 @@
 - A favorite "doesn't fit" if the page limit leaves no room for it, or if no frame can hold its faces.
 - A picture that fits no frame is left out, as a 16:9 picture of a row of guests can be. It's never printed whole with borders.
 - A reflow prefers, in this order:
-  1. the most favorites, counting twice one that both partners favor, and then the most pictures;
+  1. the most favorites, counting twice one that both partners favor, then the most designs, and then the most pictures;
   2. the fewest blank spreads;
   3. the fewest crossings of spreads that both approved;
   4. the most spreads with one approval, of either partner, left exactly as they are;
   5. matters of taste, such as outfits, larger frames for favorites and a shorter book.
-- A spread that both approved keeps its page numbers as well as its look, and the other pictures flow around it. So a spread ahead of it is blank if too few pictures are left to fill it.
+- A spread that both approved keeps its page numbers as well as its look, and the other pictures flow around it. So a spread ahead of it is blank if too few pictures are left to fill it. A design is never split to fill one.
 - Pictures go on the spreads in their order, apart from those on spreads that both approved. They stay on their own side of such a spread where they can, but cross it rather than be left out or leave one more spread blank. They cross as few as they can.
+- A design's pictures are always together in the order. It has no fixed pages, and may cross a spread that both approved, which counts as one crossing for each picture.
+- A design that isn't printed still stands. All its pictures are unplaced for `room`, even favorites that would fit on their own, and the pictures on either side of it may share a spread.
+- A design ends when one of its pictures is released, dropped, vetoed, put in another design, or marked so that it has no safe crop in its frame. Its pictures keep their places in the order, and lifting the veto doesn't bring it back.
+- A design is never a reason to refuse a drop, a veto, a mark or a page limit. Making one approves nothing, and a spread that comes out the same keeps its version and approval.
 - A picture never changes places to use spare pages. So it can be left out for `room` while pages are spare, if keeping the order would take more of them than there are.
 - A spread that both approved has the place of its first picture in the order. So a picture that's moved between two of its pictures belongs after it.
-- A change of outfit starts a new spread, unless pages are short there or that would cost an approval. A picture that's vetoed or fits no frame doesn't count. Favorites tend to get larger frames.
+- A change of outfit starts a new spread, unless pages are short there or that would cost an approval. A picture that's vetoed or fits no frame doesn't count, and a design may mix outfits at no cost. Favorites tend to get larger frames.
 - A vetoed picture stays chosen, and returns to its place when the veto is lifted. A veto beats the other partner's favor.
 - Sparing one partner's approval never breaks the order or refuses a command. The approval lapses if its spread changes or moves to other pages, or a picture on it is given different faces. A spread has one approval as soon as the other partner withdraws from it.
 - A spread that nobody approved may change at any reflow.
 - The second approval of a spread reflows the others only if that lets more in, since pictures may then cross it. Otherwise they wait for the next edit, which may move them even if it changes nothing else.
-- While both approve a spread, its pictures can't be moved, dropped, vetoed or marked again, and the page limit can't cut it off. Those commands are refused until one partner withdraws.
+- While both approve a spread, its pictures can't be moved, dropped, vetoed, marked again, designed or released, and the page limit can't cut it off. Those commands are refused until one partner withdraws.
 - A blank spread can't be approved. The page count includes blank pages, and no cover.
-- All three may add, choose and order pictures and set the page limit, which starts at 200. Each may be connected more than once.
+- All three may add, choose and order pictures, make and release designs, and set the page limit, which starts at 200. Each may be connected more than once.
 - The "three different places" are where the three people sit. A picture has no location.
 - Names that are canonically equivalent in Unicode are one name, in every command, and likewise outfits. Upper and lower case differ. Updates give a name and an outfit just as they were added, and the limit on their size applies to that spelling.
 - An album that an earlier build saved may have two such spellings as two pictures, and opens with both. So a name means the picture that's spelled exactly so, or else the only picture with an equivalent name. If there's neither, it's `missing`.
-- Commands may be in either case.
+- Commands may be in either case, but a template's name has to be spelled exactly.
