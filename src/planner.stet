@@ -56,11 +56,10 @@ type Score = i128
 // full album, which has at most 100 spreads and 20,000 crossings.
 const per_merit: Score = 100_000_000_000_000_000
 const per_blank_filled = 50_000_000_000_000
-const per_crossing_if_sparing = -2_100_000_000
+const per_crossing = -2_100_000_000
 const per_spread_spared = 20_000_000
 
-// These trade against each other. A crossing is among them only if there's no approval to spare.
-const per_crossing_otherwise = -50_000
+// These trade against each other.
 const per_outfit_change_in_spread = -5_000
 const per_spread = -280
 const per_picture_across_fold = -130
@@ -75,7 +74,7 @@ pub fn plan(candidates: [Candidate], openings: [Opening]) -> List<Proposal> {
   claim result.size <= openings.size and is_plan(run, 0, result)
   claim is_unbeaten(run, openings.size, merit_of(run, 0, result))
 
-  planner = Planner(candidates, is_sparing: openings.any(opening => opening.sparing is not none))
+  planner = Planner(candidates)
 
   // `stages[n]` has the best plans of exactly n spreads.
   var stages: List<Row> = [planner.empty_row()]
@@ -185,19 +184,18 @@ fn step_at(row: Row, position: Int) -> Step {
 
 type Planner {
   crossings: List<List<Crossings>>,  // each candidate's, by section
-  per_crossing: Int,
-  changes_outfit: List<Bool>,       // whether each candidate's outfit differs from the one before
-  worths: Map<Rect, List<Score?>>,  // each candidate's score in each frame that it fits
+  changes_outfit: List<Bool>,        // whether each candidate's outfit differs from the one before
+  worths: Map<Rect, List<Score?>>,   // each candidate's score in each frame that it fits
   run: ProofOnly<List<Entry>>,
 }
-  claim @crossings.size == @run.size and per_crossing_if_sparing <= @per_crossing <= 0
+  claim @crossings.size == @run.size
   claim every frame, fits in @worths { are_worths(@run, frame, fits) }
 
 spec fn are_worths(run: [Entry], frame: Rect, fits: [Score?]) -> Bool {
   fits.size == run.size and every at, fit in fits { is_worth(run[at], frame, fit) }
 }
 
-fn Planner.new(candidates: [Candidate], is_sparing: Bool) -> Planner {
+fn Planner.new(candidates: [Candidate]) -> Planner {
   claim result.run == run_of(candidates)
 
   var worths = Map<Rect, List<Score?>>()
@@ -209,7 +207,6 @@ fn Planner.new(candidates: [Candidate], is_sparing: Bool) -> Planner {
 
   Planner {
     crossings: candidates.map(each => each.crossings),
-    per_crossing: if is_sparing { per_crossing_if_sparing } else { per_crossing_otherwise },
     changes_outfit: find_outfit_changes(candidates),
     worths,
     run: proof_only(run_of(candidates)),
@@ -349,7 +346,7 @@ fn Planner.fill_frame(
     edit leader = best else continue
     if @changes_outfit[at] { leader.score += per_outfit_change }
     if pick is some(only) and only != at { continue }
-    stray = @per_crossing * @crossings[at][opening.section]
+    stray = per_crossing * @crossings[at][opening.section]
     row[at + 1] = Step { score: leader.score + (fit else continue) + stray, via: leader.via }
   }
 

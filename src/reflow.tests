@@ -482,7 +482,7 @@ test "a whole book of approvals doesn't outweigh one crossing" {
   expect album.outline().starts_with("02|1|3|4|")
 }
 
-test "many changes of outfit can outweigh a crossing, but only with no approval to spare" {
+test "many changes of outfit don't outweigh a crossing, with or without an approval to spare" {
   var album = album_of([:portrait, :portrait, :long_group, :portrait, :long_group], 4)
   album.lock(2)
   for name in ["0", "1", "3", "4"] { album.apply(:select(:judge(name, :partner1, :favor))) }
@@ -492,7 +492,7 @@ test "many changes of outfit can outweigh a crossing, but only with no approval 
     album.apply(:select(:move("extra{at}", :before, "1")))
   }
 
-  expect album.outline() == "0|2|13|4"
+  expect album.outline() == "01|2|3|4"
   album.apply(:approve(:partner1, 4, album.spreads[3].version))
   album.apply(:limit(4))
   expect album.outline() == "01|2|3|4"
