@@ -280,14 +280,22 @@ test "an edit that can't be saved isn't shown to anyone" {
   })
 }
 
-// p1 to p8 are on three spreads of version 9, and partner1 has approved them all.
-fn with_approved_book(scenario: fn()) {
+// p1 to p8 are on three spreads of version 9.
+fn with_book(scenario: fn()) {
   with_table(() => {
     for n in 1..=8 {
       expect outcome("photographer", "ADD p{n} 6000x4000 hanbok") == "OK {n}"
     }
 
     expect outcome("photographer", "CHOOSE p1 p2 p3 p4 p5 p6 p7 p8") == "OK 9"
+    for person in everyone { _ = receive(person) }
+    scenario()
+  })
+}
+
+// The same, where partner1 has approved them all.
+fn with_approved_book(scenario: fn()) {
+  with_book(() => {
     for n in 1..=3 { expect outcome("partner1", "APPROVE {n} 9") == "OK {9 + n}" }
     expect spreads_in(greeting("first"))
       == ["1 v9 partner1: p1 p2 p3", "2 v9 partner1: p4 p5 p6", "3 v9 partner1: p7 p8"]
@@ -397,5 +405,28 @@ test "two spellings of an outfit don't part two pictures" {
     expect send("photographer", "ADD b 6000x4000 {typed}").contains(" b 6000x4000 {typed} ")
     update = send("photographer", "CHOOSE a b")
     expect spreads_in(update) == ["1 v3: a b"] and update.contains(" landscape+landscape\n")
+  })
+}
+
+test "FITS tells only its sender which templates hold the pictures, chosen or not" {
+  with_book(() => {
+    expect outcome("photographer", "DROP p8") == "OK 10"
+    for person in everyone { _ = receive(person) }
+    sender = each(everyone)
+    expect send(sender, "FITS p1 p2 p3 p4 p5 p6 p7 p8") == "FITS grid+grid\nOK 10\n"
+    expect send(sender, "fits p1 p2 p3 p4 p5 p6 p7") == "FITS\nOK 10\n"
+    expect everyone.all(person => receive(person) == "")
+  })
+}
+
+test "FITS needs different pictures that are on the table, in any spellings" {
+  with_book(() => {
+    expect outcome("photographer", "FITS") == "ERR syntax"
+    expect outcome("photographer", "FITS p1 p1") == "ERR itself"
+    expect outcome("photographer", "FITS p9") == "ERR missing"
+
+    expect outcome("photographer", "ADD {decomposed} 6000x4000 hanbok") == "OK 10"
+    expect outcome("photographer", "FITS p1 {composed}") == "OK 10"
+    expect outcome("photographer", "FITS {composed} p1 {decomposed}") == "ERR itself"
   })
 }

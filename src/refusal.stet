@@ -10,7 +10,7 @@ pub table Refusal | explanation: Str {
   missing         | "there's no such picture"
   chosen          | "the picture is among the chosen"
   unchosen        | "the picture hasn't been chosen"
-  itself          | "a picture can't be its own neighbor"
+  itself          | "a picture can't be named twice, or be its own neighbor"
   judged          | "a partner has favored or vetoed the picture"
   partners        | "only a partner can do that"
   pages           | "the limit has to be an even number from 2 to 200"

@@ -12,14 +12,22 @@ pub fn parse_hello(line: [u8]) -> Text? {
   if command.equals_no_case_ascii("HELLO") { token } else { none }
 }
 
-pub fn parse(line: [u8], sender: Person) -> Command {
-  claim if succeeds { result.may_come_from(sender) }
+pub type Request = change(Command) | fits(names: List<Text>)
+
+pub fn parse(line: [u8], sender: Person) -> Request {
+  claim if succeeds and result is :change(command) { command.may_come_from(sender) }
 
   text = line.utf8() else fail Refusal.syntax
   words = text.words().list()
-  command = words.first() else fail Refusal.syntax
-  arguments = words[1..]
-  match command.upper_ascii() {
+  verb = words.first() else fail Refusal.syntax
+  match verb.upper_ascii() {
+    "FITS" => :fits(parse_names(words[1..]))
+    other => :change(parse_command(other, words[1..], sender))
+  }
+}
+
+fn parse_command(command: Str, arguments: [Str], sender: Person) -> Command {
+  match command {
     "PAGES" => :limit(parse_page_limit(only(arguments)) else fail Refusal.pages)
     "APPROVE" => {
       [number, version] = arguments else fail Refusal.syntax
@@ -35,10 +43,7 @@ fn parse_edit(command: Str, arguments: [Str], sender: Person) -> Edit {
     "ADD" => :add(parse_picture(arguments))
     "MARK" => :mark(arguments.first() else fail Refusal.syntax, parse_faces(arguments[1..]))
     "REMOVE" => :remove(only(arguments))
-    "CHOOSE" => {
-      if arguments.is_empty() { fail Refusal.syntax }
-      :choose(arguments.map(name => "{name}"))
-    }
+    "CHOOSE" => :choose(parse_names(arguments))
     "DROP" => :drop(only(arguments))
     "MOVE" => parse_move(arguments) else fail Refusal.syntax
     "FAVOR" => :judge(only(arguments), as_partner(sender), Opinion.favor)
@@ -56,6 +61,11 @@ fn as_partner(sender: Person) -> Partner {
 fn only(arguments: [Str]) -> Text {
   [argument] = arguments else fail Refusal.syntax
   argument
+}
+
+fn parse_names(arguments: [Str]) -> List<Text> {
+  if arguments.is_empty() { fail Refusal.syntax }
+  arguments.map(name => "{name}")
 }
 
 fn parse_number(text: Str) -> Int { text.to_int() else fail Refusal.syntax }

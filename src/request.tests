@@ -1,5 +1,5 @@
 fn edit_in(line: Str, sender: Person = :photographer) -> Edit {
-  :select(change) = parse(line, sender) else panic("it's another kind of command")
+  :change(:select(change)) = parse(line, sender) else panic("it's another kind of command")
   change
 }
 
@@ -76,14 +76,14 @@ test "an opinion is the sender's own, and the photographer has none" {
 }
 
 test "a page limit is an even number from 2 to 200" {
-  expect parse("PAGES 2", :photographer) == :limit(1)
-  expect parse("PAGES 200", :photographer) == :limit(100)
+  expect parse("PAGES 2", :photographer) == :change(:limit(1))
+  expect parse("PAGES 200", :photographer) == :change(:limit(100))
   expect parse("PAGES {each("0", "3", "202", "-2", "many")}", :photographer) fails Refusal.pages
 }
 
 test "an approval is the sender's own, and the photographer has none" {
-  expect parse("APPROVE 3 17", :partner(:partner2)) == :approve(:partner2, 3, 17)
-  expect parse("WITHDRAW 3", :partner(:partner1)) == :withdraw(:partner1, 3)
+  expect parse("APPROVE 3 17", :partner(:partner2)) == :change(:approve(:partner2, 3, 17))
+  expect parse("WITHDRAW 3", :partner(:partner1)) == :change(:withdraw(:partner1, 3))
   expect parse("APPROVE 3", :partner(:partner1)) fails Refusal.syntax
   expect parse(each("APPROVE 3 17", "WITHDRAW 3"), :photographer) fails Refusal.partners
 }

@@ -77,6 +77,24 @@ pub fn Selection.opinion_of(self, partner: Partner, name: Str) -> Opinion {
   (@cards.get(name) else return :neutral).opinion_of(partner)
 }
 
+// The pictures that these spellings mean, which have to be different ones.
+pub fn Selection.pictures_named(self, names: [Text]) -> List<Picture> {
+  claim if succeeds {
+    result.size == names.size
+      and every at, picture in result { @cards.get(@meaning(names[at]))?.picture == picture }
+  }
+
+  directory = @directory()
+  var pictures = List<Picture>()
+  for name in names {
+    card = @cards.get(directory.name_for(name)) else fail Refusal.missing
+    if pictures.any(each => each.name == card.picture.name) { fail Refusal.itself }
+    pictures.push(card.picture)
+  }
+
+  pictures
+}
+
 // `after` is `before` with just this edit made.
 pub spec fn follows_edit(before: Selection, change: Edit, after: Selection) -> Bool {
   has_asked_order(before, change, after.order) and every name: Text {

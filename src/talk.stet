@@ -6,11 +6,12 @@ import server/config
 import server/listener
 import server/rules
 import server/saved_state
-import ./album { Album }
+import ./album { Album, Command }
 import ./people { Person, person_named }
 import ./refusal { Refusal }
 import ./request
 import ./state { database, State }
+import ./templates
 import ./update
 
 const max_line_size = 4_096
@@ -100,7 +101,18 @@ fn catch_up(edit connection: listener.Connection, edit shown: Album) {
 }
 
 fn respond(line: [u8], sender: Person) -> Text {
-  command = request.parse(line, sender)
+  match request.parse(line, sender) {
+    :change(command) => carry_out(command)
+    :fits(names) => list_fits(database.state().album, names)
+  }
+}
+
+fn list_fits(album: Album, names: [Text]) -> Text {
+  fitting = templates.holding(album.selection.pictures_named(names))
+  "FITS{fitting.map(name => " {name}").join("")}\nOK {album.revision}\n"
+}
+
+fn carry_out(command: Command) -> Text {
   revision = database.change(rules.no_caller(), (state, _) => {
     state.apply(command)
     state.album.revision

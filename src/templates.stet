@@ -73,6 +73,28 @@ fn combine_pages() -> List<Template> {
   spreads
 }
 
+// The template has just a frame for each picture, and each has a safe crop in its own.
+pub spec fn Template.is_suited_by(self, pictures: [Picture]) -> Bool {
+  @frames.size == pictures.size and every at, one in @frames { suits(pictures[at], one) }
+}
+
+pub fn Template.holds(self, pictures: [Picture]) -> Bool {
+  claim result == @is_suited_by(pictures)
+
+  @frames.size == pictures.size
+    and every at, one in @frames { find_crop(pictures[at], one) is not none }
+}
+
+// The names of the templates that hold these pictures, in ASCII order.
+pub fn holding(pictures: [Picture]) -> List<Text> {
+  claim every name: Text {
+    result.has(name)
+      == any template in all { template.name == name and template.is_suited_by(pictures) }
+  }
+
+  all.filter(template => template.holds(pictures)).map(template => template.name).sorted()
+}
+
 pub spec fn suits_some_frame(picture: Picture) -> Bool {
   any template in all {
     any one in template.frames { suits(picture, one) }
