@@ -1,4 +1,5 @@
 // What it means for an album to hold as much as it can. Only claims use these.
+import ./picture { Picture }
 import ./placement { Placement }
 import ./plans { Entry, is_unbeaten, merit_for }
 import ./selection { Selection }
@@ -26,10 +27,14 @@ pub spec fn entry_for(name: Text, spreads: [Spread], selection: Selection) -> [E
     return []
   }
 
-  [Entry { picture: card.picture, hearts: favors(name, selection) }]
+  [entry_of(card.picture, selection)]
 }
 
-pub spec fn favors(name: Text, selection: Selection) -> Int {
+pub spec fn entry_of(picture: Picture, selection: Selection) -> Entry {
+  Entry { picture, hearts: favors(picture.name, selection), design: none }
+}
+
+spec fn favors(name: Text, selection: Selection) -> Int {
   card = selection.cards.get(name) else return 0
   (if card.partner1 is :favor { 1 } else { 0 }) + (if card.partner2 is :favor { 1 } else { 0 })
 }
@@ -46,7 +51,7 @@ pub spec fn flowing_merit(spreads: [Spread], selection: Selection) -> Int {
 }
 
 pub spec fn merit_among(placements: [Placement], selection: Selection) -> Int {
-  placements.sum(placement => merit_for(favors(placement.picture.name, selection)))
+  placements.sum(placement => merit_for(entry_of(placement.picture, selection)))
 }
 
 // Every locked spread of `one` is locked in `other` too, on the same pages.

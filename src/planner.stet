@@ -2,10 +2,13 @@
 // score, by dynamic programming over spreads and pictures.
 part proofs/planner
 
+import ./design { Design }
 import ./geometry { Rect }
 import ./picture { Picture }
 import ./placement { find_crop, suits }
-import ./plans { end_of, Entry, fills, is_plan, is_unbeaten, merit_for, merit_of, merit_on }
+import ./plans {
+  can_take, design_at, end_of, Entry, fills, is_plan, is_unbeaten, merit_for, merit_of, merit_on,
+}
 import ./spelling
 import ./templates { Template }
 
@@ -16,11 +19,18 @@ pub type Crossings = Int where 0 <= it <= 100
 
 // A section is the stretch between two locked spreads, numbered from 0. `crossings` has what the
 // picture's would be in each section.
-pub data Candidate { picture: Picture, hearts: Hearts, crossings: List<Crossings> }
-
-pub spec fn run_of(candidates: [Candidate]) -> [Entry] {
-  candidates.map(each => Entry { picture: each.picture, hearts: each.hearts })
+pub data Candidate {
+  picture: Picture,
+  hearts: Hearts,
+  crossings: List<Crossings>,
+  design: Design? = none,
 }
+
+pub spec fn Candidate.entry(self) -> Entry {
+  Entry { picture: @picture, hearts: @hearts, design: @design }
+}
+
+pub spec fn run_of(candidates: [Candidate]) -> [Entry] { candidates.map(each => each.entry()) }
 
 // A way to fill a spread. If it has `picks`, each frame has to take the candidate with that index.
 pub data Choice { template: Template, picks: List<Size>? = none } where templates.all.has(template)
@@ -43,8 +53,12 @@ fn Opening.choices(self) -> List<Choice> {
 // A template, and for each of its frames, how many candidates to pass over before taking one.
 pub data Proposal { template: Template, skips: List<Size> }
 
-// What placing a picture counts for. A heart outweighs the 800 pictures of a full album.
-pub fn merit(hearts: Int) -> Int { 1_000 * hearts + 1 }
+// What placing a picture counts for. A design outweighs the 800 pictures of a full album, and a
+// heart outweighs those and its 100 designs.
+pub fn merit(name: Str, hearts: Int, design: Design?) -> Int {
+  opens_design = design is some(own) and own.names[0] == name
+  1_000_000 * hearts + 1_000 * Int(opens_design) + 1
+}
 
 // With more than these, matters of taste could add up to more than a picture.
 const max_candidates = 2_000
@@ -119,13 +133,8 @@ pub fn plan(candidates: [Candidate], openings: [Opening]) -> List<Proposal> {
     choice = openings[at].choices()[step_at(stages[at + 1], end).via]
     template = choice.template
     rows = planner.fill(stages[at], choice, openings[at])
-    skips = trace_back(
-      rows,
-      edit end,
-      proof_only(run),
-      proof_only(stages[at]),
-      proof_only(template.frames),
-    )
+    skips =
+      trace_back(rows, edit end, proof_only(run), proof_only(stages[at]), proof_only(template))
     proposals.insert(0, Proposal { template, skips })
     prove proposals[1..] == later
   }
@@ -140,12 +149,14 @@ fn trace_back(
   edit end: Int,
   run: ProofOnly<List<Entry>>,
   stage: ProofOnly<Row>,
-  frames: ProofOnly<List<Rect>>,
+  template: ProofOnly<Template>,
 ) -> List<Size> {
-  proved require traces_frames(run, stage, frames, rows)
+  proved require traces_frames(run, stage, template, rows)
   proved require score_at(last_row(stage, rows), end) is not none
   spec score = score_at(last_row(stage, rows), old end) else 0
-  claim 0 <= end <= old end and fills(run, end, frames, result) and end_of(end, result) == old end
+  claim 0 <= end <= old end
+    and fills(run, end, template, 0, result)
+    and end_of(end, result) == old end
   claim reaches(
     stage,
     end,
@@ -155,7 +166,7 @@ fn trace_back(
   var skips = List<Size>()
   for at in reverse 0..rows.size {
     invariant end <= old end
-      and fills(run, end, frames[at..], skips)
+      and fills(run, end, template, at, skips)
       and end_of(end, skips) == old end
     invariant at == rows.size
       or reaches(
@@ -178,17 +189,19 @@ fn trace_back(
 type Row = List<Step?>
 data Step { score: Score, via: Size }
 
-fn step_at(row: Row, position: Int) -> Step {
+fn step_at(row: [Step?], position: Int) -> Step {
   row[position] else panic("a step continues one that exists")
 }
 
 type Planner {
+  candidates: List<Candidate>,
+  designed: List<Size>,              // the candidates that are in a design
   crossings: List<List<Crossings>>,  // each candidate's, by section
   changes_outfit: List<Bool>,        // whether each candidate's outfit differs from the one before
   worths: Map<Rect, List<Score?>>,   // each candidate's score in each frame that it fits
   run: ProofOnly<List<Entry>>,
 }
-  claim @crossings.size == @run.size
+  claim run_of(@candidates) == @run
   claim every frame, fits in @worths { are_worths(@run, frame, fits) }
 
 spec fn are_worths(run: [Entry], frame: Rect, fits: [Score?]) -> Bool {
@@ -205,7 +218,14 @@ fn Planner.new(candidates: [Candidate]) -> Planner {
     if not worths.has(frame) { worths[frame] = candidates.map(each => worth(each, frame)) }
   }
 
+  var designed = List<Size>()
+  for at, each in candidates {
+    if each.design is not none { designed.push(at) }
+  }
+
   Planner {
+    candidates,
+    designed,
     crossings: candidates.map(each => each.crossings),
     changes_outfit: find_outfit_changes(candidates),
     worths,
@@ -230,17 +250,19 @@ fn find_outfit_changes(candidates: [Candidate]) -> List<Bool> {
 // count for more in a favorite, so it's mostly favorites that are worth running across the fold.
 fn worth(candidate: Candidate, frame: Rect) -> Score? {
   require frame.width <= 600, frame.height <= 300
-  claim is_worth(Entry { picture: candidate.picture, hearts: candidate.hearts }, frame, result)
+  claim is_worth(candidate.entry(), frame, result)
 
   picture = candidate.picture
   crop = try find_crop(picture, frame)
   percent_lost = 100 - 100 * crop.width * crop.height / (picture.width * picture.height)
   looks = (frame.width * frame.height).isqrt() - percent_lost * percent_lost / 12
   fold = if frame.x < templates.page_width < frame.right() { per_picture_across_fold } else { 0 }
-  per_merit * merit(candidate.hearts) + looks * (1 + candidate.hearts) + fold
+  per_merit * merit(picture.name, candidate.hearts, candidate.design)
+    + looks * (1 + candidate.hearts)
+    + fold
 }
 
-fn Planner.empty_row(self) -> Row { List.filled(@crossings.size + 1, none) }
+fn Planner.empty_row(self) -> Row { List.filled(@candidates.size + 1, none) }
 
 // Extends the plans in `stage` by one spread.
 fn Planner.next_stage(self, stage: Row, opening: Opening) -> Row {
@@ -272,15 +294,13 @@ fn Planner.next_stage(self, stage: Row, opening: Opening) -> Row {
     }
 
     prove if choice.picks is none {
-      covers(@run, stage, choice.template.frames, next, taste_per_spread)
+      covers(@run, stage, choice.template, next, taste_per_spread)
     } by {
-      last_row_covers(@run, stage, choice.template.frames, rows)
+      last_row_covers(@run, stage, choice.template, rows)
     }
 
     prove every tried in choices[..index] {
-      if tried.picks is none {
-        covers(@run, stage, tried.template.frames, next, taste_per_spread)
-      }
+      if tried.picks is none { covers(@run, stage, tried.template, next, taste_per_spread) }
     }
   }
 
@@ -294,37 +314,81 @@ fn last_row(stage: [Step?], rows: [Row]) -> [Step?] {
 
 // Returns a row for each frame of the choice's template.
 fn Planner.fill(self, stage: Row, choice: Choice, opening: Opening) -> List<Row> {
-  claim traces_frames(@run, stage, choice.template.frames, result)
-  claim if choice.picks is none { adds_frames(@run, stage, choice.template.frames, result) }
+  claim traces_frames(@run, stage, choice.template, result)
+  claim if choice.picks is none { adds_frames(@run, stage, choice.template, result) }
 
   var rows = List<Row>()
-  for at, frame in choice.template.frames {
-    pick = choice.picks.map(picks => picks[at])
-    rows.push(
-      if at == 0 {
-        @fill_frame(stage, frame, pick, opening, per_outfit_change: 0)
-      } else {
-        @fill_frame(rows[at - 1], frame, pick, opening, per_outfit_change_in_spread)
-      }
-    )
+  for index in 0..choice.template.frames.size {
+    pick = choice.picks.map(picks => picks[index])
+    rows.push(@fill_frame(last_row(stage, rows), choice.template, index, pick, opening))
   }
 
   rows
 }
 
-// Extends the plans in `before` by one picture, which goes in `frame`. If there's a `pick`, it has
-// to be that one.
+// Extends the plans in `before` by one picture, which goes in the template's frame `index`. If
+// there's a `pick`, it has to be that one.
 fn Planner.fill_frame(
   self,
-  before: Row,
+  before: [Step?],
+  template: Template,
+  index: Size,
+  pick: Size?,
+  opening: Opening,
+) -> Row {
+  require index < template.frames.size
+  claim traces_frame(@run, before, template, index, result)
+  claim if pick is none { adds_frame(@run, before, template, index, result) }
+
+  frame = template.frames[index]
+  per_outfit_change = if index == 0 { 0 } else { per_outfit_change_in_spread }
+  var row = if index == 0 or @designed.is_empty() {
+    @fill_freely(before, frame, pick, opening, per_outfit_change)
+  } else {
+    @fill_freely(@without_designs(before), frame, pick, opening, per_outfit_change)
+  }
+
+  // A design may open a spread after any plan. From then on it skips nothing, and ignores outfits.
+  fits = @worths[frame]
+  for at in @designed {
+    free = row[at + 1].take()
+    if (index > 0 and before[at] is none) or not @has_seat(at, template, index) { continue }
+    if index == 0 {
+      row[at + 1] = free
+    } else if pick is none or pick == at {
+      score = step_at(before, at).score + (fits[at] else continue) + @stray(at, opening)
+      row[at + 1] = Step { score, via: at }
+    }
+  }
+
+  row
+}
+
+// The plans whose last picture is in no design, so that their spread is open to others.
+fn Planner.without_designs(self, row: [Step?]) -> Row {
+  var open = copy row
+  for at in @designed { open[at + 1] = none }
+  open
+}
+
+// Its design puts candidate `at` in this frame, and after the candidate before it.
+fn Planner.has_seat(self, at: Size, template: Template, index: Size) -> Bool {
+  design = @candidates[at].design else return false
+  design.template == template
+    and design.names[index] == @candidates[at].picture.name
+    and (index == 0 or (at > 0 and @candidates[at - 1].design == design))
+}
+
+// Fills a frame as if there were no designs. Most of a reflow's time goes here.
+fn Planner.fill_freely(
+  self,
+  before: [Step?],
   frame: Rect,
   pick: Size?,
   opening: Opening,
   per_outfit_change: Int,
 ) -> Row {
   proved require per_outfit_change_in_spread <= per_outfit_change <= 0
-  claim traces_frame(@run, before, frame, result)
-  claim if pick is none { adds_frame(@run, before, frame, result) }
 
   var row = @empty_row(), best: Step? = none
   for at, fit in @worths[frame] {
@@ -346,11 +410,15 @@ fn Planner.fill_frame(
     edit leader = best else continue
     if @changes_outfit[at] { leader.score += per_outfit_change }
     if pick is some(only) and only != at { continue }
-    stray = per_crossing * @crossings[at][opening.section]
-    row[at + 1] = Step { score: leader.score + (fit else continue) + stray, via: leader.via }
+    score = leader.score + (fit else continue) + @stray(at, opening)
+    row[at + 1] = Step { score, via: leader.via }
   }
 
   row
+}
+
+fn Planner.stray(self, at: Size, opening: Opening) -> Int {
+  per_crossing * @crossings[at][opening.section]
 }
 
 fn beats(score: Score, rival: Step?) -> Bool { score > (rival else return true).score }

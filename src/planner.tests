@@ -4,6 +4,18 @@ fn candidate(shot: Shot, hearts: Hearts = 0, outfit: Str = "hanbok") -> Candidat
   Candidate { picture: sample("shot", shot, outfit), hearts, crossings: [0] }
 }
 
+// A design of these shots, which change their outfit from one to the next.
+fn designed(name: Str, template_name: Str, shots: [Shot]) -> List<Candidate> {
+  template = templates.all.first_where(each => each.name == template_name) else panic("no template")
+  design = Design { template, names: List.filled_by(shots.size, at => "{name}{at}") }
+  List.filled_by(shots.size, at => Candidate {
+    picture: sample(design.names[at], shots[at], "{at}"),
+    hearts: 0,
+    crossings: [0],
+    design,
+  })
+}
+
 fn empty_book(spread_count: Int) -> List<Opening> {
   List.filled_by(spread_count, at => Opening {
     number: at + 1,
@@ -158,4 +170,37 @@ test "an approval outweighs all the changes of outfit that an album can have" {
   approved: List<Size> = [0, 1, 2, 3, 4, 5, 6, 1_999]
   book[0].sparing = Choice { template: plan(run, book)[0].template, picks: approved }
   expect picks(plan(run, book)) == [[0, 1, 2, 3, 4, 5, 6, 1_999]]
+}
+
+test "a design has a spread to itself, with its template, whatever would look better" {
+  plain = [candidate(:square)]
+  run = plain + designed("a", "wide+portrait", [:portrait, :square]) + plain + plain
+  expect picks(plan(run, empty_book(9))) == [[0], [1, 2], [3, 4]]
+  expect template_names(run) == "blank+square wide+portrait square+square"
+}
+
+test "a design that there's no room for is passed over whole, and lends no picture to its twin" {
+  var run = designed("a", "square+square", [:square, :square])
+    + designed("b", "square+square", [:square, :square])
+  (run[0].hearts, run[3].hearts) = (1, 2)
+  expect picks(plan(run, empty_book(1))) == [[2, 3]]
+
+  favorite = [candidate(:square, hearts: 2)]
+  expect picks(plan(favorite + run + favorite, empty_book(1))) == [[0, 5]]
+}
+
+test "a book of designs outweighs a book of pictures, but not one favorite" {
+  var run = List.filled(800, candidate(:square))
+  for at in 0..100 { run.extend(designed("{at}-", "bleed", [:square])) }
+  expect plan(run, empty_book(100)).all(proposal => proposal.template.name == "bleed")
+
+  run[0].hearts = 1
+  expect picks(plan(run, empty_book(100)))[0] == [0, 1, 2, 3, 4, 5, 6, 7]
+}
+
+test "a design isn't passed over for mixing outfits" {
+  var plain = designed("a", "portrait+portrait", [:landscape, :landscape])
+  for edit one in plain { one.picture = sample(one.picture.name, :square, "0") }
+  mixed = designed("b", "square+square", [:square, :square])
+  expect picks(plan(plain + mixed, empty_book(1))) == [[2, 3]]
 }

@@ -2,7 +2,7 @@
 // are locked: they keep their pages, and the other pictures flow through the pages that are left. A
 // spread that just one partner has approved is spared where it can be.
 import ./fullness {
-  entry_for, favors, flowing_merit, holds_the_most, locked_count, merit_among,
+  entry_for, entry_of, flowing_merit, holds_the_most, locked_count, merit_among,
   same_locks_leave_the_same, waiting,
 }
 import ./ordering { candidates_follow, follows_order, is_ordered, layouts_follow, precedes, rank }
@@ -56,8 +56,8 @@ spec fn times_laid_out(layouts: [Layout], name: Text) -> Int {
   layouts.sum(layout => times_among(layout.placements, name))
 }
 
-spec fn has_hearts_of(candidates: [Candidate], selection: Selection) -> Bool {
-  every each in candidates { each.hearts == favors(each.picture.name, selection) }
+spec fn are_true_to(candidates: [Candidate], selection: Selection) -> Bool {
+  every each in candidates { each.entry() == entry_of(each.picture, selection) }
 }
 
 spec fn merit_laid_out(layouts: [Layout], selection: Selection) -> Int {
@@ -95,7 +95,8 @@ pub fn merit_held(spreads: [Spread], selection: Selection) -> Int {
   for spread in spreads {
     if spread.is_locked() { continue }
     for placement in spread.layout.placements {
-      total += planner.merit(selection.cards[placement.picture.name].hearts())
+      name = placement.picture.name
+      total += planner.merit(name, selection.cards[name].hearts(), none)
     }
   }
 
@@ -105,7 +106,7 @@ pub fn merit_held(spreads: [Spread], selection: Selection) -> Int {
 fn find_candidates(selection: Selection, before: [Spread]) -> List<Candidate> {
   claim every candidate in result { selection.offers(candidate.picture) }
   claim candidates_follow(result, selection.order)
-  claim run_of(result) == waiting(before, selection) and has_hearts_of(result, selection)
+  claim run_of(result) == waiting(before, selection) and are_true_to(result, selection)
   claim every name: Text {
     times_offered(result, name) <= if locked_appearances(before, name) > 0 { 0 } else { 1 }
   }
@@ -113,8 +114,7 @@ fn find_candidates(selection: Selection, before: [Spread]) -> List<Candidate> {
   locked = locked_pictures(before)
   var candidates = List<Candidate>(), locks_passed = Set<Size>()
   for position, name in selection.order {
-    invariant candidates_follow(candidates, selection.order)
-      and has_hearts_of(candidates, selection)
+    invariant candidates_follow(candidates, selection.order) and are_true_to(candidates, selection)
     invariant run_of(candidates)
       == selection.order[..position].flat_map(each => entry_for(each, before, selection))
     invariant every candidate in candidates { rank(candidate.picture, selection.order) < position }
@@ -197,7 +197,7 @@ fn lay_out(candidates: [Candidate], proposals: [Proposal]) -> List<Layout> {
 
   claim result.size == proposals.size
   claim every selection: Selection {
-    if has_hearts_of(candidates, selection) {
+    if are_true_to(candidates, selection) {
       merit_laid_out(result, selection) == merit_of(run, 0, proposals)
     }
   }
@@ -215,7 +215,7 @@ fn lay_out(candidates: [Candidate], proposals: [Proposal]) -> List<Layout> {
   for done, proposal in proposals {
     invariant layouts.size == done and is_plan(run, next, proposals[done..])
     invariant every selection: Selection {
-      if has_hearts_of(candidates, selection) {
+      if are_true_to(candidates, selection) {
         merit_laid_out(layouts, selection) + merit_of(run, next, proposals[done..])
           == merit_of(run, 0, proposals)
       }
@@ -227,10 +227,10 @@ fn lay_out(candidates: [Candidate], proposals: [Proposal]) -> List<Layout> {
     var placements = List<Placement>()
     for at, frame in proposal.template.frames {
       invariant at <= proposal.skips.size
-        and fills(run, next, proposal.template.frames[at..], proposal.skips[at..])
+        and fills(run, next, proposal.template, at, proposal.skips[at..])
       invariant end_of(next, proposal.skips[at..]) == end_of(start, proposal.skips)
       invariant every selection: Selection {
-        if has_hearts_of(candidates, selection) {
+        if are_true_to(candidates, selection) {
           merit_among(placements, selection) + merit_on(run, next, proposal.skips[at..])
             == merit_on(run, start, proposal.skips)
         }

@@ -14,64 +14,92 @@ spec fn score_at(row: [Step?], position: Int) -> Int? { (try (try row.get(positi
 
 spec fn is_worth(entry: Entry, frame: Rect, fit: Score?) -> Bool {
   (fit is not none) == suits(entry.picture, frame)
-    and if fit is some(score) {
-      -3_000 <= score - per_merit * merit_for(entry.hearts) <= 3_000
-    }
+    and if fit is some(score) { -3_000 <= score - per_merit * merit_for(entry) <= 3_000 }
 }
 
-// The step that puts candidate `at` in `frame`, if there is one, continues a step in `before`.
-spec fn is_traceable(run: [Entry], before: [Step?], frame: Rect, at: Int, entry: Step?) -> Bool {
+// The step that puts candidate `at` in frame `index`, if there is one, continues a step in
+// `before`.
+spec fn is_traceable(
+  run: [Entry],
+  before: [Step?],
+  template: Template,
+  index: Int,
+  at: Int,
+  entry: Step?,
+) -> Bool {
   if entry is some(step) {
-    0 <= at < run.size
-      and suits(run[at].picture, frame)
+    can_take(run, step.via, at, template, index)
       and step.via <= at
       and step.via < before.size
       and before[step.via] is some(previous)
-      and step.score <= previous.score + per_merit * merit_for(run[at].hearts) + taste_per_candidate
+      and step.score <= previous.score + per_merit * merit_for(run[at]) + taste_per_candidate
   }
 }
 
 // That step is as good as continuing any other.
-spec fn misses_none(run: [Entry], before: [Step?], frame: Rect, at: Int, entry: Step?) -> Bool {
+spec fn misses_none(
+  run: [Entry],
+  before: [Step?],
+  template: Template,
+  index: Int,
+  at: Int,
+  entry: Step?,
+) -> Bool {
   every from, earlier in before {
-    if from <= at < run.size and earlier is some(previous) and suits(run[at].picture, frame) {
+    if from <= at and earlier is some(previous) and can_take(run, from, at, template, index) {
       entry is some(step)
         and step.score
-          >= previous.score
-            + per_merit * merit_for(run[at].hearts)
-            - taste_per_candidate * (at + 1 - from)
+          >= previous.score + per_merit * merit_for(run[at]) - taste_per_candidate * (at + 1 - from)
     }
   }
 }
 
-spec fn traces_frame(run: [Entry], before: [Step?], frame: Rect, row: [Step?]) -> Bool {
+spec fn traces_frame(
+  run: [Entry],
+  before: [Step?],
+  template: Template,
+  index: Int,
+  row: [Step?],
+) -> Bool {
   row.size == run.size + 1
     and row[0] is none
-    and every at in 0..run.size { is_traceable(run, before, frame, at, row[at + 1]) }
+    and every at in 0..run.size { is_traceable(run, before, template, index, at, row[at + 1]) }
 }
 
-spec fn traces_frames(run: [Entry], stage: [Step?], frames: [Rect], rows: [Row]) -> Bool {
-  rows.size == frames.size and every at, row in rows {
-    traces_frame(run, if at == 0 { stage } else { rows[at - 1][..] }, frames[at], row)
+spec fn traces_frames(run: [Entry], stage: [Step?], template: Template, rows: [Row]) -> Bool {
+  rows.size == template.frames.size and every at, row in rows {
+    traces_frame(run, if at == 0 { stage } else { rows[at - 1][..] }, template, at, row)
   }
 }
 
-spec fn adds_frame(run: [Entry], before: [Step?], frame: Rect, row: [Step?]) -> Bool {
+spec fn adds_frame(
+  run: [Entry],
+  before: [Step?],
+  template: Template,
+  index: Int,
+  row: [Step?],
+) -> Bool {
   row.size == run.size + 1
-    and every at in 0..run.size { misses_none(run, before, frame, at, row[at + 1]) }
+    and every at in 0..run.size { misses_none(run, before, template, index, at, row[at + 1]) }
 }
 
-spec fn adds_frames(run: [Entry], stage: [Step?], frames: [Rect], rows: [Row]) -> Bool {
-  rows.size == frames.size and every at, row in rows {
-    adds_frame(run, if at == 0 { stage } else { rows[at - 1][..] }, frames[at], row)
+spec fn adds_frames(run: [Entry], stage: [Step?], template: Template, rows: [Row]) -> Bool {
+  rows.size == template.frames.size and every at, row in rows {
+    adds_frame(run, if at == 0 { stage } else { rows[at - 1][..] }, template, at, row)
   }
 }
 
-// `next` is as good as any plan in `stage` with a spread of these frames added.
-spec fn covers(run: [Entry], stage: [Step?], frames: [Rect], next: [Step?], slack: Int) -> Bool {
+// `next` is as good as any plan in `stage` with a spread of this template added.
+spec fn covers(
+  run: [Entry],
+  stage: [Step?],
+  template: Template,
+  next: [Step?],
+  slack: Int,
+) -> Bool {
   every start, entry in stage {
     every skips: List<Size> {
-      if entry is some(step) and fills(run, start, frames, skips) {
+      if entry is some(step) and fills(run, start, template, 0, skips) {
         end = end_of(start, skips)
         reaches(
           next,
@@ -88,7 +116,7 @@ spec fn covers(run: [Entry], stage: [Step?], frames: [Rect], next: [Step?], slac
 
 spec fn adds_spread(run: [Entry], stage: [Step?], next: [Step?]) -> Bool {
   opaque
-  every template in templates.all { covers(run, stage, template.frames, next, taste_per_spread) }
+  every template in templates.all { covers(run, stage, template, next, taste_per_spread) }
 }
 
 spec fn is_at_most(row: [Step?], score: Int) -> Bool {
@@ -103,13 +131,13 @@ spec fn improves(row: [Step?], better: [Step?], slack: Int) -> Bool {
   }
 }
 
-proof fn last_row_covers(run: [Entry], stage: [Step?], frames: [Rect], rows: [Row]) {
-  require adds_frames(run, stage, frames, rows)
-  claim covers(run, stage, frames, last_row(stage, rows), 0)
+proof fn last_row_covers(run: [Entry], stage: [Step?], template: Template, rows: [Row]) {
+  require adds_frames(run, stage, template, rows)
+  claim covers(run, stage, template, last_row(stage, rows), 0)
 
   prove every start, entry in stage {
     every skips: List<Size> {
-      if entry is some(step) and fills(run, start, frames, skips) {
+      if entry is some(step) and fills(run, start, template, 0, skips) {
         end = end_of(start, skips)
         reaches(
           last_row(stage, rows),
@@ -121,8 +149,8 @@ proof fn last_row_covers(run: [Entry], stage: [Step?], frames: [Rect], rows: [Ro
       }
     }
   } by {
-    if frames.size > 0 {
-      last_row_reaches(run, stage, frames, rows, start, entry?.score else 0, skips)
+    if template.frames.size > 0 {
+      last_row_reaches(run, stage, template, rows, 0, start, entry?.score else 0, skips)
     }
   }
 }
@@ -130,14 +158,16 @@ proof fn last_row_covers(run: [Entry], stage: [Step?], frames: [Rect], rows: [Ro
 proof fn last_row_reaches(
   run: [Entry],
   stage: [Step?],
-  frames: [Rect],
+  template: Template,
   rows: [Row],
+  index: Int,
   start: Int,
   score: Int,
   skips: [Size],
 ) {
-  require adds_frames(run, stage, frames, rows), frames.size > 0
-  require reaches(stage, start, score), fills(run, start, frames, skips)
+  require adds_frames(run, stage, template, rows), 0 <= index < rows.size
+  require reaches(last_row(stage, rows[..index]), start, score),
+    fills(run, start, template, index, skips)
   claim reaches(
     rows[rows.size - 1],
     end_of(start, skips),
@@ -145,22 +175,28 @@ proof fn last_row_reaches(
       + per_merit * merit_on(run, start, skips)
       - taste_per_candidate * (end_of(start, skips) - start),
   )
-  decreases frames.size
+  decreases skips.size
 
   at = start + skips[0]
-  gained = score + per_merit * merit_for(run[at].hearts) - taste_per_candidate * (at + 1 - start)
-  if frames.size > 1 {
-    last_row_reaches(run, rows[0], frames[1..], rows[1..], at + 1, gained, skips[1..])
+  gained = score + per_merit * merit_for(run[at]) - taste_per_candidate * (at + 1 - start)
+  if index + 1 < rows.size {
+    last_row_reaches(run, stage, template, rows, index + 1, at + 1, gained, skips[1..])
   }
 }
 
-proof fn fills_ends_inside(run: [Entry], start: Int, frames: [Rect], skips: [Size]) {
-  require fills(run, start, frames, skips), frames.size > 0
+proof fn fills_ends_inside(
+  run: [Entry],
+  start: Int,
+  template: Template,
+  index: Int,
+  skips: [Size],
+) {
+  require fills(run, start, template, index, skips), skips.size > 0
   claim start < end_of(start, skips) <= run.size
-  decreases frames.size
+  decreases skips.size
 
-  if frames.size > 1 {
-    fills_ends_inside(run, start + skips[0] + 1, frames[1..], skips[1..])
+  if skips.size > 1 {
+    fills_ends_inside(run, start + skips[0] + 1, template, index + 1, skips[1..])
   }
 }
 
@@ -195,15 +231,15 @@ proof fn best_reaches(
   if rival.size > 0 and rival[0].template.frames.is_empty() {
     best_reaches(run, stages, best, used, start, score, rival[1..])
   } else if rival.size > 0 {
-    (frames, skips) = (rival[0].template.frames, rival[0].skips)
+    (template, skips) = (rival[0].template, rival[0].skips)
     end = end_of(start, skips)
     gained = score
       + per_merit * merit_on(run, start, skips)
       - taste_per_candidate * (end - start)
       - taste_per_spread
-    fills_ends_inside(run, start, frames, skips)
+    fills_ends_inside(run, start, template, 0, skips)
     prove adds_spread(run, stages[used], stages[used + 1])
-    prove covers(run, stages[used], frames, stages[used + 1], taste_per_spread)
+    prove covers(run, stages[used], template, stages[used + 1], taste_per_spread)
     best_reaches(run, stages, best, used + 1, end, gained, rival[1..])
   }
 }
