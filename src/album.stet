@@ -35,7 +35,8 @@ pub spec fn Command.may_come_from(self, sender: Person) -> Bool {
     :approve(partner, _, _) | :withdraw(partner, _) | :select(:judge(_, partner, _)) =>
       sender == :partner(partner)
     :limit(_)
-      | :select(:add(_) | :mark(_, _) | :remove(_) | :choose(_) | :drop(_) | :move(_, _, _)) => true
+      | :select(:add(_) | :mark(_, _) | :remove(_) | :choose(_) | :drop(_) | :move(_, _, _))
+      | :select(:design(_, _) | :release(_)) => true
   }
 }
 
@@ -146,8 +147,8 @@ fn Album.select(edit self, change: Edit) {
   var selection = @selection
   selection.apply(change)
   prove every name: Text { locked_appearances(@spreads, name) >= 0 }
-  if change.disturbed_picture() is some(name)
-      and locked_pictures(@spreads).has(@selection.directory().name_for(name)) {
+  (locked, directory) = (locked_pictures(@spreads), @selection.directory())
+  if change.disturbed_pictures().any(name => locked.has(directory.name_for(name))) {
     fail Refusal.locked
   }
 

@@ -10,7 +10,11 @@ pub table Refusal | explanation: Str {
   missing         | "there's no such picture"
   chosen          | "the picture is among the chosen"
   unchosen        | "the picture hasn't been chosen"
-  itself          | "a picture can't be named twice, or be its own neighbor"
+  itself          | "a picture can't be named twice, or moved beside itself or its own design"
+  template        | "no template has that name and that many frames"
+  vetoed          | "a partner has vetoed the picture"
+  unfit           | "a picture's frame would cut a face or put one in the fold"
+  undesigned      | "the picture is in no design"
   judged          | "a partner has favored or vetoed the picture"
   partners        | "only a partner can do that"
   pages           | "the limit has to be an even number from 2 to 200"

@@ -1,10 +1,15 @@
-// The pictures on the table, what the partners think of each, and the order of the chosen ones.
+// The pictures on the table, what the partners think of each, the order of the chosen ones, and
+// the designs that have been made of them.
 import server/store
+import ./design { Design }
 import ./geometry { Rect }
+import ./moving { are_together, is_moved, moved }
 import ./people { Partner }
 import ./picture { are_valid_faces, Picture }
+import ./placement { suits }
 import ./refusal { Refusal }
 import ./spelling { are_equivalent, Directory }
+import ./templates
 
 pub const max_pictures = 2_000
 
@@ -36,12 +41,17 @@ pub type Edit =
   | drop(name: Text)
   | move(name: Text, side: Side, neighbor: Text)
   | judge(name: Text, partner: Partner, opinion: Opinion)
+  | design(template: Text, names: List<Text>)
+  | release(name: Text)
 
-// The picture that couldn't stay as it is on its spread, if this edit were made.
-pub fn Edit.disturbed_picture(self) -> Text? {
+// The pictures that this edit can't be made to while they're on a spread that both approved.
+pub fn Edit.disturbed_pictures(self) -> List<Text> {
   match self {
-    :mark(name, _) | :drop(name) | :move(name, _, _) | :judge(name, _, :veto) => name
-    :add(_) | :remove(_) | :choose(_) | :judge(_, _, :favor | :neutral) => none
+    :mark(name, _) | :drop(name) | :move(name, _, _) | :judge(name, _, :veto) | :release(name) => [
+      name,
+    ]
+    :design(_, names) => names
+    :add(_) | :remove(_) | :choose(_) | :judge(_, _, :favor | :neutral) => []
   }
 }
 
@@ -49,10 +59,25 @@ pub fn Edit.disturbed_picture(self) -> Text? {
 pub type Selection {
   pub readonly cards: Map<Text, Card> = Map(),  // by the picture's name, as it was added
   pub readonly order: List<Text> = [],          // the chosen pictures' names
+  pub readonly designs: List<Design> = [],
 }
   claim every name, card in @cards { card.picture.name == name }
   // allow(slow-guard): only the store reads a Selection, which has at most 2,000 pictures.
   claim every name in @order { @cards.has(name) and @order.count(each => each == name) == 1 }
+  // allow(slow-guard): as above.
+  claim every design in @designs {
+    are_together(@order, design.names) and every name in design.names {
+      @order.has(name) and @cards.get(name) is some(card) and not card.is_vetoed()
+    }
+  }
+  // No picture is in two designs, or twice in one.
+  // allow(slow-guard): as above.
+  claim every design in @designs {
+    every name in design.names {
+      design.names.count(each => each == name) == 1
+        and every other in @designs { not other.names.has(name) or other == design }
+    }
+  }
 
 pub Selection is store.Row
 
@@ -77,6 +102,13 @@ pub fn Selection.opinion_of(self, partner: Partner, name: Str) -> Opinion {
   (@cards.get(name) else return :neutral).opinion_of(partner)
 }
 
+pub fn Selection.design_of(self, name: Str) -> Design? {
+  @designs.first_where(design => design.names.has(name))
+}
+
+// The picture's whole design, or else the picture alone.
+fn Selection.group_of(self, name: Str) -> List<Text> { @design_of(name)?.names else [name] }
+
 // The pictures that these spellings mean, which have to be different ones.
 pub fn Selection.pictures_named(self, names: [Text]) -> List<Picture> {
   claim if succeeds {
@@ -97,32 +129,67 @@ pub fn Selection.pictures_named(self, names: [Text]) -> List<Picture> {
 
 // `after` is `before` with just this edit made.
 pub spec fn follows_edit(before: Selection, change: Edit, after: Selection) -> Bool {
-  has_asked_order(before, change, after.order) and every name: Text {
-    has_asked_picture(name, before, change, after.cards.get(name)?.picture)
-      and every partner: Partner {
-        after.opinion_of(partner, name) == match change {
-          :judge(judged, judge, opinion) if before.meaning(judged) == name and judge == partner =>
-            opinion
-          else => before.opinion_of(partner, name)
+  has_asked_order(before, change, after.order)
+    and has_asked_designs(before, change, after)
+    and every name: Text {
+      has_asked_picture(name, before, change, after.cards.get(name)?.picture)
+        and every partner: Partner {
+          after.opinion_of(partner, name) == match change {
+            :judge(judged, judge, opinion) if before.meaning(judged) == name and judge == partner =>
+              opinion
+            else => before.opinion_of(partner, name)
+          }
         }
-      }
-  }
+    }
 }
 
 spec fn has_asked_order(before: Selection, change: Edit, after: [Text]) -> Bool {
   match change {
     :choose(names) => after == before.order + names.map(name => before.meaning(name))
     :drop(name) => after == before.order.filter(each => each != before.meaning(name))
-    :move(name, side, neighbor) =>
-      is_moved(before.order, before.meaning(name), side, before.meaning(neighbor), after)
-    :add(_) | :mark(_, _) | :remove(_) | :judge(_, _, _) => after == before.order
+    :move(name, side, neighbor) => is_moved(
+      before.order,
+      before.group_of(before.meaning(name)),
+      side,
+      before.group_of(before.meaning(neighbor)),
+      after,
+    )
+    :design(_, spelled) => {
+      names = spelled.map(name => before.meaning(name))
+      names.size > 0 and is_moved(before.order, names[1..], :after, names[..1], after)
+    }
+    :add(_) | :mark(_, _) | :remove(_) | :judge(_, _, _) | :release(_) => after == before.order
   }
 }
 
-spec fn is_moved(before: [Text], name: Str, side: Side, neighbor: Str, after: [Text]) -> Bool {
-  (first, second) = if side is :before { (name, neighbor) } else { (neighbor, name) }
-  after.filter(each => each != name) == before.filter(each => each != name)
-    and any at in 1..after.size { after[at - 1] == first and after[at] == second }
+// The designs are those that the edit doesn't end, and any that it makes.
+spec fn has_asked_designs(before: Selection, change: Edit, after: Selection) -> Bool {
+  kept = before.designs.filter(design => not is_ended(design, before, change, after))
+  :design(template, names) = change else return after.designs == kept
+  after.designs.last() is some(made)
+    and after.designs == kept + [made]
+    and templates.all.has(made.template)
+    and made.template.name == template
+    and made.names == names.map(name => before.meaning(name))
+    and every name in made.names { has_safe_crop(name, made, after) }
+}
+
+spec fn is_ended(design: Design, before: Selection, change: Edit, after: Selection) -> Bool {
+  match change {
+    :release(name) | :drop(name) | :judge(name, _, :veto) => design.names.has(before.meaning(name))
+    :design(_, names) => any name in names { design.names.has(before.meaning(name)) }
+    :mark(name, _) => not has_safe_crop(before.meaning(name), design, after)
+    :add(_) | :remove(_) | :choose(_) | :move(_, _, _) | :judge(_, _, :favor | :neutral) => false
+  }
+}
+
+// If the design has a frame for this picture, the picture suits it.
+spec fn has_safe_crop(name: Text, design: Design, selection: Selection) -> Bool {
+  every at, frame in design.template.frames {
+    if design.names[at] == name {
+      selection.cards.get(name) is some(card) and suits(card.picture, frame)
+    }
+  }
 }
 
 // A picture has the size and the faces that it was last given, which are what a crop goes by.
@@ -156,7 +223,7 @@ pub fn Selection.new() -> Selection { Selection {} }
 pub fn Selection.apply(edit self, change: Edit) {
   claim every picture: Picture {
     if (old self).offers(picture)
-        and change.disturbed_picture().map(name => (old self).meaning(name)) != picture.name {
+        and every name in change.disturbed_pictures() { (old self).meaning(name) != picture.name } {
       @offers(picture)
     }
   }
@@ -177,6 +244,8 @@ pub fn Selection.apply(edit self, change: Edit) {
     :move(name, side, neighbor) =>
       @move(directory.name_for(name), side, directory.name_for(neighbor))
     :judge(name, partner, opinion) => @judge(directory.name_for(name), partner, opinion)
+    :design(template, names) => @design(template, @pictures_named(names))
+    :release(name) => @release(directory.name_for(name))
   }
 }
 
@@ -189,7 +258,9 @@ fn Selection.add(edit self, picture: Picture, directory: Directory) {
 fn Selection.mark(edit self, name: Str, faces: List<Rect>) {
   edit card = @cards.get(name) else fail Refusal.missing
   if not are_valid_faces(faces, card.picture.width, card.picture.height) { fail Refusal.faces }
-  card.picture = Picture { ..card.picture, faces }
+  picture = Picture { ..card.picture, faces }
+  card.picture = picture
+  @designs.retain(design => not design.is_spoiled_by(picture))
 }
 
 fn Selection.remove(edit self, name: Str) {
@@ -207,29 +278,51 @@ fn Selection.choose(edit self, name: Str) {
   @order.push(name)
 }
 
-fn Selection.drop(edit self, name: Str) { _ = @order.remove(@position(name)) }
+fn Selection.drop(edit self, name: Str) {
+  at = @position(name)
+  @end_design(name)
+  _ = @order.remove(at)
+}
 
 fn Selection.move(edit self, name: Str, side: Side, neighbor: Str) {
-  claim identical(@cards, old @cards)
-  claim if succeeds { is_moved(old @order, name, side, neighbor, @order) }
-
-  from = @position(name)
-  beside = @position(neighbor)
-  if from == beside { fail Refusal.itself }
-
-  gap = if side is :before { beside } else { beside + 1 }
-  moved = @order.remove(from)
-  spec others = @order
-  prove others.filter(each => each != name) == (old @order).filter(each => each != name)
-  @order.insert(if from < gap { gap - 1 } else { gap }, moved)
+  _ = (@position(name), @position(neighbor))
+  names = @group_of(name)
+  if names.has(neighbor) { fail Refusal.itself }
+  @order = moved(@order, names, side, @group_of(neighbor))
 }
 
 fn Selection.judge(edit self, name: Str, partner: Partner, opinion: Opinion) {
+  if opinion is :veto { @end_design(name) }
   edit card = @cards.get(name) else fail Refusal.missing
   match partner {
     :partner1 => card.partner1 = opinion
     :partner2 => card.partner2 = opinion
   }
+}
+
+fn Selection.design(edit self, template_name: Str, pictures: [Picture]) {
+  if pictures.is_empty() { fail Refusal.syntax }
+  template =
+    templates.all.first_where(each => each.name == template_name) else fail Refusal.template
+  if template.frames.size != pictures.size { fail Refusal.template }
+  names: List<Text> = pictures.map(picture => "{picture.name}")
+  if not names.all(name => @order.has(name)) { fail Refusal.unchosen }
+  if names.any(name => @cards[name].is_vetoed()) { fail Refusal.vetoed }
+  if not template.holds(pictures) { fail Refusal.unfit }
+
+  @designs.retain(older => not older.names.any(name => names.has(name)))
+  @order = moved(@order, names[1..], :after, names[..1])
+  @designs.push(Design { template, names })
+}
+
+fn Selection.release(edit self, name: Str) {
+  if not @cards.has(name) { fail Refusal.missing }
+  if @design_of(name) is none { fail Refusal.undesigned }
+  @end_design(name)
+}
+
+fn Selection.end_design(edit self, name: Str) {
+  @designs.retain(design => not design.names.has(name))
 }
 
 fn Selection.position(self, name: Str) -> Size {

@@ -37,6 +37,10 @@ fn respelled(command: Command, way: Way, other_way: Way) -> Command {
     :drop(name) => :drop(spell(name, way))
     :move(name, side, neighbor) => :move(spell(name, way), side, spell(neighbor, other_way))
     :judge(name, partner, opinion) => :judge(spell(name, way), partner, opinion)
+    :design(template, names) => :design(template, List.filled_by(names.size, at => {
+      spell(names[at], if at % 2 == 0 { way } else { other_way })
+    }))
+    :release(name) => :release(spell(name, way))
   })
 }
 
