@@ -3,6 +3,7 @@ import ./album { Album, Command }
 import ./people { Partner }
 import ./samples { sample, Shot }
 import ./selection { Opinion, Side }
+import ./templates
 
 pub type Name = a | b | c | d | e | f | g
 pub type SmallNumber = Int where 1 <= it <= 4
@@ -15,6 +16,8 @@ pub type Action =
   | drop(Name)
   | move(Name, Side, Name)
   | judge(Name, Partner, Opinion)
+  | design(Name, Name?, Name?, SmallNumber)
+  | release(Name)
   | limit(SmallNumber)
   | approve(Partner, SmallNumber)
   | both_approve(SmallNumber)
@@ -29,11 +32,22 @@ pub fn commands_for(action: Action, album: Album) -> List<Command> {
     :drop(name) => [:select(:drop(name.name))]
     :move(name, side, neighbor) => [:select(:move(name.name, side, neighbor.name))]
     :judge(name, partner, opinion) => [:select(:judge(name.name, partner, opinion))]
+    :design(first, second, third, choice) => {
+      names = [some(first), second, third].filter_map(name => "{(try name).name}")
+      [design_command(album, names, choice)]
+    }
+    :release(name) => [:select(:release(name.name))]
     :limit(limit) => [:limit(limit)]
     :approve(partner, number) => [approval(album, partner, number)]
     :both_approve(number) => Partner.all.map(partner => approval(album, partner, number))
     :withdraw(partner, number) => [:withdraw(partner, number)]
   }
+}
+
+// Picks one of the templates that hold the pictures, if there are any.
+pub fn design_command(album: Album, names: [Text], choice: Int) -> Command {
+  fitting = templates.holding(names.filter_map(name => album.selection.cards.get(name)?.picture))
+  :select(:design(if fitting.is_empty() { "bleed" } else { fitting[choice % fitting.size] }, names))
 }
 
 fn approval(album: Album, partner: Partner, number: Int) -> Command {

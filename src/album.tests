@@ -103,6 +103,7 @@ test "an edit that would change an approved spread is refused until a partner wi
     Command.select(:move("e", :before, "a")),
     Command.select(:judge("e", :partner1, :veto)),
     Command.select(:mark("e", [])),
+    Command.select(:design("portrait+portrait", ["a", "e"])),
     Command.limit(1),
   )
   expect album.apply(command) fails Refusal.locked

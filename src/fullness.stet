@@ -6,7 +6,7 @@ import ./selection { Selection }
 import ./spread { locked_appearances, Spread }
 
 // With the locked spreads where they are, no other way of filling the rest, in the chosen order and
-// within the limit, holds more favors, or as many and more pictures.
+// within the limit, holds more favors, then designs, then pictures.
 pub spec fn holds_the_most(spreads: [Spread], selection: Selection, limit: Int) -> Bool {
   is_unbeaten(
     waiting(spreads, selection),
@@ -31,7 +31,11 @@ pub spec fn entry_for(name: Text, spreads: [Spread], selection: Selection) -> [E
 }
 
 pub spec fn entry_of(picture: Picture, selection: Selection) -> Entry {
-  Entry { picture, hearts: favors(picture.name, selection), design: none }
+  Entry {
+    picture,
+    hearts: favors(picture.name, selection),
+    design: selection.design_of(picture.name),
+  }
 }
 
 spec fn favors(name: Text, selection: Selection) -> Int {

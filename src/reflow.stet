@@ -96,7 +96,7 @@ pub fn merit_held(spreads: [Spread], selection: Selection) -> Int {
     if spread.is_locked() { continue }
     for placement in spread.layout.placements {
       name = placement.picture.name
-      total += planner.merit(name, selection.cards[name].hearts(), none)
+      total += planner.merit(name, selection.cards[name].hearts(), selection.design_of(name))
     }
   }
 
@@ -133,7 +133,12 @@ fn find_candidates(selection: Selection, before: [Spread]) -> List<Candidate> {
       locks_passed.add(at)
     } else if not card.is_vetoed() {
       crossings = count_crossings(before, locks_passed)
-      candidates.push(Candidate { picture: card.picture, hearts: card.hearts(), crossings })
+      candidates.push(Candidate {
+        picture: card.picture,
+        hearts: card.hearts(),
+        crossings,
+        design: selection.design_of(name),
+      })
     }
   }
 
@@ -178,7 +183,8 @@ fn find_openings(before: [Spread], candidates: [Candidate], limit: Int) -> List<
 }
 
 // Returns none if nobody has approved the spread, or if one of its pictures has been dropped,
-// vetoed or given other faces. The same picture in the same frame always gets the same crop.
+// vetoed or given other faces. The same picture in the same frame always gets the same crop. The
+// planner won't use a choice that goes against a design.
 fn way_to_spare(spread: Spread, candidates: [Candidate]) -> Choice? {
   if not spread.partner1_approves and not spread.partner2_approves { return none }
   template = try templates.all.first_where(each => each.name == spread.layout.template)

@@ -1,5 +1,5 @@
 // Compares whole albums, approved spreads included, with a search of every way to lay them out.
-import ./actions { Action, commands_for, Name, opening_actions }
+import ./actions { Action, commands_for, design_command, Name, opening_actions }
 import ./album { Album, Command, SpreadLimit }
 import ./omissions
 import ./people { Partner }
@@ -7,23 +7,39 @@ import ./samples { sample, Shot }
 import ./selection { Card }
 import ./templates
 
-// How many favors the pictures have, and then how many pictures there are.
-fn value_of(cards: [Card]) -> (Int, Int) {
-  (cards.sum(card => [card.partner1, card.partner2].count(each => each is :favor)), cards.size)
+// How many favors the pictures have, how many whole designs, and how many pictures there are.
+fn value_of(album: Album, cards: [Card]) -> (Int, Int, Int) {
+  favor_count = cards.sum(card => [card.partner1, card.partner2].count(each => each is :favor))
+  design_count = album.selection.designs.count(design => {
+    design.names.all(name => cards.any(card => card.picture.name == name))
+  })
+
+  (favor_count, design_count, cards.size)
 }
 
-fn fit_one_spread(cards: [Card]) -> Bool {
-  templates.all.any(template => {
-    template.frames.size == cards.size
+// The templates in which these pictures could be a spread.
+fn templates_for(album: Album, cards: [Card]) -> List<Text> {
+  names = cards.map(card => "{card.picture.name}")
+  designs = album.selection.designs.filter(design => design.names.any(name => names.has(name)))
+  templates.all.filter_map(template => {
+    fits = template.frames.size == cards.size
+      and designs.all(design => design.template.name == template.name and design.names == names)
       and every at, frame in template.frames { place(cards[at].picture, frame) is not none }
+    if fits { template.name } else { none }
   })
 }
 
-fn fit_in_order(cards: [Card], spread_count: Int) -> Bool {
+fn fit_one_spread(album: Album, cards: [Card]) -> Bool {
+  not templates_for(album, cards).is_empty()
+}
+
+fn fit_in_order(album: Album, cards: [Card], spread_count: Int) -> Bool {
   if cards.is_empty() { return true }
   if spread_count == 0 { return false }
   for cut in 1..=cards.size {
-    if fit_one_spread(cards[..cut]) and fit_in_order(cards[cut..], spread_count - 1) { return true }
+    if fit_one_spread(album, cards[..cut]) and fit_in_order(album, cards[cut..], spread_count - 1) {
+      return true
+    }
   }
 
   false
@@ -47,7 +63,7 @@ fn waiting_cards(album: Album) -> List<Card> {
 fn check_against_search(album: Album) {
   approved = album.spreads.filter(spread => approver_count(spread) == 2)
   waiting = waiting_cards(album)
-  held = value_of(waiting.filter(card => names_on(album.spreads).has(card.picture.name)))
+  held = value_of(album, waiting.filter(card => names_on(album.spreads).has(card.picture.name)))
 
   for subset in 0..(1 << waiting.size) {
     var rival = List<Card>()
@@ -55,7 +71,8 @@ fn check_against_search(album: Album) {
       if ((subset >> at) & 1) == 1 { rival.push(card) }
     }
 
-    expect value_of(rival) <= held or not fit_in_order(rival, album.spread_limit - approved.size)
+    expect value_of(album, rival) <= held
+      or not fit_in_order(album, rival, album.spread_limit - approved.size)
   }
 
   for omission in omissions.unplaced(album) {
@@ -63,7 +80,7 @@ fn check_against_search(album: Album) {
     expect omission.reason
       == if not waiting.has(card) {
         omissions.Reason.vetoed
-      } else if fit_one_spread([card]) {
+      } else if fit_one_spread(Album(), [card]) {
         omissions.Reason.room
       } else {
         omissions.Reason.faces
@@ -213,7 +230,7 @@ fn fewest_flaws(album: Album, cards: [Card]) -> (Int, Int)? {
         (blanks, wrong) = fewest[start] else continue
         if start == end {
           options.push((blanks + Int(is_in_book), wrong))
-        } else if fit_one_spread(cards[start..end]) {
+        } else if fit_one_spread(album, cards[start..end]) {
           here = cards[start..end].sum(card => wrong_sides(album, card.picture.name, at))
           options.push((blanks, wrong + here))
         }
@@ -244,13 +261,14 @@ fn check_flaws(album: Album) {
 }
 
 type Place = Int where 0 <= it <= 7
-type Step = lock(Place) | move(Place, Place) | drop(Place)
+type Step = lock(Place) | move(Place, Place) | drop(Place) | design(Place, Place)
 
 fn Album.take_step(edit self, step: Step) {
   match step {
     :lock(at) => if at < @spreads.size { @lock(at + 1) }
     :move(one, other) => @apply(:select(:move("{one}", :before, "{other}")))
     :drop(one) => @apply(:select(:drop("{one}")))
+    :design(one, other) => @apply(design_command(self, Set.of(["{one}", "{other}"]).keys(), 0))
   }
 }
 
@@ -277,19 +295,23 @@ test "no other layout has fewer blanks, or as few and fewer pictures on the wron
 // What a reflow goes by, most important first. Matters of taste come after these.
 data Standing {
   favors: Int = 0,
+  designs: Int = 0,
   pictures: Int = 0,
   blanks: Int = 0,
   crossings: Int = 0,
   spared: Int = 0,  // spreads with one approval that are left as they were
 }
 
-fn Standing.key(self) -> List<Int> { [@favors, @pictures, -@blanks, -@crossings, @spared] }
+fn Standing.key(self) -> List<Int> {
+  [@favors, @designs, @pictures, -@blanks, -@crossings, @spared]
+}
 
 // Adds spread `at`, with these pictures on it.
 fn Standing.with_spread(self, album: Album, at: Int, cards: [Card], is_spared: Bool) -> Standing {
-  (favor_count, picture_count) = value_of(cards)
+  (favor_count, design_count, picture_count) = value_of(album, cards)
   Standing {
     favors: @favors + favor_count,
+    designs: @designs + design_count,
     pictures: @pictures + picture_count,
     blanks: @blanks + Int(cards.is_empty()),
     crossings: @crossings + cards.sum(card => wrong_sides(album, card.picture.name, at)),
@@ -302,6 +324,7 @@ fn standing_of(album: Album, before: [Spread]) -> Standing {
   for at, spread in album.spreads {
     if spread.is_locked() { continue }
     cards = names_on([spread]).map(name => album.selection.cards[name])
+    expect templates_for(album, cards).has(spread.layout.template)
     is_spared = approver_count(spread) == 1 and before.get(at) == spread
     standing = standing.with_spread(album, at, cards, is_spared)
   }
@@ -310,15 +333,21 @@ fn standing_of(album: Album, before: [Spread]) -> Standing {
 }
 
 // Pictures that can share a spread. They're some of those from `start` up to `end`.
-data Group { cards: List<Card>, start: Int, end: Int }
+data Group { cards: List<Card>, templates: List<Text>, start: Int, end: Int }
 
-fn groups_among(cards: [Card]) -> List<Group> {
+fn groups_among(album: Album, cards: [Card]) -> List<Group> {
   var groups = List<Group>()
   for subset in 1..(1 << cards.size) {
     picked = List.filled_by(cards.size, at => at).filter(at => ((subset >> at) & 1) == 1)
     members = picked.map(at => cards[at])
-    if fit_one_spread(members) {
-      groups.push(Group { cards: members, start: picked[0], end: picked[picked.size - 1] + 1 })
+    fitting = templates_for(album, members)
+    if not fitting.is_empty() {
+      groups.push(Group {
+        cards: members,
+        templates: fitting,
+        start: picked[0],
+        end: picked[picked.size - 1] + 1,
+      })
     }
   }
 
@@ -327,7 +356,7 @@ fn groups_among(cards: [Card]) -> List<Group> {
 
 // Tries a blank and every group on each spread, in books of every length.
 fn best_standing(album: Album, before: [Spread]) -> Standing? {
-  groups = groups_among(waiting_cards(album))
+  groups = groups_among(album, waiting_cards(album))
 
   // The best for the spreads so far, by the position after their last picture.
   var best: Map<Int, Standing> = Map.of_pairs([(0, Standing {})]), books = best.values()
@@ -347,6 +376,7 @@ fn best_standing(album: Album, before: [Spread]) -> Standing? {
     for end, so_far in best { next[end] = so_far.with_spread(album, at, [], false) }
     for group in groups {
       is_spared = group.cards.map(card => card.picture) == approved
+        and group.templates.has(before[at].layout.template)
       earlier = best.entry_list().filter(each => each.key <= group.start).map(each => each.value)
       so_far = earlier.max_by(each => each.key()) else continue
       rival = so_far.with_spread(album, at, group.cards, is_spared)
@@ -403,22 +433,42 @@ fn lettered_album(shots: [(Shot, Bool)], limit: SpreadLimit) -> Album {
   album
 }
 
+fn Album.play(edit self, rounds: [([Review; 7], Action)]) {
+  for (reviews, action) in rounds {
+    @review(reviews)
+    for command in commands_for(action, self) { @apply_and_check(command) }
+
+    // Otherwise the whole book would soon be locked.
+    for at, review in reviews {
+      if review is :approved_by_both { continue }
+      @apply_and_check(:withdraw(Partner.all[at % 2], at + 1))
+    }
+  }
+}
+
 test "a reflow spares the most approvals that it can without holding less or adding a flaw" (
   shots: [(Shot, Bool); 7],
   spare_spreads: Place,
   rounds: [([Review; 7], Action); 6],
 ) {
   var album = lettered_album(shots, 1 + spare_spreads)
-  for (reviews, action) in rounds {
-    album.review(reviews)
-    for command in commands_for(action, album) { album.apply_and_check(command) }
+  album.play(rounds)
+}
 
-    // Otherwise the whole book would soon be locked.
-    for at, review in reviews {
-      if review is :approved_by_both { continue }
-      album.apply_and_check(:withdraw(Partner.all[at % 2], at + 1))
+test "in an album with several designs, a reflow is still the best by the order of preference" (
+  shots: [(Shot, Bool); 7],
+  spare_spreads: Place,
+  designs: [(Name, Name?, Name?); 5],
+  rounds: [([Review; 7], Action); 6],
+) {
+  var album = lettered_album(shots, 1 + spare_spreads)
+  for (first, second, third) in designs {
+    for command in commands_for(:design(first, second, third, 1), album) {
+      album.apply_and_check(command)
     }
   }
+
+  album.play(rounds)
 }
 
 test "an edit anywhere in a small album spares the most, whoever approved what" {
@@ -440,6 +490,7 @@ test "an edit anywhere in a small album spares the most, whoever approved what" 
   ]
   for name in Name.all {
     actions.extend([:drop(name), :move(name, :before, :a), :judge(name, :partner2, :favor)])
+    actions.push(:design(name, if name is :a | :d { Name.e } else { none }, none, 1))
   }
 
   for command in actions.flat_map(action => commands_for(action, album)) {
@@ -496,4 +547,27 @@ test "many changes of outfit don't outweigh a crossing, with or without an appro
   album.apply(:approve(:partner1, 4, album.spreads[3].version))
   album.apply(:limit(4))
   expect album.outline() == "01|2|3|4"
+}
+
+test "a design crosses an approved spread whole, to fill a blank or to find room" {
+  var album = album_of([:long_group, :long_group, :portrait, :portrait, :long_group], 9)
+  album.lock(2)
+  album.apply(:select(:design("portrait+portrait", ["2", "3"])))
+  album.apply(:select(:drop("0")))
+  expect album.outline() == "23|1|4"
+
+  // Only one spread fits ahead of the approved one, and what follows in the order has to cross.
+  album.apply(:select(:move("4", :before, "1")))
+  album.apply(:select(:move("3", :before, "1")))
+  expect album.outline() == "4|1|23"
+}
+
+test "a design isn't split to fill a blank spread" {
+  var album = album_of(List.filled(3, Shot.long_group) + [Shot.portrait, :portrait], 9)
+  album.lock(3)
+  album.apply(:select(:design("portrait+portrait", ["3", "4"])))
+  for name in ["0", "1"] { album.apply(:select(:drop(name))) }
+  expect album.outline() == "34||2"
+  album.apply(:select(:release("4")))
+  expect album.outline() == "3|4|2"
 }
