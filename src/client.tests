@@ -8,6 +8,7 @@ pub data Client {
   pages: Text = "",
   unplaced: List<Text> = [],
   notes: List<Text> = [],
+  designs: List<List<Text>> = [],  // each has its template, and then its pictures
 }
 
 pub fn words_of(line: Str) -> List<Text> { line.words().map(word => "{word}") }
@@ -16,6 +17,7 @@ fn number_in(word: Str) -> Int { word.to_int() else panic("it isn't a number") }
 pub fn Client.read(edit self, update: Str) {
   @unplaced.clear()
   @notes.clear()
+  @designs.clear()
   var at = 0
   for line in update.lines() {
     words = words_of(line)
@@ -35,6 +37,7 @@ pub fn Client.read(edit self, update: Str) {
       }
       "UNPLACED" => @unplaced.push(words[1])
       "NOTE" => @notes.push(words[1])
+      "DESIGN" => @designs.push(words[1..])
       other => expect other == "UPDATE" or other == "END"
     }
   }
@@ -73,5 +76,22 @@ pub fn Client.check_rules(self) {
   expect (printed + @unplaced).sorted() == @order.sorted()
   for name, line in @pictures {
     expect @notes.has(name) == (words_of(line)[4..6].has("favor") and not printed.has(name))
+  }
+
+  @check_designs()
+}
+
+fn Client.check_designs(self) {
+  designed = @designs.flat_map(design => copy design[1..])
+  expect designed == @order.filter(name => designed.has(name))
+  for design in @designs {
+    expect " {@order.join(" ")} ".contains(" {design[1..].join(" ")} ")
+  }
+
+  for spread in @spreads {
+    names = spread[1..].map(line => words_of(line)[1])
+    if names.any(name => designed.has(name)) {
+      expect @designs.has([words_of(spread[0])[3]] + names)
+    }
   }
 }

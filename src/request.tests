@@ -87,3 +87,10 @@ test "an approval is the sender's own, and the photographer has none" {
   expect parse("APPROVE 3", :partner(:partner1)) fails Refusal.syntax
   expect parse(each("APPROVE 3 17", "WITHDRAW 3"), :photographer) fails Refusal.partners
 }
+
+test "anyone may send DESIGN and RELEASE, and the template keeps its spelling" {
+  sender = each(Person.photographer, Person.partner(:partner1), Person.partner(:partner2))
+  expect edit_in("design Stack+square a b c", sender) == :design("Stack+square", ["a", "b", "c"])
+  expect edit_in("RELEASE a", sender) == :release("a")
+  expect edit_in(each("DESIGN", "DESIGN bleed", "RELEASE", "RELEASE a b")) fails Refusal.syntax
+}

@@ -20,7 +20,16 @@ pub fn between(shown: Album, current: Album) -> Text {
     lines.add("NOTE {each.name} {each.reason.name} {note}\n")
   }
 
+  add_designs(edit lines, current.selection)
   lines + "END\n"
+}
+
+fn add_designs(edit lines: Text, selection: Selection) {
+  by_first = Map.of(selection.designs, design => (design.names[0], design))
+  for name in selection.order {
+    design = by_first.get(name) else continue
+    lines.add("DESIGN {design.template.name} {design.names.join(" ")}\n")
+  }
 }
 
 fn add_selection(edit lines: Text, shown: Selection, current: Selection) {

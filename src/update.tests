@@ -1,7 +1,16 @@
 // Makes random edits, and checks the rules on the text that a client receives.
-import ./actions { Action, commands_for, opening_actions }
+import ./actions { Action, commands_for, Name, opening_actions }
 import ./client { Client, words_of }
 import ./samples { Shot }
+
+// The pictures whose designs the action may end.
+fn names_in(action: Action) -> List<Name> {
+  match action {
+    :mark(name, _) | :drop(name) | :release(name) | :judge(name, _, :veto) => [name]
+    :design(first, second, third, _) => [some(first), second, third].filter_map(name => name)
+    else => []
+  }
+}
 
 test "after any edits, the rules hold, and a client that skips updates still has the whole album" (
   shots: [Shot],
@@ -24,6 +33,14 @@ test "after any edits, the rules hold, and a client that skips updates still has
         expect newcomer.spreads[at] == spread
       }
     }
+
+    for design in previous.designs {
+      if not names_in(action).any(name => design[1..].has(name.name)) {
+        expect newcomer.designs.has(design)
+      }
+    }
+
+    expect action is :design(_, _, _, _) or newcomer.designs.all(each => previous.designs.has(each))
 
     // A number and a version always mean the same frames, so it's safe to approve by them.
     for spread in newcomer.spreads {
