@@ -92,11 +92,31 @@ def spare():
     assert name in [line[1] for line in having("FRAME", update)]
 
 
-server = start_server()
-try:
-    fill(Client("photographer"))
-    arrange()
-    spare()
+def design():
+    photographer = Client("photographer")
+    assert photographer.send(f"FITS {' '.join(NAMES[:8])}") == [["FITS", "grid+grid"]]
+    assert photographer.send(f"FITS {textwrap.wrap(' '.join(NAMES), 4080)[0]}") == [["FITS"]]
+
+    # Every picture goes into a design of eight. A short book makes those edits quick.
+    Client("partner1").send("WITHDRAW 50")
+    photographer.send("PAGES 2")
+    designs = [NAMES[at : at + 8] for at in range(0, len(NAMES), 8)]
+    for names in designs:
+        photographer.send(f"DESIGN grid+grid {' '.join(names)}")
+    photographer.send("PAGES 200")
+
+    began = time.monotonic()
+    update = photographer.send(f"MOVE {NAMES[-2]} BEFORE {NAMES[1]}")
+    print(f"an edit among designs takes {time.monotonic() - began:.2f} s")
+    assert having("DESIGN", update)[0][2:] == designs[-1]
+    assert sorted(line[2:] for line in having("DESIGN", update)) == sorted(designs)
+
+    printed = [line[1] for line in having("FRAME", Client("partner2").greeting)]
+    assert all(printed[at : at + 8] in designs for at in range(0, len(printed), 8))
+
+
+def check_full_and_restart():
+    global server
     album = Client("partner2").greeting
     placed = [line[1] for line in having("FRAME", album)]
     assert len(placed) == 800 and having("PAGES", album) == [["PAGES", "200", "200"]]
@@ -107,6 +127,16 @@ try:
     server = start_server()
     for person in PEOPLE:
         assert Client(person).greeting == album
+
+
+server = start_server()
+try:
+    fill(Client("photographer"))
+    arrange()
+    spare()
+    check_full_and_restart()
+    design()
+    check_full_and_restart()
 
     server.terminate()
     assert server.wait(10) == 0
