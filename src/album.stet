@@ -2,16 +2,18 @@
 part proofs/album
 
 import server/store
+import ./design { honors_designs }
 import ./fullness {
   flowing_merit, holds_the_most, locked_count, other_cards_are_ignored, same_locks_leave_the_same,
   waiting,
 }
+import ./geometry { Rect }
 import ./ordering { follows_order }
 import ./people { Partner, Person }
 import ./plans { is_unbeaten }
 import ./promises {
-  forges_no_approval, keeps_approved_spreads, keeps_opinions, keeps_other_edits, loses_no_approval,
-  reuses_no_version,
+  forges_no_approval, keeps_approved_spreads, keeps_designs, keeps_opinions, keeps_other_edits,
+  loses_no_approval, reuses_no_version,
 }
 import ./reflow { is_offered, keeps_locked, merit_held, reflow, renews }
 import ./refusal { Refusal }
@@ -51,6 +53,8 @@ pub type Album {
   claim every spread in @spreads { is_offered(spread.layout, @selection) }
   // allow(slow-guard): as above.
   claim every name in @selection.order { appearances(@spreads, name) <= 1 }
+  // allow(slow-guard): as above.
+  claim every spread in @spreads { honors_designs(spread.layout, @selection.designs) }
 
 pub Album is store.Row
 
@@ -74,6 +78,8 @@ pub fn Album.apply(edit self, command: Command) {
   claim every partner: Partner { forges_no_approval(partner, old @spreads, @spreads, command) }
   claim every partner: Partner { loses_no_approval(partner, old @spreads, @spreads, command) }
   claim every partner: Partner { keeps_opinions(partner, old @selection, @selection, command) }
+
+  claim keeps_designs(old @selection, @selection, command)
 
   claim if (old self).is_laid_out() { @is_laid_out() }
   claim if succeeds { keeps_other_edits(old self, self, command) }
@@ -100,7 +106,9 @@ pub fn Album.apply(edit self, command: Command) {
       }
   }
 
-  // Only an approved spread can stand in the way of a veto or a page limit.
+  // Only an approved spread can stand in the way of a veto, a drop, a mark or a page limit.
+  claim if command is :select(:drop(name)) { succeeds == can_drop(old self, name) }
+  claim if command is :select(:mark(name, faces)) { succeeds == can_mark(old self, name, faces) }
   claim if command is :select(:judge(name, _, opinion)) {
     succeeds == can_judge(old self, name, opinion)
   }
@@ -123,6 +131,16 @@ spec fn can_judge(album: Album, spelled: Text, opinion: Opinion) -> Bool {
     and (opinion is not :veto or locked_appearances(album.spreads, name) == 0)
 }
 
+spec fn can_drop(album: Album, spelled: Text) -> Bool {
+  name = album.selection.meaning(spelled)
+  album.selection.order.has(name) and locked_appearances(album.spreads, name) == 0
+}
+
+spec fn can_mark(album: Album, spelled: Text, faces: [Rect]) -> Bool {
+  name = album.selection.meaning(spelled)
+  album.selection.takes_faces(name, faces) and locked_appearances(album.spreads, name) == 0
+}
+
 spec fn spares_locked(spreads: [Spread], limit: Int) -> Bool {
   every at, spread in spreads {
     if spread.is_locked() { at < limit }
@@ -141,26 +159,35 @@ fn Album.select(edit self, change: Edit) {
   claim if succeeds { follows_edit(old @selection, change, @selection) }
   claim adds_no_namesake(old @selection, @selection)
   claim if change is :judge(name, _, opinion) { succeeds == can_judge(old self, name, opinion) }
+  claim if change is :drop(name) { succeeds == can_drop(old self, name) }
+  claim if change is :mark(name, faces) { succeeds == can_mark(old self, name, faces) }
   claim is_reflow_of(old self, self) and @spread_limit == old @spread_limit
   claim if (old self).is_laid_out() { @is_laid_out() }
 
   var selection = @selection
   selection.apply(change)
   prove every name: Text { locked_appearances(@spreads, name) >= 0 }
-  (locked, directory) = (locked_pictures(@spreads), @selection.directory())
-  if change.disturbed_pictures().any(name => locked.has(directory.name_for(name))) {
-    fail Refusal.locked
-  }
+  if @has_locked(change.disturbed_pictures()) { fail Refusal.locked }
 
   // Adding or removing a picture can't affect the spreads, since it isn't among the chosen.
   if change is not (:add(_) | :remove(_)) {
     proof locked_pictures_appear_once(self)
+    proof locked_spreads_honor_designs(self, change, selection)
     @spreads = reflow(selection, @spreads, @spread_limit, @revision + 1)
   } else {
     proof other_cards_are_ignored(@spreads, @selection, selection)
   }
 
   @selection = selection
+}
+
+// One of these pictures is on a spread that both partners approved.
+fn Album.has_locked(self, names: [Text]) -> Bool {
+  claim result == any name in names { locked_appearances(@spreads, @selection.meaning(name)) > 0 }
+
+  if names.is_empty() { return false }
+  (locked, directory) = (locked_pictures(@spreads), @selection.directory())
+  names.any(name => locked.has(directory.name_for(name)))
 }
 
 fn Album.set_limit(edit self, limit: SpreadLimit) {

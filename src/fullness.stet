@@ -90,9 +90,10 @@ proof fn same_locks_add_up(one: [Spread], other: [Spread]) {
   }
 }
 
-// The chosen pictures' cards are all that matter.
+// The designs and the chosen pictures' cards are all that matter.
 pub proof fn other_cards_are_ignored(spreads: [Spread], one: Selection, other: Selection) {
   require one.order == other.order,
+    one.designs == other.designs,
     every name in one.order { one.cards.get(name) == other.cards.get(name) }
   require every spread in spreads {
     every placement in spread.layout.placements { one.order.has(placement.picture.name) }

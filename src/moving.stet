@@ -1,4 +1,6 @@
 // Moves several pictures at once in the album's order.
+part proofs/moving
+
 import ./selection { Side }
 
 // Each of `names` comes right after the one before it.
@@ -10,6 +12,14 @@ spec fn are_neighbors(order: [Text], first: Text, second: Text) -> Bool {
   any at in 1..order.size { order[at - 1] == first and order[at] == second }
 }
 
+spec fn without(order: [Text], names: [Text]) -> [Text] {
+  order.filter(each => not names.has(each))
+}
+
+pub spec fn are_apart(one: [Text], other: [Text]) -> Bool {
+  every name in one { not other.has(name) }
+}
+
 // `names` are now on that side of `neighbors`, and the other pictures are in the same order.
 pub spec fn is_moved(
   before: [Text],
@@ -18,13 +28,64 @@ pub spec fn is_moved(
   neighbors: [Text],
   after: [Text],
 ) -> Bool {
-  after.filter(each => not names.has(each)) == before.filter(each => not names.has(each))
+  without(after, names) == without(before, names)
     and are_together(after, if side is :before { names + neighbors } else { neighbors + names })
 }
 
 pub fn moved(order: [Text], names: [Text], side: Side, neighbors: [Text]) -> List<Text> {
+  proved require every name in names {
+    names.count(each => each == name) == 1 and order.count(each => each == name) == 1
+  }
+
+  proved require neighbors.size > 0
+    and are_together(order, neighbors)
+    and are_apart(neighbors, names)
+  proved require every name in neighbors { neighbors.count(each => each == name) == 1 }
+
+  claim every name: Text {
+    result.count(each => each == name) == order.count(each => each == name)
+  }
+
+  claim is_moved(order, names, side, neighbors, result)
+  claim are_together(result, names) and are_together(result, neighbors)
+  claim every group: List<Text> {
+    if are_together(order, group) and are_apart(group, names) and are_apart(group, neighbors) {
+      are_together(result, group)
+    }
+  }
+
   others = order.filter(each => not names.has(each))
-  start = others.find(neighbors[0]) else panic("the neighbors are chosen, and aren't moving")
-  gap = if side is :before { start } else { start + neighbors.size }
-  others[..gap] + names + others[gap..]
+  neighbor = if side is :before { neighbors[0] } else { neighbors[neighbors.size - 1] }
+  at = others.find(neighbor) else panic("the neighbors are chosen, and aren't moving")
+  gap = if side is :before { at } else { at + 1 }
+  after = others[..gap] + names + others[gap..]
+
+  proof putting_back_loses_none(order, gap, names)
+  proof leaving_out_parts_no_others(order, names)
+  proof inserting_parts_one_pair(others, gap, names)
+  prove every first: Text {
+    every second: Text {
+      if are_neighbors(order, first, second)
+          and not names.has(first)
+          and not names.has(second)
+          and neighbor != (if side is :before { second } else { first }) {
+        are_neighbors(after, first, second)
+      }
+    }
+  } by {
+    prove are_neighbors(others, first, second)
+  }
+
+  prove every each in 1..neighbors.size {
+    neighbors[each] != neighbors[0] and neighbors[each - 1] != neighbors[neighbors.size - 1]
+  }
+
+  prove are_together(after, names) and are_together(after, neighbors)
+  if side is :before {
+    proof groups_join(after, names, neighbors)
+  } else {
+    proof groups_join(after, neighbors, names)
+  }
+
+  after
 }

@@ -202,6 +202,7 @@ type Planner {
   run: ProofOnly<List<Entry>>,
 }
   claim run_of(@candidates) == @run
+  claim every at: Size { @designed.has(at) == (design_at(@run, at) is not none) }
   claim every frame, fits in @worths { are_worths(@run, frame, fits) }
 
 spec fn are_worths(run: [Entry], frame: Rect, fits: [Score?]) -> Bool {
@@ -350,7 +351,25 @@ fn Planner.fill_frame(
 
   // A design may open a spread after any plan. From then on it skips nothing, and ignores outfits.
   fits = @worths[frame]
-  for at in @designed {
+  for done, at in @designed {
+    invariant row.size == @run.size + 1 and row[0] is none
+    invariant every other in 0..@run.size {
+      if index == 0 and @designed[done..].has(other) {
+        if row[other + 1] is some(step) {
+          continues(@run, before, other, step) and suits(@run[other].picture, frame)
+        }
+      } else {
+        @designed[done..].has(other)
+          or is_traceable(@run, before, template, index, other, row[other + 1])
+      }
+    }
+
+    invariant every other in 0..@run.size {
+      if pick is none and (index == 0 or not @designed[done..].has(other)) {
+        misses_none(@run, before, template, index, other, row[other + 1])
+      }
+    }
+
     free = row[at + 1].take()
     if (index > 0 and before[at] is none) or not @has_seat(at, template, index) { continue }
     if index == 0 {
@@ -366,8 +385,20 @@ fn Planner.fill_frame(
 
 // The plans whose last picture is in no design, so that their spread is open to others.
 fn Planner.without_designs(self, row: [Step?]) -> Row {
+  claim result.size == row.size and every position, entry in result {
+    entry == if design_at(@run, position - 1) is none { row[position] } else { none }
+  }
+
   var open = copy row
-  for at in @designed { open[at + 1] = none }
+  for done, at in @designed {
+    invariant open.size == row.size and every position, entry in open {
+      entry
+        == if position > 0 and @designed[..done].has(position - 1) { none } else { row[position] }
+    }
+
+    open[at + 1] = none
+  }
+
   open
 }
 
@@ -389,6 +420,18 @@ fn Planner.fill_freely(
   per_outfit_change: Int,
 ) -> Row {
   proved require per_outfit_change_in_spread <= per_outfit_change <= 0
+  claim result.size == @run.size + 1 and result[0] is none
+  claim every at in 0..@run.size {
+    if result[at + 1] is some(step) {
+      continues(@run, before, at, step) and suits(@run[at].picture, frame)
+    }
+  }
+
+  claim every at in 0..@run.size {
+    if pick is none and suits(@run[at].picture, frame) {
+      every from in 0..before.size { is_as_good(@run, before, from, at, result[at + 1]) }
+    }
+  }
 
   var row = @empty_row(), best: Step? = none
   for at, fit in @worths[frame] {

@@ -98,9 +98,10 @@ proof fn blanks_have_no_merit(spreads: [Proposal]) {
 }
 
 // A check on the definitions above: given a spread for each picture, an unbeaten plan has all the
-// merit of those that suit a frame, so it has left none of them out.
+// merit of those that suit a frame, so it has left none of them out, and no design either.
 pub proof fn enough_spreads_hold_everything(run: [Entry], spread_count: Int, merit: Int) {
   require is_unbeaten(run, spread_count, merit), run.size <= spread_count, run.size <= 2_000
+  require has_whole_designs(run, 0)
   claim merit >= run.sum(entry => merit_if_suited(entry))
 
   rival = one_to_a_spread(run, 0, 0)
@@ -111,14 +112,67 @@ spec fn merit_if_suited(entry: Entry) -> Int {
   if templates.suits_some_frame(entry.picture) { merit_for(entry) } else { 0 }
 }
 
-// Gives each picture from `at` on a spread to itself, if it suits one.
+// From `at` on, each design has its pictures together, and they suit their frames.
+spec fn has_whole_designs(run: [Entry], at: Int) -> Bool {
+  require at >= 0
+  decreases max(run.size - at, 0)
+
+  if at >= run.size { return true }
+  design = run[at].design else return has_whole_designs(run, at + 1)
+  is_design_at(run, at, design) and has_whole_designs(run, at + design.names.size)
+}
+
+spec fn is_design_at(run: [Entry], first: Int, design: Design) -> Bool {
+  templates.all.has(design.template)
+    and 0 <= first <= run.size - design.names.size
+    and every at in first..first + design.names.size {
+      run[at].design == design
+        and run[at].picture.name == design.names[at - first]
+        and suits(run[at].picture, design.template.frames[at - first])
+    }
+}
+
+// The skips that put a design's pictures in its frames, from frame `index` on.
+spec fn skips_for(run: [Entry], first: Int, design: Design, index: Int, start: Int) -> [Size] {
+  require is_design_at(run, first, design), run.size <= 2_000, 0 <= index <= design.names.size
+  require 0 <= start <= first + index, index == 0 or start == first + index
+  decreases design.names.size - index
+
+  spec end = first + design.names.size
+  claim result.size == design.names.size - index
+  claim fills(run, start, design.template, index, result) and end_of(start, result) == end
+  claim merit_on(run, start, result) == run[first + index..end].sum(entry => merit_if_suited(entry))
+
+  if index == design.names.size { return [] }
+  at = first + index
+  skip: Size = at - start
+  rest = skips_for(run, first, design, index + 1, at + 1)
+  prove ([skip] + rest)[1..] == rest
+  prove templates.suits_some_frame(run[at].picture)
+  prove run[at..end].sum(entry => merit_if_suited(entry))
+    == merit_if_suited(run[at]) + run[at + 1..end].sum(entry => merit_if_suited(entry))
+  [skip] + rest
+}
+
+// Gives each design from `at` on a spread, and each other picture one to itself if it suits one.
 spec fn one_to_a_spread(run: [Entry], start: Int, at: Int) -> [Proposal] {
-  require 0 <= start <= at <= run.size <= 2_000
+  require 0 <= start <= at <= run.size <= 2_000, has_whole_designs(run, at)
   decreases run.size - at
   claim result.size <= run.size - at and is_plan(run, start, result)
   claim merit_of(run, start, result) == run[at..].sum(entry => merit_if_suited(entry))
 
   if at == run.size { return [] }
+  if run[at].design is some(design) {
+    end = at + design.names.size
+    designed = Proposal { template: design.template, skips: skips_for(run, at, design, 0, start) }
+    later = one_to_a_spread(run, end, end)
+    prove ([designed] + later)[1..] == later
+    prove run[at..].sum(entry => merit_if_suited(entry))
+      == run[at..end].sum(entry => merit_if_suited(entry))
+        + run[end..].sum(entry => merit_if_suited(entry))
+    return [designed] + later
+  }
+
   prove run[at..].sum(entry => merit_if_suited(entry))
     == merit_if_suited(run[at]) + run[at + 1..].sum(entry => merit_if_suited(entry))
   proof templates.a_frame_has_a_stand_in(templates.all, run[at].picture)

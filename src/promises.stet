@@ -76,7 +76,27 @@ fn may_become(name: Str, was: Opinion, now: Opinion, asked: (Text, Opinion)?) ->
   now == was or (asked is some((judged, opinion)) and judged == name and opinion == now)
 }
 
-// The pictures, their order and the page limit are as they were, but for what the command asks.
+// A design goes only by a command that names one of its pictures, and comes only by DESIGN.
+pub spec fn keeps_designs(before: Selection, after: Selection, command: Command) -> Bool {
+  (every design in before.designs {
+    after.designs.has(design)
+      or any name in endangered_by(command) { design.names.has(before.meaning(name)) }
+  })
+    and every design in after.designs {
+      before.designs.has(design) or command is :select(:design(_, _))
+    }
+}
+
+spec fn endangered_by(command: Command) -> [Text] {
+  match command {
+    :select(:design(_, names)) => names
+    :select(:release(name) | :drop(name) | :judge(name, _, :veto) | :mark(name, _)) => [name]
+    else => []
+  }
+}
+
+// The pictures, their order, the designs and the page limit are as they were, but for what the
+// command asks.
 pub spec fn keeps_other_edits(before: Album, after: Album, command: Command) -> Bool {
   limit = if command is :limit(asked) { asked } else { before.spread_limit }
   after.spread_limit == limit

@@ -1,6 +1,7 @@
 // Lays the chosen pictures out again, around the spreads that both partners have approved. Those
 // are locked: they keep their pages, and the other pictures flow through the pages that are left. A
 // spread that just one partner has approved is spared where it can be.
+import ./design { Design, honors_designs }
 import ./fullness {
   entry_for, entry_of, flowing_merit, holds_the_most, locked_count, merit_among,
   same_locks_leave_the_same, waiting,
@@ -8,12 +9,12 @@ import ./fullness {
 import ./ordering { candidates_follow, follows_order, is_ordered, layouts_follow, precedes, rank }
 import ./placement { place, Placement }
 import ./planner { Candidate, Choice, Crossings, Opening, Proposal, run_of }
-import ./plans { end_of, fills, is_plan, merit_of, merit_on }
+import ./plans { design_at, end_of, fills, is_plan, merit_of, merit_on }
 import ./selection { Selection }
 import ./spread {
   appearances, Layout, locked_appearances, locked_extent, locked_pictures, Spread, times_among,
 }
-import ./templates
+import ./templates { Template }
 
 pub spec fn is_offered(layout: Layout, selection: Selection) -> Bool {
   every placement in layout.placements { selection.offers(placement.picture) }
@@ -60,6 +61,22 @@ spec fn are_true_to(candidates: [Candidate], selection: Selection) -> Bool {
   every each in candidates { each.entry() == entry_of(each.picture, selection) }
 }
 
+// These first placements of a spread all belong to `design`, or to none, and have their own frames.
+spec fn are_seated(
+  placements: [Placement],
+  template: Template,
+  design: Design?,
+  selection: Selection,
+) -> Bool {
+  placements.size <= template.frames.size and every at, placement in placements {
+    selection.design_of(placement.picture.name) == design
+      and placement.frame == template.frames[at]
+      and if design is some(own) {
+        own.template == template and own.names[at] == placement.picture.name
+      }
+  }
+}
+
 spec fn merit_laid_out(layouts: [Layout], selection: Selection) -> Int {
   layouts.sum(layout => merit_among(layout.placements, selection))
 }
@@ -68,7 +85,11 @@ spec fn merit_laid_out(layouts: [Layout], selection: Selection) -> Int {
 pub fn reflow(selection: Selection, before: [Spread], limit: Int, revision: Int) -> List<Spread> {
   proved require every name: Text { locked_appearances(before, name) <= 1 }
   proved require every at, spread in before {
-    if spread.is_locked() { at < limit and is_offered(spread.layout, selection) }
+    if spread.is_locked() {
+      at < limit
+        and is_offered(spread.layout, selection)
+        and honors_designs(spread.layout, selection.designs)
+    }
   }
 
   proved require limit >= 0
@@ -76,6 +97,7 @@ pub fn reflow(selection: Selection, before: [Spread], limit: Int, revision: Int)
   claim result.size <= limit
   claim every name: Text { appearances(result, name) <= 1 }
   claim every spread in result { is_offered(spread.layout, selection) }
+  claim every spread in result { honors_designs(spread.layout, selection.designs) }
   claim keeps_locked(before, result) and renews(before, result, revision)
   claim follows_order(result, selection.order) and holds_the_most(result, selection, limit)
 
@@ -213,6 +235,12 @@ fn lay_out(candidates: [Candidate], proposals: [Proposal]) -> List<Layout> {
   }
 
   claim every layout in result { comes_from(layout.placements, candidates) }
+  claim every selection: Selection {
+    if are_true_to(candidates, selection) {
+      every layout in result { honors_designs(layout, selection.designs) }
+    }
+  }
+
   claim every order: List<Text> {
     if candidates_follow(candidates, order) { layouts_follow(result, order) }
   }
@@ -229,6 +257,12 @@ fn lay_out(candidates: [Candidate], proposals: [Proposal]) -> List<Layout> {
 
     invariant every layout in layouts { comes_from(layout.placements, candidates[..next]) }
 
+    invariant every selection: Selection {
+      if are_true_to(candidates, selection) {
+        every layout in layouts { honors_designs(layout, selection.designs) }
+      }
+    }
+
     spec start = next
     var placements = List<Placement>()
     for at, frame in proposal.template.frames {
@@ -239,6 +273,12 @@ fn lay_out(candidates: [Candidate], proposals: [Proposal]) -> List<Layout> {
         if are_true_to(candidates, selection) {
           merit_among(placements, selection) + merit_on(run, next, proposal.skips[at..])
             == merit_on(run, start, proposal.skips)
+        }
+      }
+
+      invariant placements.size == at and every selection: Selection {
+        if are_true_to(candidates, selection) {
+          are_seated(placements, proposal.template, design_at(run, next - 1), selection)
         }
       }
 

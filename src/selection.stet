@@ -3,7 +3,7 @@
 import server/store
 import ./design { Design }
 import ./geometry { Rect }
-import ./moving { are_together, is_moved, moved }
+import ./moving { are_apart, are_together, is_moved, moved }
 import ./people { Partner }
 import ./picture { are_valid_faces, Picture }
 import ./placement { suits }
@@ -91,6 +91,12 @@ pub spec fn Selection.offers(self, picture: Picture) -> Bool {
     and card.partner2 is not :veto
 }
 
+pub spec fn Selection.takes_faces(self, name: Text, faces: [Rect]) -> Bool {
+  @cards.get(name) is some(card) and faces.size <= 50 and every face in faces {
+    face.x + face.width <= card.picture.width and face.y + face.height <= card.picture.height
+  }
+}
+
 pub spec fn Selection.meaning(self, spelled: Text) -> Text {
   spelling.meaning(spelled, @cards.keys())
 }
@@ -103,6 +109,12 @@ pub fn Selection.opinion_of(self, partner: Partner, name: Str) -> Opinion {
 }
 
 pub fn Selection.design_of(self, name: Str) -> Design? {
+  claim every design in @designs {
+    if design.names.has(name) { result == design }
+  }
+
+  claim if result is some(design) { @designs.has(design) and design.names.has(name) }
+
   @designs.first_where(design => design.names.has(name))
 }
 
@@ -114,6 +126,9 @@ pub fn Selection.pictures_named(self, names: [Text]) -> List<Picture> {
   claim if succeeds {
     result.size == names.size
       and every at, picture in result { @cards.get(@meaning(names[at]))?.picture == picture }
+      and every at, picture in result {
+        every earlier in result[..at] { earlier.name != picture.name }
+      }
   }
 
   directory = @directory()
@@ -164,14 +179,24 @@ spec fn has_asked_order(before: Selection, change: Edit, after: [Text]) -> Bool 
 
 // The designs are those that the edit doesn't end, and any that it makes.
 spec fn has_asked_designs(before: Selection, change: Edit, after: Selection) -> Bool {
-  kept = before.designs.filter(design => not is_ended(design, before, change, after))
-  :design(template, names) = change else return after.designs == kept
-  after.designs.last() is some(made)
-    and after.designs == kept + [made]
-    and templates.all.has(made.template)
-    and made.template.name == template
-    and made.names == names.map(name => before.meaning(name))
-    and every name in made.names { has_safe_crop(name, made, after) }
+  (every design in before.designs {
+    is_ended(design, before, change, after) or after.designs.has(design)
+  })
+    and (every design in after.designs {
+      (before.designs.has(design) and not is_ended(design, before, change, after))
+        or is_made(design, before, change, after)
+    })
+    and if change is :design(_, _) {
+      any design in after.designs { is_made(design, before, change, after) }
+    }
+}
+
+spec fn is_made(design: Design, before: Selection, change: Edit, after: Selection) -> Bool {
+  change is :design(template, names)
+    and templates.all.has(design.template)
+    and design.template.name == template
+    and design.names == names.map(name => before.meaning(name))
+    and every name in design.names { has_safe_crop(name, design, after) }
 }
 
 spec fn is_ended(design: Design, before: Selection, change: Edit, after: Selection) -> Bool {
@@ -233,6 +258,11 @@ pub fn Selection.apply(edit self, change: Edit) {
   }
 
   claim if change is :judge(name, _, _) { succeeds == (old @cards).has((old self).meaning(name)) }
+  claim if change is :add(_) | :remove(_) { @designs == old @designs }
+  claim if change is :drop(name) { succeeds == (old @order).has((old self).meaning(name)) }
+  claim if change is :mark(name, faces) {
+    succeeds == (old self).takes_faces((old self).meaning(name), faces)
+  }
 
   directory = @directory()
   match change {
@@ -244,7 +274,7 @@ pub fn Selection.apply(edit self, change: Edit) {
     :move(name, side, neighbor) =>
       @move(directory.name_for(name), side, directory.name_for(neighbor))
     :judge(name, partner, opinion) => @judge(directory.name_for(name), partner, opinion)
-    :design(template, names) => @design(template, @pictures_named(names))
+    :design(template, names) => @design(template, names)
     :release(name) => @release(directory.name_for(name))
   }
 }
@@ -255,7 +285,23 @@ fn Selection.add(edit self, picture: Picture, directory: Directory) {
   @cards[picture.name] = Card { picture }
 }
 
-fn Selection.mark(edit self, name: Str, faces: List<Rect>) {
+fn Selection.mark(edit self, name: Text, faces: List<Rect>) {
+  claim succeeds == (old self).takes_faces(name, faces)
+  claim @order == old @order and every other: Text {
+    @cards.get(other)
+      == if succeeds and other == name and (old @cards).get(name) is some(was) {
+        Card { ..was, picture: Picture { ..was.picture, faces } }
+      } else {
+        (old @cards).get(other)
+      }
+  }
+
+  claim if succeeds {
+    every design: Design {
+      @designs.has(design) == ((old @designs).has(design) and has_safe_crop(name, design, self))
+    }
+  }
+
   edit card = @cards.get(name) else fail Refusal.missing
   if not are_valid_faces(faces, card.picture.width, card.picture.height) { fail Refusal.faces }
   picture = Picture { ..card.picture, faces }
@@ -263,7 +309,17 @@ fn Selection.mark(edit self, name: Str, faces: List<Rect>) {
   @designs.retain(design => not design.is_spoiled_by(picture))
 }
 
-fn Selection.remove(edit self, name: Str) {
+fn Selection.remove(edit self, name: Text) {
+  claim @order == old @order and @designs == old @designs
+  claim every other: Text {
+    @cards.get(other) == if succeeds and other == name { none } else { (old @cards).get(other) }
+  }
+
+  claim if succeeds {
+    not @order.has(name)
+      and every partner: Partner { (old self).opinion_of(partner, name) is :neutral }
+  }
+
   card = @cards.get(name) else fail Refusal.missing
 
   // Otherwise anyone could clear a veto, by removing the picture and adding it again.
@@ -279,19 +335,49 @@ fn Selection.choose(edit self, name: Str) {
 }
 
 fn Selection.drop(edit self, name: Str) {
+  claim succeeds == (old @order).has(name) and identical(@cards, old @cards)
+  claim @order == (old @order).filter(each => each != name)
+  claim if succeeds { is_released(old @designs, name, @designs) }
+
   at = @position(name)
   @end_design(name)
   _ = @order.remove(at)
 }
 
 fn Selection.move(edit self, name: Str, side: Side, neighbor: Str) {
+  claim identical(@cards, old @cards) and @designs == old @designs
+  claim every each: Text { @order.has(each) == (old @order).has(each) }
+  claim if succeeds {
+    is_moved(old @order, (old self).group_of(name), side, (old self).group_of(neighbor), @order)
+  }
+
   _ = (@position(name), @position(neighbor))
   names = @group_of(name)
   if names.has(neighbor) { fail Refusal.itself }
   @order = moved(@order, names, side, @group_of(neighbor))
 }
 
-fn Selection.judge(edit self, name: Str, partner: Partner, opinion: Opinion) {
+fn Selection.judge(edit self, name: Text, partner: Partner, opinion: Opinion) {
+  claim succeeds == (old @cards).has(name) and @order == old @order
+  claim every other: Text {
+    @cards.get(other)
+      == if other == name and (old @cards).get(name) is some(was) {
+        if partner is :partner1 {
+          Card { ..was, partner1: opinion }
+        } else {
+          Card { ..was, partner2: opinion }
+        }
+      } else {
+        (old @cards).get(other)
+      }
+  }
+
+  claim if opinion is :veto {
+    is_released(old @designs, name, @designs)
+  } else {
+    @designs == old @designs
+  }
+
   if opinion is :veto { @end_design(name) }
   edit card = @cards.get(name) else fail Refusal.missing
   match partner {
@@ -300,7 +386,24 @@ fn Selection.judge(edit self, name: Str, partner: Partner, opinion: Opinion) {
   }
 }
 
-fn Selection.design(edit self, template_name: Str, pictures: [Picture]) {
+fn Selection.design(edit self, template_name: Text, spelled: List<Text>) {
+  claim identical(@cards, old @cards)
+  claim every each: Text { @order.has(each) == (old @order).has(each) }
+  claim if succeeds {
+    has_asked_order(old self, :design(template_name, spelled), @order)
+      and has_asked_designs(old self, :design(template_name, spelled), self)
+  }
+
+  @adopt(@draft(template_name, spelled))
+}
+
+// The design that's asked for, if it can be made.
+fn Selection.draft(self, template_name: Text, spelled: List<Text>) -> Design {
+  claim if succeeds {
+    is_made(result, self, :design(template_name, spelled), self) and @can_adopt(result)
+  }
+
+  pictures = @pictures_named(spelled)
   if pictures.is_empty() { fail Refusal.syntax }
   template =
     templates.all.first_where(each => each.name == template_name) else fail Refusal.template
@@ -310,18 +413,54 @@ fn Selection.design(edit self, template_name: Str, pictures: [Picture]) {
   if names.any(name => @cards[name].is_vetoed()) { fail Refusal.vetoed }
   if not template.holds(pictures) { fail Refusal.unfit }
 
-  @designs.retain(older => not older.names.any(name => names.has(name)))
-  @order = moved(@order, names[1..], :after, names[..1])
-  @designs.push(Design { template, names })
+  prove names == spelled.map(name => @meaning(name))
+  Design { template, names }
+}
+
+spec fn Selection.can_adopt(self, design: Design) -> Bool {
+  every name in design.names {
+    design.names.count(each => each == name) == 1
+      and @order.has(name)
+      and @cards.get(name) is some(card)
+      and not card.is_vetoed()
+  }
+}
+
+fn Selection.adopt(edit self, design: Design) {
+  proved require @can_adopt(design)
+  claim identical(@cards, old @cards)
+  claim every each: Text { @order.has(each) == (old @order).has(each) }
+  claim is_moved(old @order, design.names[1..], :after, design.names[..1], @order)
+  claim every each: Design {
+    @designs.has(each)
+      == (each == design or ((old @designs).has(each) and are_apart(each.names, design.names)))
+  }
+
+  @designs.retain(older => not older.names.any(name => design.names.has(name)))
+  prove design.names[..1] + design.names[1..] == design.names
+  @order = moved(@order, design.names[1..], :after, design.names[..1])
+  @designs.push(design)
 }
 
 fn Selection.release(edit self, name: Str) {
+  claim identical(@cards, old @cards) and @order == old @order
+  claim if succeeds { is_released(old @designs, name, @designs) }
+
   if not @cards.has(name) { fail Refusal.missing }
   if @design_of(name) is none { fail Refusal.undesigned }
   @end_design(name)
 }
 
+spec fn is_released(before: [Design], name: Str, after: [Design]) -> Bool {
+  every design: Design {
+    after.has(design) == (before.has(design) and not design.names.has(name))
+  }
+}
+
 fn Selection.end_design(edit self, name: Str) {
+  claim identical(@cards, old @cards) and @order == old @order
+  claim is_released(old @designs, name, @designs)
+
   @designs.retain(design => not design.names.has(name))
 }
 

@@ -92,7 +92,17 @@ pub fn holding(pictures: [Picture]) -> List<Text> {
       == any template in all { template.name == name and template.is_suited_by(pictures) }
   }
 
-  all.filter(template => template.holds(pictures)).map(template => template.name).sorted()
+  var names = List<Text>()
+  for at, template in all {
+    invariant every name: Text {
+      names.has(name)
+        == any tried in all[..at] { tried.name == name and tried.is_suited_by(pictures) }
+    }
+
+    if template.holds(pictures) { names.push(template.name) }
+  }
+
+  names.sorted()
 }
 
 pub spec fn suits_some_frame(picture: Picture) -> Bool {

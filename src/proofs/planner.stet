@@ -17,8 +17,25 @@ spec fn is_worth(entry: Entry, frame: Rect, fit: Score?) -> Bool {
     and if fit is some(score) { -3_000 <= score - per_merit * merit_for(entry) <= 3_000 }
 }
 
-// The step that puts candidate `at` in frame `index`, if there is one, continues a step in
-// `before`.
+// The step that places candidate `at` continues a step in `before`.
+spec fn continues(run: [Entry], before: [Step?], at: Int, step: Step) -> Bool {
+  0 <= at < run.size
+    and step.via <= at
+    and step.via < before.size
+    and before[step.via] is some(previous)
+    and step.score <= previous.score + per_merit * merit_for(run[at]) + taste_per_candidate
+}
+
+// That step is as good as continuing the one at `from`, if there is one.
+spec fn is_as_good(run: [Entry], before: [Step?], from: Int, at: Int, entry: Step?) -> Bool {
+  if 0 <= from <= at < run.size and from < before.size and before[from] is some(previous) {
+    entry is some(step)
+      and step.score
+        >= previous.score + per_merit * merit_for(run[at]) - taste_per_candidate * (at + 1 - from)
+  }
+}
+
+// The step that puts candidate `at` in frame `index`, if there is one, is allowed.
 spec fn is_traceable(
   run: [Entry],
   before: [Step?],
@@ -28,15 +45,11 @@ spec fn is_traceable(
   entry: Step?,
 ) -> Bool {
   if entry is some(step) {
-    can_take(run, step.via, at, template, index)
-      and step.via <= at
-      and step.via < before.size
-      and before[step.via] is some(previous)
-      and step.score <= previous.score + per_merit * merit_for(run[at]) + taste_per_candidate
+    continues(run, before, at, step) and can_take(run, step.via, at, template, index)
   }
 }
 
-// That step is as good as continuing any other.
+// And it's as good as any other that's allowed.
 spec fn misses_none(
   run: [Entry],
   before: [Step?],
@@ -45,12 +58,8 @@ spec fn misses_none(
   at: Int,
   entry: Step?,
 ) -> Bool {
-  every from, earlier in before {
-    if from <= at and earlier is some(previous) and can_take(run, from, at, template, index) {
-      entry is some(step)
-        and step.score
-          >= previous.score + per_merit * merit_for(run[at]) - taste_per_candidate * (at + 1 - from)
-    }
+  every from in 0..before.size {
+    if can_take(run, from, at, template, index) { is_as_good(run, before, from, at, entry) }
   }
 }
 

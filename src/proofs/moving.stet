@@ -1,0 +1,86 @@
+// Why a move parts no pictures that have to stay together.
+part of moving
+
+proof fn leaving_out_parts_no_others(order: [Text], names: [Text]) {
+  claim every at in 1..order.size {
+    if not names.has(order[at - 1]) and not names.has(order[at]) {
+      are_neighbors(without(order, names), order[at - 1], order[at])
+    }
+  } by {
+    stay_neighbors(order, names, at)
+  }
+}
+
+proof fn stay_neighbors(order: [Text], names: [Text], at: Int) {
+  require 1 <= at < order.size, not names.has(order[at - 1]), not names.has(order[at])
+  claim are_neighbors(without(order, names), order[at - 1], order[at])
+
+  ahead = without(order[..at - 1], names)
+  prove order == order[..at - 1] + [order[at - 1], order[at]] + order[at + 1..]
+  prove without(order, names)
+    == ahead + [order[at - 1], order[at]] + without(order[at + 1..], names)
+  are_neighbors_at(without(order, names), ahead.size + 1)
+}
+
+proof fn are_neighbors_at(order: [Text], at: Int) {
+  require 1 <= at < order.size
+  claim are_neighbors(order, order[at - 1], order[at])
+}
+
+proof fn inserting_parts_one_pair(others: [Text], gap: Int, names: [Text]) {
+  require 0 <= gap <= others.size
+
+  spec after = others[..gap] + names + others[gap..]
+  claim every at in 1..others.size {
+    if at != gap { are_neighbors(after, others[at - 1], others[at]) }
+  } by {
+    are_neighbors_at(after, if at < gap { at } else { at + names.size })
+  }
+
+  claim every at in 1..names.size { are_neighbors(after, names[at - 1], names[at]) } by {
+    are_neighbors_at(after, gap + at)
+  }
+
+  claim if names.size > 0 and gap > 0 { are_neighbors(after, others[gap - 1], names[0]) } by {
+    are_neighbors_at(after, gap)
+  }
+
+  claim if names.size > 0 and gap < others.size {
+    are_neighbors(after, names[names.size - 1], others[gap])
+  } by {
+    are_neighbors_at(after, gap + names.size)
+  }
+}
+
+proof fn groups_join(order: [Text], first: [Text], second: [Text]) {
+  require are_together(order, first), are_together(order, second)
+  require if first.size > 0 and second.size > 0 {
+    are_neighbors(order, first[first.size - 1], second[0])
+  }
+
+  claim are_together(order, first + second)
+}
+
+proof fn putting_back_loses_none(order: [Text], gap: Int, names: [Text]) {
+  spec others = without(order, names)
+
+  require 0 <= gap <= others.size,
+    every name in names {
+      names.count(each => each == name) == order.count(each => each == name)
+    }
+
+  spec after = others[..gap] + names + others[gap..]
+  claim every name: Text {
+    after.count(each => each == name) == order.count(each => each == name)
+  } by {
+    prove others.count(each => each == name)
+      == if names.has(name) { 0 } else { order.count(each => each == name) }
+    prove others[..gap] + others[gap..] == others
+  }
+
+  claim without(after, names) == others by {
+    prove without(names, names).is_empty()
+    prove without(others[..gap], names) == others[..gap]
+    prove without(others[gap..], names) == others[gap..]
+  }
+}
