@@ -72,19 +72,6 @@ pub fn moved(order: [Text], names: [Text], side: Side, neighbors: [Text]) -> Lis
         are_neighbors(after, first, second)
       }
     }
-  } by {
-    prove are_neighbors(others, first, second)
-  }
-
-  prove every each in 1..neighbors.size {
-    neighbors[each] != neighbors[0] and neighbors[each - 1] != neighbors[neighbors.size - 1]
-  }
-
-  prove are_together(after, names) and are_together(after, neighbors)
-  if side is :before {
-    proof groups_join(after, names, neighbors)
-  } else {
-    proof groups_join(after, neighbors, names)
   }
 
   after

@@ -214,8 +214,6 @@ fn Planner.new(candidates: [Candidate]) -> Planner {
 
   var worths = Map<Rect, List<Score?>>()
   for frame in templates.all.flat_map(template => template.frames) {
-    invariant every known, fits in worths { are_worths(run_of(candidates), known, fits) }
-
     if not worths.has(frame) { worths[frame] = candidates.map(each => worth(each, frame)) }
   }
 

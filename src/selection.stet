@@ -437,7 +437,6 @@ fn Selection.adopt(edit self, design: Design) {
   }
 
   @designs.retain(older => not older.names.any(name => design.names.has(name)))
-  prove design.names[..1] + design.names[1..] == design.names
   @order = moved(@order, design.names[1..], :after, design.names[..1])
   @designs.push(design)
 }

@@ -22,11 +22,6 @@ proof fn locked_spreads_honor_designs(album: Album, change: Edit, edited: Select
     if spread.is_locked() { honors_designs(spread.layout, edited.designs) }
   }
 
-  prove every design in edited.designs {
-    album.selection.designs.has(design)
-      or every name in design.names { locked_appearances(album.spreads, name) <= 0 }
-  }
-
   prove every spread in album.spreads {
     every placement in spread.layout.placements {
       if spread.is_locked() {

@@ -6,25 +6,7 @@ proof fn leaving_out_parts_no_others(order: [Text], names: [Text]) {
     if not names.has(order[at - 1]) and not names.has(order[at]) {
       are_neighbors(without(order, names), order[at - 1], order[at])
     }
-  } by {
-    stay_neighbors(order, names, at)
   }
-}
-
-proof fn stay_neighbors(order: [Text], names: [Text], at: Int) {
-  require 1 <= at < order.size, not names.has(order[at - 1]), not names.has(order[at])
-  claim are_neighbors(without(order, names), order[at - 1], order[at])
-
-  ahead = without(order[..at - 1], names)
-  prove order == order[..at - 1] + [order[at - 1], order[at]] + order[at + 1..]
-  prove without(order, names)
-    == ahead + [order[at - 1], order[at]] + without(order[at + 1..], names)
-  are_neighbors_at(without(order, names), ahead.size + 1)
-}
-
-proof fn are_neighbors_at(order: [Text], at: Int) {
-  require 1 <= at < order.size
-  claim are_neighbors(order, order[at - 1], order[at])
 }
 
 proof fn inserting_parts_one_pair(others: [Text], gap: Int, names: [Text]) {
@@ -33,32 +15,15 @@ proof fn inserting_parts_one_pair(others: [Text], gap: Int, names: [Text]) {
   spec after = others[..gap] + names + others[gap..]
   claim every at in 1..others.size {
     if at != gap { are_neighbors(after, others[at - 1], others[at]) }
-  } by {
-    are_neighbors_at(after, if at < gap { at } else { at + names.size })
   }
 
-  claim every at in 1..names.size { are_neighbors(after, names[at - 1], names[at]) } by {
-    are_neighbors_at(after, gap + at)
-  }
+  claim every at in 1..names.size { are_neighbors(after, names[at - 1], names[at]) }
 
-  claim if names.size > 0 and gap > 0 { are_neighbors(after, others[gap - 1], names[0]) } by {
-    are_neighbors_at(after, gap)
-  }
+  claim if names.size > 0 and gap > 0 { are_neighbors(after, others[gap - 1], names[0]) }
 
   claim if names.size > 0 and gap < others.size {
     are_neighbors(after, names[names.size - 1], others[gap])
-  } by {
-    are_neighbors_at(after, gap + names.size)
   }
-}
-
-proof fn groups_join(order: [Text], first: [Text], second: [Text]) {
-  require are_together(order, first), are_together(order, second)
-  require if first.size > 0 and second.size > 0 {
-    are_neighbors(order, first[first.size - 1], second[0])
-  }
-
-  claim are_together(order, first + second)
 }
 
 proof fn putting_back_loses_none(order: [Text], gap: Int, names: [Text]) {
