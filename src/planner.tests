@@ -204,3 +204,14 @@ test "a design isn't passed over for mixing outfits" {
   mixed = designed("b", "square+square", [:square, :square])
   expect picks(plan(plain + mixed, empty_book(1))) == [[2, 3]]
 }
+
+test "each picture of a design counts as a crossing" {
+  var run = designed("a", "stack+square", [:square, :square, :square]) + [candidate(:long_group)]
+  for edit one in run {
+    one.crossings = if one.design is none { [0, 0, 2] } else { [1, 0, 0] }
+  }
+
+  book =
+    List.filled_by(3, at => Opening { number: 2 * at + 1, section: at, is_ahead_of_approved: true })
+  expect picks(plan(run, book)) == [[], [0, 1, 2], [3]]
+}

@@ -471,17 +471,35 @@ test "in an album with several designs, a reflow is still the best by the order 
   album.play(rounds)
 }
 
-test "an edit anywhere in a small album spares the most, whoever approved what" {
+// c and f each need a spread to themselves.
+fn small_album(limit: SpreadLimit) -> Album {
   shots =
     Name.all.map(name => (if name is :c | :f { Shot.long_group } else { Shot.portrait }, true))
+  lettered_album(shots, limit)
+}
+
+test "an edit anywhere in a small album spares the most, whoever approved what" {
   (limit, outline) = each((6, "ab|c|de|f|g"), (3, "ab|c|deg"))
-  var album = lettered_album(shots, limit)
+  var album = small_album(limit)
   expect album.outline() == outline
+  album.review_and_try_edits()
+}
+
+test "an edit anywhere in a small album with designs spares the most, whoever approved what" {
+  (limit, outline) = each((6, "ab|c|de|f|g"), (3, "c|de|f"))
+  var album = small_album(limit)
+  for name in ["c", "f"] { album.apply(:select(:design("panorama", [name]))) }
+  album.apply(:select(:design("square+portrait", ["d", "e"])))
+  expect album.outline() == outline
+  album.review_and_try_edits()
+}
+
+fn Album.review_and_try_edits(edit self) {
   reviews = List.filled_by(3, at => {
     each(Review.unseen, Review.approved_by(Partner.all[at % 2]), Review.approved_by_both)
   })
 
-  album.review(reviews + List.filled(2, Review.approved_by(:partner1)))
+  @review(reviews + List.filled(2, Review.approved_by(:partner1)))
   var actions: List<Action> = [
     :limit(2),
     :limit(4),
@@ -491,10 +509,11 @@ test "an edit anywhere in a small album spares the most, whoever approved what" 
   for name in Name.all {
     actions.extend([:drop(name), :move(name, :before, :a), :judge(name, :partner2, :favor)])
     actions.push(:design(name, if name is :a | :d { Name.e } else { none }, none, 1))
+    actions.push(:release(name))
   }
 
-  for command in actions.flat_map(action => commands_for(action, album)) {
-    var edited = copy album
+  for command in actions.flat_map(action => commands_for(action, self)) {
+    var edited = copy self
     edited.apply_and_check(command)
   }
 }
@@ -570,4 +589,30 @@ test "a design isn't split to fill a blank spread" {
   expect album.outline() == "34||2"
   album.apply(:select(:release("4")))
   expect album.outline() == "3|4|2"
+}
+
+test "an approved design is spared, and another with its template doesn't pass for it" {
+  (template, first, second): (Text, List<Text>, List<Text>) =
+    each(("bleed", ["3"], ["4"]), ("square+square", ["3", "4"], ["5", "6"]))
+  var album =
+    album_of([Shot.square, :square, :long_group] + List.filled(2 * first.size, Shot.square), 9)
+  for names in [first, second] { album.apply(:select(:design(template, names))) }
+  designs = "{first.join("")}|{second.join("")}"
+  expect album.outline() == "01|2|{designs}"
+
+  album.apply(:approve(:partner1, 3, album.spreads[2].version))
+  album.apply_and_check(:select(:drop("2")))
+  expect album.outline() == "0|1|{designs}" and album.spreads[2].partner1_approves
+}
+
+test "a spread isn't kept on its pages for an approval that a new design rules out" {
+  var album = album_of([:square, :square, :long_group, :square, :square, :long_group], 9)
+  album.apply(:approve(:partner1, 3, album.spreads[2].version))
+  album.apply(:select(:drop("2")))
+  expect album.outline() == "0|1|34|5" and album.spreads[2].layout.template == "square+square"
+
+  album.apply(:select(:add(sample("6", :square))))
+  album.apply(:select(:choose(["6"])))
+  album.apply(:select(:design("square+square", ["3", "6"])))
+  expect album.outline() == "01|36|4|5"
 }
