@@ -119,7 +119,15 @@ pub fn Selection.design_of(self, name: Str) -> Design? {
 }
 
 // The picture's whole design, or else the picture alone.
-fn Selection.group_of(self, name: Str) -> List<Text> { @design_of(name)?.names else [name] }
+fn Selection.group_of(self, name: Str) -> List<Text> {
+  claim every design in @designs {
+    if design.names.has(name) { result == design.names }
+  }
+
+  claim result == [name] or any design in @designs { design.names.has(name) }
+
+  @design_of(name)?.names else [name]
+}
 
 // The pictures that these spellings mean, which have to be different ones.
 pub fn Selection.pictures_named(self, names: [Text]) -> List<Picture> {
@@ -351,7 +359,7 @@ fn Selection.move(edit self, name: Str, side: Side, neighbor: Str) {
     is_moved(old @order, (old self).group_of(name), side, (old self).group_of(neighbor), @order)
   }
 
-  _ = (@position(name), @position(neighbor))
+  _ = (@position(name), @position(neighbor))  // Both have to be chosen.
   names = @group_of(name)
   if names.has(neighbor) { fail Refusal.itself }
   @order = moved(@order, names, side, @group_of(neighbor))
