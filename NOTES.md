@@ -1,7 +1,8 @@
 # Notes
 
 ## Open questions
-None.
+- Where should SORT put a design that mixes outfits? Sorting each picture by its own outfit could split it, against rules 11 and 12. For now it goes whole, with the outfit of its first picture.
+- Should SORT be refused when it would reorder a spread that both approved, as a move of one of its pictures is? The ticket lists no such refusal. For now it's accepted and the spread keeps its pages, so the book can show an outfit out of turn until one partner withdraws.
 
 ## Rules that must always hold
 1. No crop cuts a marked face.
@@ -16,6 +17,8 @@ None.
 10. No picture can be added under a name that's equivalent to one on the table.
 11. A design is printed exactly as we made it, or not at all. None of its pictures ever appears in any other way.
 12. A design changes or ends only by a command that names one of its pictures.
+13. Sorting never changes which pictures are chosen, or what we think of them.
+14. The same sort sent twice running leaves the order as it was after the first.
 
 ## Other rules
 - A crop keeps every marked face. It never leaves one out altogether.
@@ -34,6 +37,9 @@ None.
 - A design that isn't printed still stands. All its pictures are unplaced for `room`, even favorites that would fit on their own, and the pictures on either side of it may share a spread.
 - A design ends when one of its pictures is released, dropped, vetoed, put in another design, or marked so that it has no safe crop in its frame. Its pictures keep their places in the order, and lifting the veto doesn't bring it back.
 - A design is never a reason to refuse a drop, a veto, a mark or a page limit. Making one approves nothing, and a spread that comes out the same keeps its version and approval.
+- A sort puts the chosen pictures of the outfits that it names first, in turn, and the others after them, ungrouped. Otherwise they keep their order. It takes in unplaced pictures, always reflows, and isn't remembered.
+- A design is sorted whole, by the outfit of its first picture. The outfits of its other pictures may still be named.
+- A sort gives the pictures on a spread that both approved new places in the order, like any others. The spread stays as it is, and is never a reason to refuse the sort.
 - A picture never changes places to use spare pages. So it can be left out for `room` while pages are spare, if keeping the order would take more of them than there are.
 - A spread that both approved has the place of its first picture in the order. So a picture that's moved between two of its pictures belongs after it.
 - A change of outfit starts a new spread, unless pages are short there or that would cost an approval. A picture that's vetoed or fits no frame doesn't count, and a design may mix outfits at no cost. Favorites tend to get larger frames.
@@ -41,9 +47,9 @@ None.
 - Sparing one partner's approval never breaks the order or refuses a command. The approval lapses if its spread changes or moves to other pages, or a picture on it is given different faces. A spread has one approval as soon as the other partner withdraws from it.
 - A spread that nobody approved may change at any reflow.
 - The second approval of a spread reflows the others only if that lets more in, since pictures may then cross it. Otherwise they wait for the next edit, which may move them even if it changes nothing else.
-- While both approve a spread, its pictures can't be moved, dropped, vetoed, marked again, designed or released, and the page limit can't cut it off. Those commands are refused until one partner withdraws.
+- While both approve a spread, its pictures can't be moved by MOVE, dropped, vetoed, marked again, designed or released, and the page limit can't cut it off. Those commands are refused until one partner withdraws.
 - A blank spread can't be approved. The page count includes blank pages, and no cover.
-- All three may add, choose and order pictures, make and release designs, and set the page limit, which starts at 200. Each may be connected more than once.
+- All three may add, choose, order and sort pictures, make and release designs, and set the page limit, which starts at 200. Each may be connected more than once.
 - The "three different places" are where the three people sit. A picture has no location.
 - Names that are canonically equivalent in Unicode are one name, in every command, and likewise outfits. Upper and lower case differ. Updates give a name and an outfit just as they were added, and the limit on their size applies to that spelling.
 - An album that an earlier build saved may have two such spellings as two pictures, and opens with both. So a name means the picture that's spelled exactly so, or else the only picture with an equivalent name. If there's neither, it's `missing`.
