@@ -38,7 +38,7 @@ pub spec fn Command.may_come_from(self, sender: Person) -> Bool {
       sender == :partner(partner)
     :limit(_)
       | :select(:add(_) | :mark(_, _) | :remove(_) | :choose(_) | :drop(_) | :move(_, _, _))
-      | :select(:design(_, _) | :release(_)) => true
+      | :select(:design(_, _) | :release(_) | :sort(_)) => true
   }
 }
 

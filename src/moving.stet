@@ -76,3 +76,9 @@ pub fn moved(order: [Text], names: [Text], side: Side, neighbors: [Text]) -> Lis
 
   after
 }
+
+// `after` has the same pictures, by their turns. Those that share a turn are in the same order.
+pub spec fn is_sorted(before: [Text], turn: fn(Text) -> Int, after: [Text]) -> Bool {
+  after.sorted((one, other) => turn(one) < turn(other))
+    and keeps_ties(after, before, (one, other) => turn(one) < turn(other))
+}

@@ -10,7 +10,8 @@ pub table Refusal | explanation: Str {
   missing         | "there's no such picture"
   chosen          | "the picture is among the chosen"
   unchosen        | "the picture hasn't been chosen"
-  itself          | "a picture can't be named twice, or moved beside itself or its own design"
+  itself          | "a picture or an outfit can't be named twice, nor a picture moved beside itself or its own design"
+  outfit          | "no chosen picture has that outfit"
   template        | "no template has that name and that many frames"
   vetoed          | "a partner has vetoed the picture"
   unfit           | "a picture's frame would cut a face or put one in the fold"

@@ -3,7 +3,7 @@
 import server/store
 import ./design { Design }
 import ./geometry { Rect }
-import ./moving { are_apart, are_together, is_moved, moved }
+import ./moving { are_apart, are_together, is_moved, is_sorted, moved }
 import ./people { Partner }
 import ./picture { are_valid_faces, Picture }
 import ./placement { suits }
@@ -43,6 +43,7 @@ pub type Edit =
   | judge(name: Text, partner: Partner, opinion: Opinion)
   | design(template: Text, names: List<Text>)
   | release(name: Text)
+  | sort(outfits: List<Text>)
 
 // The pictures that this edit can't be made to while they're on a spread that both approved.
 pub fn Edit.disturbed_pictures(self) -> List<Text> {
@@ -51,7 +52,7 @@ pub fn Edit.disturbed_pictures(self) -> List<Text> {
       name,
     ]
     :design(_, names) => names
-    :add(_) | :remove(_) | :choose(_) | :judge(_, _, :favor | :neutral) => []
+    :add(_) | :remove(_) | :choose(_) | :judge(_, _, :favor | :neutral) | :sort(_) => []
   }
 }
 
@@ -181,8 +182,18 @@ spec fn has_asked_order(before: Selection, change: Edit, after: [Text]) -> Bool 
       names = spelled.map(name => before.meaning(name))
       names.size > 0 and is_moved(before.order, names[1..], :after, names[..1], after)
     }
+    :sort(outfits) => is_sorted(before.order, name => before.asked_turn(name, outfits), after)
     :add(_) | :mark(_, _) | :remove(_) | :judge(_, _, _) | :release(_) => after == before.order
   }
+}
+
+spec fn Selection.wears(self, name: Text, outfit: Text) -> Bool {
+  @cards.get(name) is some(card) and are_equivalent(card.picture.outfit, outfit)
+}
+
+// A design goes with its first picture, and the outfits that aren't named share the last turn.
+spec fn Selection.asked_turn(self, name: Text, outfits: [Text]) -> Int {
+  outfits.find_where(outfit => @wears(@group_of(name)[0], outfit)) else outfits.size
 }
 
 // The designs are those that the edit doesn't end, and any that it makes.
@@ -213,6 +224,7 @@ spec fn is_ended(design: Design, before: Selection, change: Edit, after: Selecti
     :design(_, names) => any name in names { design.names.has(before.meaning(name)) }
     :mark(name, _) => not has_safe_crop(before.meaning(name), design, after)
     :add(_) | :remove(_) | :choose(_) | :move(_, _, _) | :judge(_, _, :favor | :neutral) => false
+    :sort(_) => false
   }
 }
 
@@ -284,6 +296,7 @@ pub fn Selection.apply(edit self, change: Edit) {
     :judge(name, partner, opinion) => @judge(directory.name_for(name), partner, opinion)
     :design(template, names) => @design(template, names)
     :release(name) => @release(directory.name_for(name))
+    :sort(outfits) => @sort(outfits)
   }
 }
 
@@ -364,6 +377,21 @@ fn Selection.move(edit self, name: Str, side: Side, neighbor: Str) {
   if names.has(neighbor) { fail Refusal.itself }
   @order = moved(@order, names, side, @group_of(neighbor))
 }
+
+fn Selection.sort(edit self, outfits: [Text]) {
+  if outfits.is_empty() { fail Refusal.syntax }
+  keys = outfits.map(outfit => spelling.key(outfit))
+  if keys.any(key => keys.count(each => each == key) > 1) { fail Refusal.itself }
+  worn = @order.map(name => @outfit_key(name))
+  if not keys.all(key => worn.has(key)) { fail Refusal.outfit }
+
+  // A design's pictures share a turn, and so stay together.
+  var order = copy @order
+  order.sort_by(name => keys.find(@outfit_key(@group_of(name)[0])) else keys.size)
+  @order = order
+}
+
+fn Selection.outfit_key(self, name: Str) -> Text { spelling.key(@cards[name].picture.outfit) }
 
 fn Selection.judge(edit self, name: Text, partner: Partner, opinion: Opinion) {
   claim succeeds == (old @cards).has(name) and @order == old @order

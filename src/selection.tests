@@ -181,3 +181,46 @@ test "two pictures with equivalent names can share a design" {
   selection.apply(:design("square+square", [decomposed, composed]))
   expect selection.order == [decomposed, composed]
 }
+
+// Chooses the pictures in this order. Each has the first letter of its name as its outfit.
+fn dressed(order: Str) -> Selection {
+  var selection = Selection()
+  for name in order.words() {
+    selection.apply(:add(Picture { ..plain(name), outfit: name[..1] }))
+    selection.apply(:choose([name]))
+  }
+
+  selection
+}
+
+fn Selection.order_after_sort(self, outfits: Str) -> Text {
+  var sorted = copy self
+  sorted.apply(:sort(outfits.words().map(outfit => "{outfit}")))
+  expect sorted.cards == @cards and sorted.designs == @designs
+  sorted.order.join(" ")
+}
+
+test "a sort puts the named outfits first, and doesn't group the others" {
+  selection = dressed("h2 g1 c1 h1 g2 c2 h3")
+  expect selection.order_after_sort("g h c") == "g1 g2 h2 h1 h3 c1 c2"
+  expect selection.order_after_sort("c") == "c1 c2 h2 g1 h1 g2 h3"
+}
+
+test "a sort needs different outfits, which chosen pictures have, even if they're vetoed" {
+  var selection = dressed("h1 g1 c1")
+  selection.apply(:drop("c1"))
+  selection.apply(:judge("g1", :partner1, :veto))
+  expect selection.order_after_sort("g") == "g1 h1"
+  expect selection.order_after_sort("") fails Refusal.syntax
+  expect selection.order_after_sort("g h g") fails Refusal.itself
+  expect selection.order_after_sort(each("c", "G", "g s")) fails Refusal.outfit
+  expect Selection().order_after_sort("g") fails Refusal.outfit
+}
+
+test "a design that mixes outfits is sorted whole, with its first picture" {
+  var selection = dressed("g1 h1 c1 g2 h2 g3")
+  selection.apply(:design("stack+square", ["h1", "c1", "g2"]))
+  expect selection.order_after_sort("g h") == "g1 g3 h1 c1 g2 h2"
+  expect selection.order_after_sort("h") == "h1 c1 g2 h2 g1 g3"
+  expect selection.order_after_sort("c") == "g1 h1 c1 g2 h2 g3"
+}

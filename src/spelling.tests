@@ -23,6 +23,10 @@ type Way = Int where 0 <= it <= 2
 
 fn spell(word: Str, way: Way) -> Text { spellings[word][way] }
 
+fn spell_in_turn(words: [Text], way: Way, other_way: Way) -> List<Text> {
+  List.filled_by(words.size, at => spell(words[at], if at % 2 == 0 { way } else { other_way }))
+}
+
 fn respelled(command: Command, way: Way, other_way: Way) -> Command {
   :select(change) = command else return command
   :select(match change {
@@ -37,10 +41,9 @@ fn respelled(command: Command, way: Way, other_way: Way) -> Command {
     :drop(name) => :drop(spell(name, way))
     :move(name, side, neighbor) => :move(spell(name, way), side, spell(neighbor, other_way))
     :judge(name, partner, opinion) => :judge(spell(name, way), partner, opinion)
-    :design(template, names) => :design(template, List.filled_by(names.size, at => {
-      spell(names[at], if at % 2 == 0 { way } else { other_way })
-    }))
+    :design(template, names) => :design(template, spell_in_turn(names, way, other_way))
     :release(name) => :release(spell(name, way))
+    :sort(outfits) => :sort(spell_in_turn(outfits, way, other_way))
   })
 }
 
