@@ -46,6 +46,7 @@ fn parse_edit(command: Str, arguments: [Str], sender: Person) -> Edit {
     "CHOOSE" => :choose(parse_names(arguments))
     "DROP" => :drop(only(arguments))
     "MOVE" => parse_move(arguments) else fail Refusal.syntax
+    "SORT" => :sort(parse_names(arguments))
     "DESIGN" => :design(arguments.first() else fail Refusal.syntax, parse_names(arguments[1..]))
     "RELEASE" => :release(only(arguments))
     "FAVOR" => :judge(only(arguments), as_partner(sender), Opinion.favor)

@@ -94,3 +94,9 @@ test "anyone may send DESIGN and RELEASE, and the template keeps its spelling" {
   expect edit_in("RELEASE a", sender) == :release("a")
   expect edit_in(each("DESIGN", "DESIGN bleed", "RELEASE", "RELEASE a b")) fails Refusal.syntax
 }
+
+test "anyone may send SORT, and the outfits keep their spelling" {
+  sender = each(Person.photographer, Person.partner(:partner1), Person.partner(:partner2))
+  expect edit_in("sort Gown 한복", sender) == :sort(["Gown", "한복"])
+  expect edit_in("SORT", sender) fails Refusal.syntax
+}
