@@ -18,6 +18,7 @@ pub type Action =
   | judge(Name, Partner, Opinion)
   | design(Name, Name?, Name?, SmallNumber)
   | release(Name)
+  | sort(Bool, Bool?)
   | limit(SmallNumber)
   | approve(Partner, SmallNumber)
   | both_approve(SmallNumber)
@@ -37,6 +38,7 @@ pub fn commands_for(action: Action, album: Album) -> List<Command> {
       [design_command(album, names, choice)]
     }
     :release(name) => [:select(:release(name.name))]
+    :sort(first, second) => [:select(:sort([some(first), second].filter_map(each => "{try each}")))]
     :limit(limit) => [:limit(limit)]
     :approve(partner, number) => [approval(album, partner, number)]
     :both_approve(number) => Partner.all.map(partner => approval(album, partner, number))

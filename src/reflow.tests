@@ -518,6 +518,24 @@ fn Album.review_and_try_edits(edit self) {
   }
 }
 
+test "a sort in a small album spares the most, whoever approved what" {
+  shots = Name.all.map(
+    name => (if name is :c { Shot.long_group } else { Shot.portrait }, name is :a | :b | :e)
+  )
+  var album = lettered_album(shots, each(3, 6))
+  if each(false, true) { album.apply(:select(:design("square+portrait", ["d", "e"]))) }
+  album.review(
+    List.filled_by(
+      3,
+      _ => each(Review.unseen, Review.approved_by(:partner1), Review.approved_by_both),
+    )
+  )
+
+  revision = album.revision
+  for outfit in ["true", "false", "true"] { album.apply_and_check(:select(:sort([outfit]))) }
+  expect album.revision == revision + 3
+}
+
 test "new faces rule out sparing a spread, and the same faces don't" {
   var album = album_of(List.filled(3, Shot.landscape), 9)
   album.approve_all(:partner1)

@@ -224,3 +224,42 @@ test "a design that mixes outfits is sorted whole, with its first picture" {
   expect selection.order_after_sort("h") == "h1 c1 g2 h2 g1 g3"
   expect selection.order_after_sort("c") == "g1 h1 c1 g2 h2 g3"
 }
+
+type Outfit = h | g | c | s
+
+// Takes out the runs for each outfit in turn, by their first pictures.
+fn slowly_sorted(runs: [List<Text>], outfits: [Text]) -> Text {
+  named = outfits.flat_map(outfit => runs.filter(run => run[0][..1] == outfit))
+  (named + runs.filter(run => not named.has(run))).map(run => run.join(" ")).join(" ")
+}
+
+test "a sort is as the ticket says unless that would split a design, and a second changes nothing" (
+  pictures: [(Outfit, Bool)],
+  asked: [Outfit],
+) {
+  names = List.filled_by(pictures.size, at => "{pictures[at].0.name}{at}")
+  var runs = List<List<Text>>()
+  for at, name in names {
+    joins_design = pictures[at].1 and at > 0 and runs[runs.size - 1].size < 3
+    if joins_design { runs[runs.size - 1].push(name) } else { runs.push([name]) }
+  }
+
+  var selection = dressed(names.join(" "))
+  for run in runs.filter(run => run.size > 1) {
+    selection.apply(:design(if run.size == 2 { "square+square" } else { "stack+square" }, run))
+  }
+
+  outfits = Set.of(asked.map(outfit => "{outfit.name}")).keys()
+  if outfits.is_empty() or not asked.all(outfit => pictures.any(each => each.0 == outfit)) {
+    expect selection.apply(:sort(outfits)) fails
+    return
+  }
+
+  one_by_one = slowly_sorted(names.map(name => [name]), outfits)
+  splits_none = runs.all(run => " {one_by_one} ".contains(" {run.join(" ")} "))
+  expected = if splits_none { one_by_one } else { slowly_sorted(runs, outfits) }
+  for _ in 0..2 {
+    selection.apply(:sort(outfits))
+    expect selection.order.join(" ") == expected
+  }
+}
