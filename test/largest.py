@@ -115,6 +115,22 @@ def design():
     assert all(printed[at : at + 8] in designs for at in range(0, len(printed), 8))
 
 
+def sort(run_size):
+    """Reverses the outfits and puts them back. Each `run_size` pictures in turn go together."""
+    photographer = Client("photographer")
+    order = having("ORDER", photographer.greeting)[0][1:]
+    locked = [line for line in having("SPREAD", photographer.greeting) if len(line) == 6]
+    outfit_of = {name: NAMES[(at - at % run_size) // 50] for at, name in enumerate(NAMES)}
+    for outfits in (NAMES[:40][::-1], NAMES[:40]):
+        began = time.monotonic()
+        update = photographer.send(f"SORT {' '.join(outfits)}")
+        print(f"a sort takes {time.monotonic() - began:.2f} s")
+        order.sort(key=lambda name: outfits.index(outfit_of[name]))
+        assert having("ORDER", update) == [["ORDER", *order]]
+
+    assert all(line in Client("partner1").greeting for line in locked)
+
+
 def check_full_and_restart():
     global server
     album = Client("partner2").greeting
@@ -134,8 +150,10 @@ try:
     fill(Client("photographer"))
     arrange()
     spare()
+    sort(1)
     check_full_and_restart()
     design()
+    sort(8)
     check_full_and_restart()
 
     server.terminate()
