@@ -115,6 +115,9 @@ pub fn Album.apply(edit self, command: Command) {
 
   claim if command is :limit(limit) { succeeds == spares_locked(old @spreads, limit) }
 
+  // Neither an approved spread nor a design can stand in the way of a sort.
+  claim if command is :select(:sort(outfits)) { succeeds == (old @selection).takes_sort(outfits) }
+
   match command {
     :select(change) => @select(change)
     :limit(limit) => @set_limit(limit)
@@ -161,6 +164,7 @@ fn Album.select(edit self, change: Edit) {
   claim if change is :judge(name, _, opinion) { succeeds == can_judge(old self, name, opinion) }
   claim if change is :drop(name) { succeeds == can_drop(old self, name) }
   claim if change is :mark(name, faces) { succeeds == can_mark(old self, name, faces) }
+  claim if change is :sort(outfits) { succeeds == (old @selection).takes_sort(outfits) }
   claim is_reflow_of(old self, self) and @spread_limit == old @spread_limit
   claim if (old self).is_laid_out() { @is_laid_out() }
 

@@ -77,8 +77,43 @@ pub fn moved(order: [Text], names: [Text], side: Side, neighbors: [Text]) -> Lis
   after
 }
 
+spec fn place_in(order: [Text], name: Text) -> Int { order.find(name) else -1 }
+
 // `after` has the same pictures, by their turns. Those that share a turn are in the same order.
 pub spec fn is_sorted(before: [Text], turn: fn(Text) -> Int, after: [Text]) -> Bool {
-  after.sorted((one, other) => turn(one) < turn(other))
-    and keeps_ties(after, before, (one, other) => turn(one) < turn(other))
+  is_permutation(after, before) and every at, later in after {
+    every earlier in after[..at] {
+      turn(earlier) < turn(later)
+        or (turn(earlier) == turn(later) and place_in(before, earlier) < place_in(before, later))
+    }
+  }
+}
+
+pub fn sorted(order: [Text], turns: Map<Text, Int>) -> List<Text> {
+  proved require every name in order { turns.has(name) and order.count(each => each == name) == 1 }
+
+  claim every name: Text {
+    result.count(each => each == name) == order.count(each => each == name)
+  }
+
+  claim is_sorted(order, name => turns.get(name) else 0, result)
+  claim every group: List<Text> {
+    if are_together(order, group)
+        and every name in group { turns.get(name) == turns.get(group[0]) } {
+      are_together(result, group)
+    }
+  }
+
+  var after = copy order
+  after.sort_by_int(name => turns[name])
+  prove is_sorted(order, name => turns.get(name) else 0, after)
+  prove every at in 1..order.size {
+    if turns.get(order[at - 1]) == turns.get(order[at]) {
+      are_neighbors(after, order[at - 1], order[at])
+    }
+  } by {
+    nothing_is_sorted_between(order, name => turns.get(name) else 0, after, at)
+  }
+
+  after
 }

@@ -98,6 +98,13 @@ pub spec fn Selection.takes_faces(self, name: Text, faces: [Rect]) -> Bool {
   }
 }
 
+pub spec fn Selection.takes_sort(self, outfits: [Text]) -> Bool {
+  outfits.size > 0 and every outfit in outfits {
+    outfits.count(each => are_equivalent(each, outfit)) == 1
+      and any name in @order { @wears(name, outfit) }
+  }
+}
+
 pub spec fn Selection.meaning(self, spelled: Text) -> Text {
   spelling.meaning(spelled, @cards.keys())
 }
@@ -284,6 +291,8 @@ pub fn Selection.apply(edit self, change: Edit) {
     succeeds == (old self).takes_faces((old self).meaning(name), faces)
   }
 
+  claim if change is :sort(outfits) { succeeds == (old self).takes_sort(outfits) }
+
   directory = @directory()
   match change {
     :add(picture) => @add(picture, directory)
@@ -379,16 +388,57 @@ fn Selection.move(edit self, name: Str, side: Side, neighbor: Str) {
 }
 
 fn Selection.sort(edit self, outfits: [Text]) {
+  claim succeeds == (old self).takes_sort(outfits)
+  claim identical(@cards, old @cards) and @designs == old @designs
+  claim every each: Text { @order.has(each) == (old @order).has(each) }
+  claim if succeeds {
+    is_sorted(old @order, name => (old self).asked_turn(name, outfits), @order)
+  }
+
+  turns = @turns(outfits)
+  prove every design in @designs {
+    every name in design.names { turns.get(name) == turns.get(design.names[0]) }
+  }
+
+  @order = moving.sorted(@order, turns)
+}
+
+// The keys of these outfits, which have to be different ones that chosen pictures have.
+fn Selection.outfit_keys(self, outfits: [Text]) -> List<Text> {
+  claim succeeds == @takes_sort(outfits)
+  claim if succeeds { result == outfits.map(outfit => spelling.key(outfit)) }
+
   if outfits.is_empty() { fail Refusal.syntax }
   keys = outfits.map(outfit => spelling.key(outfit))
   if keys.any(key => keys.count(each => each == key) > 1) { fail Refusal.itself }
   worn = @order.map(name => @outfit_key(name))
   if not keys.all(key => worn.has(key)) { fail Refusal.outfit }
+  keys
+}
 
-  // A design's pictures share a turn, and so stay together.
-  var order = copy @order
-  order.sort_by(name => keys.find(@outfit_key(@group_of(name)[0])) else keys.size)
-  @order = order
+// Each chosen picture's turn in a sort. A design's pictures share one, and so stay together.
+fn Selection.turns(self, outfits: [Text]) -> Map<Text, Int> {
+  claim succeeds == @takes_sort(outfits)
+  claim if succeeds {
+    every name in @order { result.get(name) == @asked_turn(name, outfits) }
+  }
+
+  keys = @outfit_keys(outfits)
+  var turns = Map<Text, Int>()
+  for at, name in @order {
+    invariant every done in @order[..at] { turns.get(done) == @asked_turn(done, outfits) }
+
+    first = @group_of(name)[0]
+    turn = keys.find(@outfit_key(first)) else keys.size
+    prove every index, outfit in outfits {
+      @wears(first, outfit) == (keys[index] == @outfit_key(first))
+    }
+
+    prove turn == @asked_turn(name, outfits)
+    turns[name] = turn
+  }
+
+  turns
 }
 
 fn Selection.outfit_key(self, name: Str) -> Text { spelling.key(@cards[name].picture.outfit) }

@@ -49,3 +49,20 @@ proof fn putting_back_loses_none(order: [Text], gap: Int, names: [Text]) {
     prove without(others[gap..], names) == others[gap..]
   }
 }
+
+// A picture between two neighbors that share a turn would have that turn, and a place between
+// theirs.
+proof fn nothing_is_sorted_between(order: [Text], turn: fn(Text) -> Int, after: [Text], at: Int) {
+  require is_sorted(order, turn, after), 1 <= at < order.size
+  require every name in order { order.count(each => each == name) == 1 }
+  claim if turn(order[at - 1]) == turn(order[at]) { are_neighbors(after, order[at - 1], order[at]) }
+
+  if turn(order[at - 1]) == turn(order[at]) {
+    spec first = place_in(after, order[at - 1])
+    spec second = place_in(after, order[at])
+    prove place_in(order, order[at - 1]) == at - 1 and place_in(order, order[at]) == at
+    prove 0 <= first < second
+    prove turn(after[first + 1]) == turn(order[at])
+    prove second == first + 1
+  }
+}
