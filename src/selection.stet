@@ -270,6 +270,37 @@ pub spec fn adds_no_namesake(before: Selection, after: Selection) -> Bool {
   }
 }
 
+// A sort changes neither which pictures are chosen, nor what the partners think of any.
+pub proof fn a_sort_only_reorders(outfits: List<Text>, before: Selection, after: Selection) {
+  require follows_edit(before, :sort(outfits), after)
+  claim every name: Text {
+    after.order.has(name) == before.order.has(name) and every partner: Partner {
+      after.opinion_of(partner, name) == before.opinion_of(partner, name)
+    }
+  }
+}
+
+pub proof fn a_second_sort_keeps_the_order(
+  outfits: List<Text>,
+  start: Selection,
+  once: Selection,
+  twice: Selection,
+) {
+  require follows_edit(start, :sort(outfits), once), follows_edit(once, :sort(outfits), twice)
+  claim twice.order == once.order
+
+  prove every name: Text {
+    once.asked_turn(name, outfits) == start.asked_turn(name, outfits)
+  } by {
+    prove once.group_of(name) == start.group_of(name)
+    spec first = start.group_of(name)[0]
+    prove once.cards.get(first)?.picture == start.cards.get(first)?.picture
+    prove every outfit in outfits { once.wears(first, outfit) == start.wears(first, outfit) }
+  }
+
+  moving.sorted_pictures_stay(once.order, name => once.asked_turn(name, outfits), twice.order)
+}
+
 pub fn Selection.new() -> Selection { Selection {} }
 
 pub fn Selection.apply(edit self, change: Edit) {

@@ -66,3 +66,13 @@ proof fn nothing_is_sorted_between(order: [Text], turn: fn(Text) -> Int, after: 
     prove second == first + 1
   }
 }
+
+pub proof fn sorted_pictures_stay(order: [Text], turn: fn(Text) -> Int, after: [Text]) {
+  require is_sorted(order, turn, after), order.sorted((one, other) => turn(one) < turn(other))
+  require every name in order { order.count(each => each == name) == 1 }
+  claim after == order
+
+  prove every at, name in order { place_in(order, name) == at }
+
+  permutation_sorted(after, order, (one, other) => place_in(order, one) < place_in(order, other))
+}
