@@ -1,4 +1,4 @@
-// Moves several pictures at once in the album's order.
+// Moves several pictures at once in the album's order, or sorts them all.
 part proofs/moving
 
 import ./selection { Side }

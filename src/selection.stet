@@ -295,7 +295,6 @@ pub proof fn a_second_sort_keeps_the_order(
     prove once.group_of(name) == start.group_of(name)
     spec first = start.group_of(name)[0]
     prove once.cards.get(first)?.picture == start.cards.get(first)?.picture
-    prove every outfit in outfits { once.wears(first, outfit) == start.wears(first, outfit) }
   }
 
   moving.sorted_pictures_stay(once.order, name => once.asked_turn(name, outfits), twice.order)
@@ -456,15 +455,9 @@ fn Selection.turns(self, outfits: [Text]) -> Map<Text, Int> {
 
   keys = @outfit_keys(outfits)
   var turns = Map<Text, Int>()
-  for at, name in @order {
-    invariant every done in @order[..at] { turns.get(done) == @asked_turn(done, outfits) }
-
+  for name in @order {
     first = @group_of(name)[0]
     turn = keys.find(@outfit_key(first)) else keys.size
-    prove every index, outfit in outfits {
-      @wears(first, outfit) == (keys[index] == @outfit_key(first))
-    }
-
     prove turn == @asked_turn(name, outfits)
     turns[name] = turn
   }

@@ -1,4 +1,4 @@
-// Why a move parts no pictures that have to stay together.
+// Why a move or a sort parts no pictures that have to stay together.
 part of moving
 
 proof fn leaving_out_parts_no_others(order: [Text], names: [Text]) {
@@ -63,7 +63,7 @@ proof fn nothing_is_sorted_between(order: [Text], turn: fn(Text) -> Int, after: 
     prove place_in(order, order[at - 1]) == at - 1 and place_in(order, order[at]) == at
     prove 0 <= first < second
     prove turn(after[first + 1]) == turn(order[at])
-    prove second == first + 1
+    prove second == first + 1  // No place lies between `at - 1` and `at`.
   }
 }
 
@@ -71,8 +71,6 @@ pub proof fn sorted_pictures_stay(order: [Text], turn: fn(Text) -> Int, after: [
   require is_sorted(order, turn, after), order.sorted((one, other) => turn(one) < turn(other))
   require every name in order { order.count(each => each == name) == 1 }
   claim after == order
-
-  prove every at, name in order { place_in(order, name) == at }
 
   permutation_sorted(after, order, (one, other) => place_in(order, one) < place_in(order, other))
 }
