@@ -37,9 +37,8 @@
 - A design that isn't printed still stands. All its pictures are unplaced for `room`, even favorites that would fit on their own, and the pictures on either side of it may share a spread.
 - A design ends when one of its pictures is released, dropped, vetoed, put in another design, or marked so that it has no safe crop in its frame. Its pictures keep their places in the order, and lifting the veto doesn't bring it back.
 - A design is never a reason to refuse a drop, a veto, a mark or a page limit. Making one approves nothing, and a spread that comes out the same keeps its version and approval.
-- A sort puts the chosen pictures of the outfits that it names first, in turn, and the others after them, ungrouped. Otherwise they keep their order. It takes in unplaced pictures, always reflows, and isn't remembered.
-- A design is sorted whole, by the outfit of its first picture. The outfits of its other pictures may still be named.
-- A sort gives the pictures on a spread that both approved new places in the order, like any others. The spread stays as it is, and is never a reason to refuse the sort.
+- A sort is one edit and reflows as a move does, even if the order comes out the same.
+- A sort may name an outfit that only a design's later pictures have, though those go with the design's first.
 - A picture never changes places to use spare pages. So it can be left out for `room` while pages are spare, if keeping the order would take more of them than there are.
 - A spread that both approved has the place of its first picture in the order. So a picture that's moved between two of its pictures belongs after it.
 - A change of outfit starts a new spread, unless pages are short there or that would cost an approval. A picture that's vetoed or fits no frame doesn't count, and a design may mix outfits at no cost. Favorites tend to get larger frames.
