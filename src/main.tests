@@ -178,6 +178,25 @@ test "a picture whose outfit was left out is refused, so that its first face isn
   })
 }
 
+test "a mistyped face can't pass for an outfit, though other words may have a plus sign" {
+  with_table(() => {
+    for outfit in [
+      "hanbok400x400+2800+1000",
+      "400X400+2800+1000",
+      "400×400+2800+1000",
+      "400x400+2800+1000,",
+      "400x400+2800",
+    ] {
+      expect outcome("partner1", "ADD palace 6000x4000 {outfit}") == "ERR syntax"
+    }
+
+    expect everyone.all(person => receive(person) == "")
+    expect outcome("partner1", "ADD 1+2 6000x4000 gown+veil") == "OK 1"
+    expect outcome("partner1", "ADD b 6000x4000 look2+veil") == "OK 2"
+    expect outcome("partner1", "ADD c 6000x4000 4x6") == "OK 3"
+  })
+}
+
 test "someone who only watches stays connected, and doesn't delay a shutdown" {
   with_table(() => {
     wait(3h)
