@@ -58,6 +58,42 @@ test "ADD marks every face on its line, or is refused, whichever words are missi
   expect change is :add(picture) and picture.faces == faces
 }
 
+test "ADD marks as many faces as were meant, or is refused, whichever character is mistyped" (
+  first: (Corner, Corner, FaceSide),
+  second: (Corner, Corner, FaceSide)?,
+  stray: Char,
+) {
+  marks = [some(first), second].filter_map(mark => mark)
+  faces = marks.map(((x, y, side)) => Rect { x, y, width: side, height: side }.notation())
+  meant = "gate 6000x4000 {each("hanbok ", "")}{faces.join(" ")}"
+  for at in 0..meant.size {
+    for typed in ["", "X", "×", ",", "-", "{stray}"] {
+      // The slip takes the place of a character, or comes ahead of it.
+      for rest in [meant[at + 1..], meant[at..]] {
+        change = edit_in("ADD {meant[..at]}{typed}{rest}") catch _ { continue }
+        expect change is :add(picture) and picture.faces.size == faces.size
+      }
+    }
+  }
+}
+
+test "an outfit is refused just if it has a plus sign between two digits, and a name never is" {
+  letters = ["", "0", "9", "+", "x", "٣"]
+  var words: List<Text> = letters[1..].map(letter => "{letter}")
+  for _ in 0..4 {
+    words = words.flat_map(word => letters.map(letter => "{word}{letter}"))
+  }
+
+  for word in words {
+    expect edit_in("ADD {word} 30x20 suit") is :add(_)
+    if ["0+0", "0+9", "9+0", "9+9"].any(part => word.contains(part)) {
+      expect edit_in("ADD a 30x20 {word}") fails Refusal.syntax
+    } else {
+      expect edit_in("ADD a 30x20 {word}") is :add(picture) and picture.outfit == word
+    }
+  }
+}
+
 test "CHOOSE, MOVE and MARK read their arguments" {
   expect edit_in("CHOOSE a b") == :choose(["a", "b"])
   expect edit_in("MOVE a BEFORE b") == :move("a", :before, "b")
