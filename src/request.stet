@@ -87,11 +87,19 @@ fn parse_picture(arguments: [Str]) -> Picture {
   [name, size, outfit, ..] = arguments else fail Refusal.syntax
   (width, height) = parse_size(size) else fail Refusal.syntax
 
-  // If the outfit was left out, the first face would pass for it, and a crop could cut that face.
-  if parse_rect(outfit) is not none { fail Refusal.syntax }
+  // A face that passed for the outfit would be unmarked. This is no rule of a Picture, since a
+  // saved one may have such an outfit.
+  if resembles_face(outfit) { fail Refusal.syntax }
   faces = parse_faces(arguments[3..])
   if not are_valid_faces(faces, width, height) { fail Refusal.faces }
   Picture { name: parse_word(name), width, height, outfit: parse_word(outfit), faces }
+}
+
+// The word has a plus sign between two digits, as even a mistyped rectangle usually does.
+fn resembles_face(word: [u8]) -> Bool {
+  any at in 1..word.size - 1 {
+    word[at - 1].is_digit() and word[at] == '+' and word[at + 1].is_digit()
+  }
 }
 
 fn parse_word(text: Str) -> Word { Word.of(text) else fail Refusal.syntax }
