@@ -739,3 +739,25 @@ test "when everyone sorts at once, the sorts are made one after another" {
     client_after(album).check_rules()
   })
 }
+
+test "a crop slides to keep faces from the top and bottom of the paper, and never shrinks for it" {
+  with_table(() => {
+    _ = accepted("partner1", "ADD p 6000x4000 o 400x400+1000+600 400x400+4000+3000")
+    for (line, y) in [
+      ("CHOOSE p", 550),
+      ("MARK p 400x400+1000+600 400x400+4000+3140", 570),
+      ("MARK p 400x400+1000+0", 0),
+    ] {
+      expect accepted("partner1", line).contains(" bleed\nFRAME p 600x300+0+0 6000x3000+0+{y}\n")
+    }
+  })
+}
+
+test "a crop takes a face across the fold to clear the paper's side, but not the frame's" {
+  with_table(() => {
+    faces = "200x200+1000+1000 270x270+3610+1000 200x200+4800+1000"
+    for line in ["ADD w 8000x3000 o {faces}", "CHOOSE w"] { _ = accepted("partner1", line) }
+    expect lines_of("FRAME", accepted("partner1", "DESIGN wide+blank w"))
+      == ["w 450x300+0+0 4500x3000+510+0"]
+  })
+}
