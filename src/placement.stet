@@ -50,6 +50,42 @@ spec fn is_safe_crop(crop: Rect, picture: Picture, frame: Rect) -> Bool {
     and every face in picture.faces { is_whole(face, crop) and is_clear_of_fold(face, crop, frame) }
 }
 
+// How far the face is printed from the nearer side of the paper, in millimeters times the crop's
+// width.
+spec fn side_gap(face: Rect, crop: Rect, frame: Rect) -> Int {
+  min(
+    frame.x * crop.width + (face.x - crop.x) * frame.width,
+    (600 - frame.x) * crop.width - (face.x + face.width - crop.x) * frame.width,
+  )
+}
+
+// The same for the paper's top or bottom, in millimeters times the crop's height.
+spec fn end_gap(face: Rect, crop: Rect, frame: Rect) -> Int {
+  min(
+    frame.y * crop.height + (face.y - crop.y) * frame.height,
+    (300 - frame.y) * crop.height - (face.y + face.height - crop.y) * frame.height,
+  )
+}
+
+// A face is within 5 mm of the paper's edge only if every safe position of the crop has one at
+// least as near. The sides are judged separately from the top and bottom.
+pub spec fn keeps_margins(crop: Rect, picture: Picture, frame: Rect) -> Bool {
+  opaque
+  every slid: Rect {
+    if slid.width == crop.width
+        and slid.height == crop.height
+        and is_safe_crop(slid, picture, frame) {
+      every face in picture.faces {
+        (side, end) = (side_gap(face, crop, frame), end_gap(face, crop, frame))
+        (side >= 5 * crop.width
+            or any other in picture.faces { side_gap(other, slid, frame) <= side })
+          and (end >= 5 * crop.height
+            or any other in picture.faces { end_gap(other, slid, frame) <= end })
+      }
+    }
+  }
+}
+
 // The smallest size in whole pixels that has the frame's shape.
 pub spec fn shape_of(frame: Rect) -> (Int, Int) {
   unit = frame.width.gcd(frame.height)
@@ -94,6 +130,7 @@ pub Placement is Equal
 // Returns none if no crop keeps the picture's faces safe in this frame.
 pub fn place(picture: Picture, frame: Rect) -> Placement? {
   claim if result is some(placed) { placed.picture == picture and placed.frame == frame }
+  claim if result is some(placed) { keeps_margins(placed.crop, picture, frame) }
   claim (result is not none) == suits(picture, frame)
 
   Placement { picture, frame, crop: try find_crop(picture, frame) }

@@ -86,3 +86,62 @@ test "the largest safe crop is found, as trying every position shows" (
     if found is some(placed) { expect is_safe(picture, frame, placed.crop) }
   }
 }
+
+// The millimeters between the paper's sides and the nearest face, and the same for its top and
+// bottom. More than 5 are no better.
+fn margins(picture: Picture, frame: Rect, crop: Rect) -> (F64, F64) {
+  var sides = 5 * crop.width, ends = 5 * crop.height
+  for face in picture.faces {
+    for column in [Int(face.x), face.right()] {
+      printed = frame.x * crop.width + (column - crop.x) * frame.width
+      sides = min(sides, min(printed, 600 * crop.width - printed))
+    }
+
+    for row in [Int(face.y), face.bottom()] {
+      printed = frame.y * crop.height + (row - crop.y) * frame.height
+      ends = min(ends, min(printed, 300 * crop.height - printed))
+    }
+  }
+
+  (F64(sides) / F64(crop.width), F64(ends) / F64(crop.height))
+}
+
+type Inset = Int where 0 <= it <= 9
+
+test "no safe position leaves the faces further from the paper's edges, as trying each shows" (
+  borders: [Margin; 4],
+  insets: [Inset; 4],
+  near_fold: (Corner, FaceSide),
+) {
+  frame = each(
+    whole_spread,
+    left_square,
+    rect(0, 50, 600, 200),
+    rect(0, 0, 450, 300),
+    rect(150, 0, 450, 300),
+  )
+
+  // A pixel is about a millimeter. Faces are near two of the frame's corners, and near the fold.
+  faces = [
+    rect(insets[0], insets[1], 9, 9),
+    rect(frame.width - 9 - insets[2], frame.height - 9 - insets[3], 9, 9),
+    rect(min(275 - frame.x + near_fold.0, frame.width - 12), 99, near_fold.1, near_fold.1),
+  ].filter(_ => each(true, false))
+  picture = shot(
+    borders[0] + frame.width + borders[2],
+    borders[1] + frame.height + borders[3],
+    faces.map(face => Rect { ..face, x: borders[0] + face.x, y: borders[1] + face.y }),
+  )
+
+  crop = place(picture, frame)?.crop else return
+  (sides, ends) = margins(picture, frame, crop)
+  for x in 0..=picture.width - crop.width {
+    slid = Rect { ..crop, x }
+    if is_safe(picture, frame, slid) { expect margins(picture, frame, slid).0 <= sides }
+  }
+
+  for y in 0..=picture.height - crop.height {
+    slid = Rect { ..crop, y }
+    if is_safe(picture, frame, slid) { expect margins(picture, frame, slid).1 <= ends }
+  }
+}
