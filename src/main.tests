@@ -12,15 +12,20 @@ const everyone: List<Text> = ["partner1", "partner2", "photographer"]
 fn token_of(person: Str) -> Text { "the-secret-token-of-{person}" }
 
 // Starts the server, and signs everyone in on a connection that has their name.
-fn with_table(scenario: fn()) {
+fn with_table(files: [(Str, [u8])] = [], scenario: fn()) {
   tokens = everyone.map(person => "{person}:{token_of(person)}").join(",")
-  scenarios.run(main, settings: ["--listen", "127.0.0.1:8090", "TOKENS={tokens}"], () => {
-    for person in everyone {
-      expect send(person, "HELLO {token_of(person)}").ends_with("END\nOK {person}\n")
-    }
+  scenarios.run(
+    main,
+    settings: ["--listen", "127.0.0.1:8090", "TOKENS={tokens}"],
+    files: files,
+    () => {
+      for person in everyone {
+        expect send(person, "HELLO {token_of(person)}").ends_with("END\nOK {person}\n")
+      }
 
-    scenario()
-  })
+      scenario()
+    },
+  )
 }
 
 // Sends a line on the named connection, which stays open, and returns what arrives.
@@ -759,5 +764,33 @@ test "a crop takes a face across the fold to clear the paper's side, but not the
     for line in ["ADD w 8000x3000 o {faces}", "CHOOSE w"] { _ = accepted("partner1", line) }
     expect lines_of("FRAME", accepted("partner1", "DESIGN wide+blank w"))
       == ["w 450x300+0+0 4500x3000+510+0"]
+  })
+}
+
+// Journals that the build of 2d5771f saved. Those named "edge" have the picture p alone, with a
+// face on the top edge of spread 1, whose version is 2.
+const earlier_albums = embed "earlier/"
+const earlier_frame = "FRAME p 600x300+0+0 6000x3000+0+600\n"
+
+fn with_earlier_album(name: Str, scenario: fn()) {
+  saved = earlier_albums.first_where(each => each.0 == "{name}.bin") else panic("it's embedded")
+  with_table([("data/state.1", saved.1)], scenario)
+}
+
+test "a saved album with a face for an outfit still opens, and can be sorted by it" {
+  with_earlier_album("face-as-outfit", () => {
+    expect greeting("first").contains(" 400X400+2800+1000 neutral neutral\nORDER gate palace\n")
+    expect order_after("SORT 400X400+2800+1000") == "palace gate"
+  })
+}
+
+test "a saved spread keeps its crop for as long as either partner approves it" {
+  (name, approvers) = each(("edge-approved", "partner1"), ("edge-locked", "partner1 partner2"))
+  with_earlier_album(name, () => {
+    expect greeting("first").contains("SPREAD 1 2 bleed {approvers}\n{earlier_frame}")
+    expect lines_of("SPREAD", accepted("partner1", "PAGES 200")) == []
+
+    _ = accepted("partner2", "APPROVE 1 2")
+    expect accepted("partner1", "WITHDRAW 1").contains("SPREAD 1 2 bleed partner2\n{earlier_frame}")
   })
 }

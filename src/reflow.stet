@@ -205,10 +205,9 @@ fn find_openings(before: [Spread], candidates: [Candidate], limit: Int) -> List<
 }
 
 // Returns none if nobody has approved the spread, or if one of its pictures has been dropped,
-// vetoed or given other faces. The same picture in the same frame always gets the same crop. The
-// planner won't use a choice that goes against a design.
+// vetoed or given other faces. The planner won't use a choice that goes against a design.
 fn way_to_spare(spread: Spread, candidates: [Candidate]) -> Choice? {
-  if not spread.partner1_approves and not spread.partner2_approves { return none }
+  if not spread.has_approval() { return none }
   template = try templates.all.first_where(each => each.name == spread.layout.template)
   var picks = List<Size>()
   for placement in spread.layout.placements {
@@ -382,8 +381,13 @@ fn weave(before: [Spread], layouts: [Layout], limit: Int, revision: Int) -> List
   spreads
 }
 
-// A spread that comes out the same keeps its version, and a partner's approval of it.
+// A spread that comes out the same keeps its version, and a partner's approval of it. An approved
+// one also keeps its crops, which an earlier build may have positioned differently.
 fn renew(previous: Spread?, layout: Layout, revision: Int) -> Spread {
-  if previous is some(spread) and spread.layout == layout { return spread }
+  if previous is some(spread) {
+    if spread.layout == layout { return spread }
+    if spread.has_approval() and spread.layout.is_arranged_like(layout) { return spread }
+  }
+
   Spread { layout, version: revision }
 }

@@ -4,6 +4,16 @@ import ./placement { Placement }
 
 pub data Layout { template: Text, placements: List<Placement> }
 
+// The two are the same, except perhaps for their crops.
+pub fn Layout.is_arranged_like(self, other: Layout) -> Bool {
+  @template == other.template
+    and @placements.size == other.placements.size
+    and every at, placement in @placements {
+      placement.picture == other.placements[at].picture
+        and placement.frame == other.placements[at].frame
+    }
+}
+
 // `version` is the album's revision when this layout came to these pages. The approvals are of
 // that version, so a new layout starts with none.
 pub data Spread {
@@ -14,6 +24,7 @@ pub data Spread {
 }
 
 pub fn Spread.is_locked(self) -> Bool { @partner1_approves and @partner2_approves }
+pub fn Spread.has_approval(self) -> Bool { @partner1_approves or @partner2_approves }
 
 pub fn Spread.is_approved_by(self, partner: Partner) -> Bool {
   match partner {
