@@ -19,10 +19,12 @@
 12. A design changes or ends only by a command that names one of its pictures.
 13. Sorting never changes which pictures are chosen, or what we think of them.
 14. The same sort sent twice running leaves the order as it was after the first.
+15. A new crop never leaves a face within 5 mm of the paper's edge where sliding it could safely avoid that.
 
 ## Other rules
 - A crop keeps every marked face. It never leaves one out altogether.
 - A crop is as large as its frame's shape allows. To get a face out of the fold it slides, and then shrinks in steps of 5% to 70% of that width. The server doesn't judge print resolution.
+- A crop centers its faces, a little above the middle, as nearly as the fold and the paper's edges allow. So it slides no further than it has to.
 - A favorite "doesn't fit" if the page limit leaves no room for it, or if no frame can hold its faces.
 - A picture that fits no frame is left out, as a 16:9 picture of a row of guests can be. It's never printed whole with borders.
 - A reflow prefers, in this order:

@@ -771,6 +771,7 @@ test "a crop takes a face across the fold to clear the paper's side, but not the
 // face on the top edge of spread 1, whose version is 2.
 const earlier_albums = embed "earlier/"
 const earlier_frame = "FRAME p 600x300+0+0 6000x3000+0+600\n"
+const slid_frame = "FRAME p 600x300+0+0 6000x3000+0+550\n"
 
 fn with_earlier_album(name: Str, scenario: fn()) {
   saved = earlier_albums.first_where(each => each.0 == "{name}.bin") else panic("it's embedded")
@@ -792,5 +793,13 @@ test "a saved spread keeps its crop for as long as either partner approves it" {
 
     _ = accepted("partner2", "APPROVE 1 2")
     expect accepted("partner1", "WITHDRAW 1").contains("SPREAD 1 2 bleed partner2\n{earlier_frame}")
+  })
+}
+
+test "a saved spread that nobody approved gets the new crop at the next reflow" {
+  with_earlier_album("edge-unapproved", () => {
+    _ = accepted("partner1", "ADD q 6000x4000 o")
+    expect greeting("first").contains("SPREAD 1 2 bleed\n{earlier_frame}")
+    expect accepted("partner1", "PAGES 200").contains("SPREAD 1 4 bleed\n{slid_frame}")
   })
 }

@@ -1,13 +1,19 @@
-// Crops a picture for a frame, keeping its faces whole and out of the fold.
+// Crops a picture for a frame, keeping its faces whole and out of the fold, and where it can, away
+// from the paper's edges.
 part proofs/placement
 
 import server/store
-import ./geometry { Rect }
+import ./geometry { Length, Offset, Rect }
 import ./picture { Picture }
 
 // A spread is two pages of 300 by 300 millimeters. The binding hides 10 on each side of the fold.
+const paper_width = 600
+const paper_height = 300
 const fold_left = 290
 const fold_right = 310
+
+// The printer trims the paper, so a face should be this many millimeters from its edges.
+const full_margin = 5
 
 // A crop is as large as the picture allows. If that leaves a face in the fold, a smaller one has
 // more room to slide, so these percentages of its width are tried in turn.
@@ -174,7 +180,8 @@ spec fn has_no_safe_crop(picture: Picture, frame: Rect, width: Int, height: Int)
   }
 }
 
-// Slides a crop of this size over the picture, to the safe position that best centers the faces.
+// Slides a crop of this size over the picture. Of the safe positions that leave the faces the most
+// margin, it takes the one that best centers them.
 fn position_crop(picture: Picture, frame: Rect, width: Int, height: Int) -> Rect? {
   require 1 <= width <= picture.width, 1 <= height <= picture.height
   claim if result is some(crop) {
@@ -188,7 +195,8 @@ fn position_crop(picture: Picture, frame: Rect, width: Int, height: Int) -> Rect
 
   claim if result is none { has_no_safe_crop(picture, frame, width, height) }
 
-  var columns = Span(picture.width, width), rows = Span(picture.height, height)
+  var columns = Span(picture.width, width, frame.x, frame.width, paper_width)
+  var rows = Span(picture.height, height, frame.y, frame.height, paper_height)
   for at, face in picture.faces {
     invariant every seen in picture.faces[..at] {
       columns.faces is some((left, right))
@@ -214,57 +222,25 @@ fn position_crop(picture: Picture, frame: Rect, width: Int, height: Int) -> Rect
   }
 
   // Faces look best a little above the middle.
-  y = try rows.best_start(focus_percent: 40)
-  ideal_x = try columns.best_start(focus_percent: 50)
+  y = rows.away_from_edges(try rows.best_start(focus_percent: 40))
 
   // The fold hides the crop's columns from `left` to `right`.
   left = ((fold_left - frame.x) * width).floor_div(frame.width)
   right = ((fold_right - frame.x) * width).ceil_div(frame.width)
-  if avoids_fold(picture.faces, ideal_x + left, ideal_x + right) {
-    return Rect { x: ideal_x, y, width, height }
-  }
+  x = try start_clear_of_fold(columns, picture.faces, left, right)
+  Rect { x, y, width, height }
+}
 
-  // The nearest safe position has some face right beside the fold.
+fn start_clear_of_fold(columns: Span, faces: [Rect], left: Int, right: Int) -> Int? {
+  centered = try columns.best_start(focus_percent: 50)
+  ideal = columns.away_from_edges(centered)
+  if avoids_fold(faces, ideal + left, ideal + right) { return ideal }
+
+  // Otherwise the best safe start has some face right beside the fold.
   var beside_fold = List<Int>()
-  for at, face in picture.faces {
-    invariant every seen in picture.faces[..at] {
-      beside_fold.has(seen.x + seen.width - left) and beside_fold.has(seen.x - right)
-    }
-
-    beside_fold.extend([face.right() - left, face.x - right])
-  }
-
-  beside_fold.sort_by_int(x => (x - ideal_x).abs())
-  prove every face in picture.faces {
-    beside_fold.has(face.x + face.width - left) and beside_fold.has(face.x - right)
-  }
-
-  for tried, x in beside_fold {
-    invariant every other in beside_fold[..tried] {
-      not (columns.allows(other) and is_gap(picture.faces, other + left, other + right))
-    }
-
-    if columns.allows(x) and avoids_fold(picture.faces, x + left, x + right) {
-      return Rect { x, y, width, height }
-    }
-  }
-
-  prove every crop: Rect {
-    if crop.width == width and crop.height == height and is_safe_crop(crop, picture, frame) {
-      false
-    }
-  } by {
-    prove every face in picture.faces {
-      face.x + face.width <= crop.x + left or face.x >= crop.x + right
-    } by {
-      fold_in_columns(face, crop, frame)
-    }
-
-    spec edge = last_gap(picture.faces, left, right, crop.x, ideal_x)
-    prove beside_fold.has(edge)
-  }
-
-  none
+  for face in faces { beside_fold.extend([face.right() - left, face.x - right]) }
+  beside_fold.retain(x => columns.allows(x) and avoids_fold(faces, x + left, x + right))
+  try beside_fold.max_by(x => (columns.margin(x), -(x - centered).abs()))
 }
 
 fn avoids_fold(faces: [Rect], left: Int, right: Int) -> Bool {
@@ -273,28 +249,86 @@ fn avoids_fold(faces: [Rect], left: Int, right: Int) -> Bool {
   faces.all(face => face.right() <= left or face.x >= right)
 }
 
-// Where a crop may start along one side of a picture, so as to include its faces.
-data Span { picture_length: Int, crop_length: Int, faces: (Int, Int)? = none }
+// Where a crop may start along one side of a picture, so as to include its faces, and where those
+// are then printed.
+data Span {
+  picture_length: Length,
+  crop_length: Length,
+  frame_start: Offset,
+  frame_length: Length,
+  paper_length: Length,
+  faces: (Int, Int)? = none,
+}
 
-fn Span.new(picture_length: Int, crop_length: Int) -> Span { Span { picture_length, crop_length } }
+fn Span.new(
+  picture_length: Length,
+  crop_length: Length,
+  frame_start: Offset,
+  frame_length: Length,
+  paper_length: Length,
+) -> Span {
+  Span { picture_length, crop_length, frame_start, frame_length, paper_length }
+}
 
 fn Span.include(edit self, start: Int, end: Int) {
   (first, last) = @faces else (start, end)
   @faces = (min(first, start), max(last, end))
 }
 
+// The earliest start and the latest.
+fn Span.limits(self) -> (Int, Int) {
+  slack = @picture_length - @crop_length
+  (first, last) = @faces else return (0, slack)
+  (max(last - @crop_length, 0), min(first, slack))
+}
+
 fn Span.allows(self, start: Int) -> Bool {
-  if not (0 <= start <= @picture_length - @crop_length) { return false }
-  (first, last) = @faces else return true
-  start <= first and last <= start + @crop_length
+  (earliest, latest) = @limits()
+  earliest <= start <= latest
 }
 
 // The start that puts the middle of the faces nearest to `focus_percent` of the way along the crop.
 fn Span.best_start(self, focus_percent: Int) -> Int? {
-  slack = @picture_length - @crop_length
-  (first, last) = @faces else return slack / 2
-  earliest = max(last - @crop_length, 0)
-  latest = min(first, slack)
+  (earliest, latest) = @limits()
+  (first, last) = @faces else return latest / 2
   if earliest > latest { return none }
   ((first + last) / 2 - @crop_length * focus_percent / 100).clamp(earliest, latest)
+}
+
+// How much paper is left before the faces, and after them. These are millimeters times the crop's
+// length, so sliding the crop by a pixel changes each by `frame_length`.
+fn Span.gaps(self, start: Int) -> (Int, Int)? {
+  (first, last) = try @faces
+  (
+    @frame_start * @crop_length + (first - start) * @frame_length,
+    (@paper_length - @frame_start) * @crop_length - (last - start) * @frame_length,
+  )
+}
+
+fn Span.full_gap(self) -> Int { full_margin * @crop_length }
+
+// The smaller gap. One that's more than full is no better.
+fn Span.margin(self, start: Int) -> Int {
+  (before, after) = @gaps(start) else return @full_gap()
+  min(min(before, after), @full_gap())
+}
+
+// Of the allowed starts that have the most margin, the nearest to `start`.
+fn Span.away_from_edges(self, start: Int) -> Int {
+  (before, after) = @gaps(start) else return start
+  slide = if before < after {
+    -@pixels_to_widen(before, after)
+  } else {
+    @pixels_to_widen(after, before)
+  }
+
+  (earliest, latest) = @limits()
+  (start + slide).clamp(earliest, latest)
+}
+
+// How far to slide until the narrow gap is full, or the two are as even as they can be.
+fn Span.pixels_to_widen(self, narrow: Int, wide: Int) -> Int {
+  to_full = max(@full_gap() - narrow, 0).ceil_div(@frame_length)
+  to_even = (wide - narrow).ceil_div(@frame_length) / 2
+  min(to_full, to_even)
 }

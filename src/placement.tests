@@ -106,9 +106,26 @@ fn margins(picture: Picture, frame: Rect, crop: Rect) -> (F64, F64) {
   (F64(sides) / F64(crop.width), F64(ends) / F64(crop.height))
 }
 
+// How many pixels the crop is, across and down, from having its faces in the middle and 40% down.
+fn off_center(picture: Picture, crop: Rect) -> (Int, Int) {
+  faces = picture.faces
+  (x, y) = if faces.is_empty() {
+    ((picture.width - crop.width) / 2, (picture.height - crop.height) / 2)
+  } else {
+    (
+      middle(faces.flat_map(face => [Int(face.x), face.right()])) - crop.width / 2,
+      middle(faces.flat_map(face => [Int(face.y), face.bottom()])) - crop.height * 2 / 5,
+    )
+  }
+
+  ((crop.x - x).abs(), (crop.y - y).abs())
+}
+
+fn middle(edges: [Int]) -> Int { (edges.sorted()[0] + edges.sorted()[edges.size - 1]) / 2 }
+
 type Inset = Int where 0 <= it <= 9
 
-test "no safe position leaves the faces further from the paper's edges, as trying each shows" (
+test "no safe position has more margin, or as much and is better centered, as trying each shows" (
   borders: [Margin; 4],
   insets: [Inset; 4],
   near_fold: (Corner, FaceSide),
@@ -135,13 +152,16 @@ test "no safe position leaves the faces further from the paper's edges, as tryin
 
   crop = place(picture, frame)?.crop else return
   (sides, ends) = margins(picture, frame, crop)
+  (across, down) = off_center(picture, crop)
   for x in 0..=picture.width - crop.width {
     slid = Rect { ..crop, x }
-    if is_safe(picture, frame, slid) { expect margins(picture, frame, slid).0 <= sides }
+    if not is_safe(picture, frame, slid) { continue }
+    expect (margins(picture, frame, slid).0, -off_center(picture, slid).0) <= (sides, -across)
   }
 
   for y in 0..=picture.height - crop.height {
     slid = Rect { ..crop, y }
-    if is_safe(picture, frame, slid) { expect margins(picture, frame, slid).1 <= ends }
+    if not is_safe(picture, frame, slid) { continue }
+    expect (margins(picture, frame, slid).1, -off_center(picture, slid).1) <= (ends, -down)
   }
 }
