@@ -803,3 +803,48 @@ test "a saved spread that nobody approved gets the new crop at the next reflow" 
     expect accepted("partner1", "PAGES 200").contains("SPREAD 1 4 bleed\n{slid_frame}")
   })
 }
+
+// 70 pictures in three outfits are on 23 spreads of version 71.
+fn with_seventy(scenario: fn()) {
+  with_table(() => {
+    var names = List<Text>()
+    for (outfit, count) in [("hanbok", 28), ("gown", 21), ("casual", 21)] {
+      for n in 1..=count {
+        name = "{outfit[..1]}{n}"
+        names.push(name)
+        expect outcome("partner1", "ADD {name} 6000x4000 {outfit}") == "OK {names.size}"
+      }
+    }
+
+    expect send("partner1", "CHOOSE {names.join(" ")}").ends_with("PAGES 46 200\nEND\nOK 71\n")
+    scenario()
+  })
+}
+
+test "withdrawing the only approval mends a book that was stretched to spare it" {
+  with_seventy(() => {
+    _ = accepted("partner1", "APPROVE 17 71")
+    expect lines_of("PAGES", accepted("partner1", "SORT gown casual hanbok")) == ["64 200"]
+    for person in everyone { _ = receive(person) }
+
+    update = send("partner1", "WITHDRAW 17")
+    expect lines_of("UPDATE", update) == ["74"] and lines_of("PAGES", update) == ["46 200"]
+    for person in everyone[1..] { expect "{receive(person)}OK 74\n" == update }
+    expect lines_of("SPREAD", accepted("partner1", "PAGES 200")) == []
+  })
+}
+
+test "a withdrawal spares the other approvals, and a spread that comes out the same keeps its version" {
+  with_seventy(() => {
+    for number in [1, 17] { _ = accepted("partner1", "APPROVE {number} 71") }
+    update = send("partner1", "WITHDRAW 17")
+    expect lines_of("SPREAD", update) == ["17 71 landscape+stack"] and update.ends_with("OK 74\n")
+    expect spreads_in(greeting("later"))[0].starts_with("1 v71 partner1:")
+  })
+}
+
+test "a saved spread gets the new crop as soon as its only approval is withdrawn" {
+  with_earlier_album("edge-approved", () => {
+    expect accepted("partner1", "WITHDRAW 1").contains("SPREAD 1 4 bleed\n{slid_frame}")
+  })
+}
