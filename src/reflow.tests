@@ -396,13 +396,17 @@ fn Album.apply_and_check(edit self, command: Command) {
   @apply(command) catch _ { return }
   must_reflow = match command {
     :select(:add(_) | :remove(_)) | :approve(_, _, _) => false
-    :select(_) | :limit(_) => true
-    :withdraw(_, number) => before[number - 1].is_locked()
+    :select(_) | :limit(_) | :withdraw(_, _) => true
   }
 
   if command is :withdraw(partner, number) { before[number - 1].set_approval(partner, false) }
   if must_reflow or @spreads.map(each => each.layout) != before.map(each => each.layout) {
     expect standing_of(self, before) == best_standing(self, before)
+  }
+
+  // Nothing is left for a later edit to mend, even in matters of taste.
+  if must_reflow {
+    expect reflow(@selection, @spreads, @spread_limit, @revision + 1) == @spreads
   }
 }
 
