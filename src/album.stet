@@ -240,12 +240,9 @@ fn Album.withdraw(edit self, partner: Partner, number: Int) {
 
   at = @index_of(number)
   if not @spreads[at].is_approved_by(partner) { fail Refusal.unapproved }
-  was_locked = @spreads[at].is_locked()
   @set_approval(at, partner, false)
-  if was_locked {
-    proof locked_pictures_appear_once(self)
-    @spreads = reflow(@selection, @spreads, @spread_limit, @revision + 1)
-  }
+  proof locked_pictures_appear_once(self)
+  @spreads = reflow(@selection, @spreads, @spread_limit, @revision + 1)
 }
 
 fn Album.set_approval(edit self, at: Size, partner: Partner, approves: Bool) {
