@@ -848,3 +848,34 @@ test "a saved spread gets the new crop as soon as its only approval is withdrawn
     expect accepted("partner1", "WITHDRAW 1").contains("SPREAD 1 4 bleed\n{slid_frame}")
   })
 }
+
+test "marking the same faces in another order, or one of them twice, keeps an approval" {
+  with_table(() => {
+    (one, other) = ("400x400+1000+1000", "400x400+4000+1000")
+    for line in ["ADD a 6000x4000 o {one} {other}", "CHOOSE a", "APPROVE 1 2"] {
+      _ = accepted("partner1", line)
+    }
+
+    for (faces, revision) in [("{other} {one}", 4), ("{one} {other} {other}", 5)] {
+      expect accepted("photographer", "MARK a {faces}")
+        == "UPDATE {revision}\nPAGES 2 200\nEND\nOK {revision}\n"
+    }
+
+    expect lines_of("SPREAD", accepted("photographer", "MARK a {other}")) == ["1 6 bleed"]
+  })
+}
+
+test "marking the same faces is still refused for too many, or for a spread that both approved" {
+  with_earlier_album("edge-locked", () => {
+    (line, face) = ("MARK p 400x400+4000+3000", " 400x400+1000+600")
+    expect outcome("photographer", "{line}{face.repeat(50)}") == "ERR faces"
+    expect outcome("photographer", "{line}{face}") == "ERR locked"
+  })
+}
+
+test "marking the same faces still reflows the album" {
+  with_earlier_album("edge-unapproved", () => {
+    expect accepted("photographer", "MARK p 400x400+4000+3000 400x400+1000+600")
+      == "UPDATE 3\nSPREAD 1 3 bleed\n{slid_frame}PAGES 2 200\nEND\nOK 3\n"
+  })
+}

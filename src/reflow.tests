@@ -552,6 +552,23 @@ test "new faces rule out sparing a spread, and the same faces don't" {
   expect album.outline() == "0|12" and not album.spreads[0].partner1_approves
 }
 
+test "the same faces set off a reflow that was waiting, unless it would cost an approval" {
+  var album = album_of([:portrait, :long_group, :long_group, :long_group, :portrait], 9)
+  for number in [2, 3] { album.lock(number) }
+  for name in ["3", "4"] { album.apply(:select(:move(name, :before, "1"))) }
+  is_approved = each(false, true)
+  if is_approved {
+    album.apply(:approve(each(Partner.all), 5, album.spreads[4].version))
+  }
+
+  // Picture 4 could now cross one approved spread in place of two.
+  album.lock(4)
+  expect album.outline() == "0|1|2|3|4"
+  album.apply(:select(:mark("0", sample("0", :portrait).faces)))
+  expect album.outline() == if is_approved { "0|1|2|3|4" } else { "04|1|2|3" }
+  if is_approved { expect approver_count(album.spreads[4]) == 1 }
+}
+
 fn Album.approve_all(edit self, partner: Partner) {
   for at in 0..@spreads.size { @apply(:approve(partner, at + 1, @spreads[at].version)) }
 }
