@@ -13,7 +13,7 @@ import ./people { Partner, Person }
 import ./plans { is_unbeaten }
 import ./promises {
   forges_no_approval, keeps_approved_spreads, keeps_designs, keeps_opinions, keeps_other_edits,
-  loses_no_approval, reuses_no_version,
+  loses_no_approval, reuses_no_version, same_faces_cost_nothing,
 }
 import ./reflow { is_offered, keeps_locked, merit_held, reflow, renews }
 import ./refusal { Refusal }
@@ -80,6 +80,7 @@ pub fn Album.apply(edit self, command: Command) {
   claim every partner: Partner { keeps_opinions(partner, old @selection, @selection, command) }
 
   claim keeps_designs(old @selection, @selection, command)
+  claim same_faces_cost_nothing(old self, self, command)
 
   claim if (old self).is_laid_out() { @is_laid_out() }
   claim if succeeds { keeps_other_edits(old self, self, command) }

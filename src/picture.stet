@@ -23,3 +23,8 @@ pub data Picture { name: Word, width: Length, height: Length, outfit: Word, face
 pub fn are_valid_faces(faces: [Rect], width: Length, height: Length) -> Bool {
   faces.size <= max_faces and faces.all(face => face.right() <= width and face.bottom() <= height)
 }
+
+// Order and repeats make no difference.
+pub spec fn are_same_faces(one: [Rect], other: [Rect]) -> Bool {
+  every face: Rect { one.has(face) == other.has(face) }
+}

@@ -2,6 +2,7 @@
 // the commands, apart from looking up a name, which has a claim of its own.
 import ./album { Album, Command }
 import ./people { Partner }
+import ./picture { are_same_faces }
 import ./selection { follows_edit, Opinion, Selection }
 import ./spread { Spread }
 
@@ -45,6 +46,15 @@ pub fn loses_no_approval(
     was_approved =
       at < before.size and before[at].layout == spread.layout and before[at].is_approved_by(partner)
     not was_approved or spread.is_approved_by(partner) or command == :withdraw(partner, at + 1)
+  }
+}
+
+// A mark of the faces that a picture already has leaves every approved spread exactly as it is.
+pub spec fn same_faces_cost_nothing(before: Album, after: Album, command: Command) -> Bool {
+  :select(:mark(name, faces)) = command else return true
+  card = before.selection.cards.get(before.selection.meaning(name)) else return true
+  not are_same_faces(card.picture.faces, faces) or every at, spread in before.spreads {
+    if spread.partner1_approves or spread.partner2_approves { after.spreads.get(at) == spread }
   }
 }
 

@@ -6,7 +6,7 @@ import ./people { Partner }
 import ./plans { no_pictures_have_no_merit }
 import ./promises {
   forges_no_approval, keeps_approved_spreads, keeps_designs, keeps_opinions, keeps_other_edits,
-  loses_no_approval, reuses_no_version,
+  loses_no_approval, reuses_no_version, same_faces_cost_nothing,
 }
 import ./selection { adds_no_namesake }
 
@@ -61,6 +61,7 @@ pub State is saved_state.Stored {
     if not tx.skips_proof {
       proved require keeps_other_edits(was, now, command)
       proved require keeps_designs(was.selection, now.selection, command)
+      proved require same_faces_cost_nothing(was, now, command)
       proved require adds_no_namesake(was.selection, now.selection)
       proved require if was.is_laid_out() { now.is_laid_out() }
     }
