@@ -20,6 +20,7 @@
 13. Sorting never changes which pictures are chosen, or what we think of them.
 14. The same sort sent twice running leaves the order as it was after the first.
 15. A new crop never leaves a face within 5 mm of the paper's edge where sliding it could safely avoid that.
+16. Marking the faces that a picture already has never costs an approval.
 
 ## Other rules
 - A crop keeps every marked face. It never leaves one out altogether.
@@ -48,6 +49,7 @@
 - Sparing one partner's approval never breaks the order or refuses a command. The approval lapses if its spread changes or moves to other pages, or a picture on it is given different faces. A spread has one approval as soon as the other partner withdraws from it.
 - A spread that nobody approved may change at any reflow.
 - The second approval of a spread reflows the others only if that lets more in, since pictures may then cross it. Otherwise they wait for the next edit, which may move them even if it changes nothing else.
+- A mark of the faces that a picture already has is an edit, and reflows the album unless that would cost an approval. Then every spread stays as it is.
 - While both approve a spread, its pictures can't be moved by MOVE, dropped, vetoed, marked again, designed or released, and the page limit can't cut it off. Those commands are refused until one partner withdraws.
 - A blank spread can't be approved. The page count includes blank pages, and no cover.
 - All three may add, choose, order and sort pictures, make and release designs, and set the page limit, which starts at 200. Each may be connected more than once.

@@ -11,6 +11,7 @@ pub type SmallNumber = Int where 1 <= it <= 4
 pub type Action =
   | add(Name, Shot, Bool)
   | mark(Name, Shot)
+  | mark_again(Name)
   | remove(Name)
   | choose(Name)
   | drop(Name)
@@ -28,6 +29,10 @@ pub fn commands_for(action: Action, album: Album) -> List<Command> {
   match action {
     :add(name, shot, outfit) => [:select(:add(sample(name.name, shot, "{outfit}")))]
     :mark(name, shot) => [:select(:mark(name.name, sample(name.name, shot).faces))]
+    :mark_again(name) => {
+      faces = album.selection.cards.get(name.name)?.picture.faces else []
+      [:select(:mark(name.name, faces.reversed() + faces.first_items(1)))]
+    }
     :remove(name) => [:select(:remove(name.name))]
     :choose(name) => [:select(:choose([name.name]))]
     :drop(name) => [:select(:drop(name.name))]

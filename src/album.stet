@@ -166,6 +166,7 @@ fn Album.select(edit self, change: Edit) {
   claim if change is :drop(name) { succeeds == can_drop(old self, name) }
   claim if change is :mark(name, faces) { succeeds == can_mark(old self, name, faces) }
   claim if change is :sort(outfits) { succeeds == (old @selection).takes_sort(outfits) }
+  claim same_faces_cost_nothing(old self, self, :select(change))
   claim is_reflow_of(old self, self) and @spread_limit == old @spread_limit
   claim if (old self).is_laid_out() { @is_laid_out() }
 
@@ -178,12 +179,21 @@ fn Album.select(edit self, change: Edit) {
   if change is not (:add(_) | :remove(_)) {
     proof locked_pictures_appear_once(self)
     proof locked_spreads_honor_designs(self, change, selection)
-    @spreads = reflow(selection, @spreads, @spread_limit, @revision + 1)
+    reflowed = reflow(selection, @spreads, @spread_limit, @revision + 1)
+
+    // The same faces mustn't cost an approval, even by a reflow that `use_new_room` left waiting.
+    is_idle_mark = change is :mark(_, _) and selection == @selection
+    if is_idle_mark and not spares_approvals(@spreads, reflowed) { return }
+    @spreads = reflowed
   } else {
     proof other_cards_are_ignored(@spreads, @selection, selection)
   }
 
   @selection = selection
+}
+
+fn spares_approvals(before: [Spread], after: [Spread]) -> Bool {
+  every at, spread in before { not spread.has_approval() or after.get(at) == spread }
 }
 
 // One of these pictures is on a spread that both partners approved.

@@ -28,3 +28,9 @@ pub fn are_valid_faces(faces: [Rect], width: Length, height: Length) -> Bool {
 pub spec fn are_same_faces(one: [Rect], other: [Rect]) -> Bool {
   every face: Rect { one.has(face) == other.has(face) }
 }
+
+pub fn Picture.has_just(self, faces: [Rect]) -> Bool {
+  claim result == are_same_faces(@faces, faces)
+
+  faces.all(face => @faces.has(face)) and @faces.all(face => faces.has(face))
+}

@@ -393,9 +393,18 @@ fn best_standing(album: Album, before: [Spread]) -> Standing? {
 // Makes the edit, unless it's refused, and checks what it did to the spreads.
 fn Album.apply_and_check(edit self, command: Command) {
   var before = copy @spreads
+  has_same_faces = command is :select(:mark(name, faces))
+    and @selection.cards.get(name) is some(card)
+    and Set.of(card.picture.faces) == Set.of(faces)
   @apply(command) catch _ { return }
+  if has_same_faces {
+    expect @spreads.sum(each => approver_count(each)) == before.sum(each => approver_count(each))
+  }
+
   must_reflow = match command {
     :select(:add(_) | :remove(_)) | :approve(_, _, _) => false
+    :select(_) if has_same_faces =>
+      best_standing(self, before)?.spared == before.count(each => approver_count(each) == 1)
     :select(_) | :limit(_) | :withdraw(_, _) => true
   }
 
@@ -509,6 +518,7 @@ fn Album.review_and_try_edits(edit self) {
     :limit(4),
     :withdraw(:partner1, 1),
     :withdraw(:partner1, 2),
+    :mark_again(:c),
   ]
   for name in Name.all {
     actions.extend([:drop(name), :move(name, :before, :a), :judge(name, :partner2, :favor)])

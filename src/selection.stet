@@ -5,7 +5,7 @@ import ./design { Design }
 import ./geometry { Rect }
 import ./moving { are_apart, are_together, is_moved, is_sorted, moved }
 import ./people { Partner }
-import ./picture { are_valid_faces, Picture }
+import ./picture { are_same_faces, are_valid_faces, Picture }
 import ./placement { suits }
 import ./refusal { Refusal }
 import ./spelling { are_equivalent, Directory }
@@ -96,6 +96,10 @@ pub spec fn Selection.takes_faces(self, name: Text, faces: [Rect]) -> Bool {
   @cards.get(name) is some(card) and faces.size <= 50 and every face in faces {
     face.x + face.width <= card.picture.width and face.y + face.height <= card.picture.height
   }
+}
+
+pub spec fn Selection.has_faces(self, name: Text, faces: [Rect]) -> Bool {
+  @cards.get(name) is some(card) and are_same_faces(card.picture.faces, faces)
 }
 
 pub spec fn Selection.takes_sort(self, outfits: [Text]) -> Bool {
@@ -229,7 +233,8 @@ spec fn is_ended(design: Design, before: Selection, change: Edit, after: Selecti
   match change {
     :release(name) | :drop(name) | :judge(name, _, :veto) => design.names.has(before.meaning(name))
     :design(_, names) => any name in names { design.names.has(before.meaning(name)) }
-    :mark(name, _) => not has_safe_crop(before.meaning(name), design, after)
+    :mark(name, faces) => not before.has_faces(before.meaning(name), faces)
+      and not has_safe_crop(before.meaning(name), design, after)
     :add(_) | :remove(_) | :choose(_) | :move(_, _, _) | :judge(_, _, :favor | :neutral) => false
     :sort(_) => false
   }
@@ -255,7 +260,7 @@ spec fn has_asked_picture(name: Text, selection: Selection, change: Edit, after:
         and now.width == was.width
         and now.height == was.height
         and now.outfit == was.outfit
-        and now.faces == faces
+        and now.faces == if are_same_faces(was.faces, faces) { was.faces } else { faces }
     }
     :remove(removed) if selection.meaning(removed) == name => after is none
     else => after == before
@@ -319,6 +324,7 @@ pub fn Selection.apply(edit self, change: Edit) {
   claim if change is :drop(name) { succeeds == (old @order).has((old self).meaning(name)) }
   claim if change is :mark(name, faces) {
     succeeds == (old self).takes_faces((old self).meaning(name), faces)
+      and if (old self).has_faces((old self).meaning(name), faces) { identical(self, old self) }
   }
 
   claim if change is :sort(outfits) { succeeds == (old self).takes_sort(outfits) }
@@ -346,17 +352,19 @@ fn Selection.add(edit self, picture: Picture, directory: Directory) {
 }
 
 fn Selection.mark(edit self, name: Text, faces: List<Rect>) {
+  spec are_new = not (old self).has_faces(name, faces)
   claim succeeds == (old self).takes_faces(name, faces)
+  claim are_new or identical(self, old self)
   claim @order == old @order and every other: Text {
     @cards.get(other)
-      == if succeeds and other == name and (old @cards).get(name) is some(was) {
+      == if succeeds and are_new and other == name and (old @cards).get(name) is some(was) {
         Card { ..was, picture: Picture { ..was.picture, faces } }
       } else {
         (old @cards).get(other)
       }
   }
 
-  claim if succeeds {
+  claim if succeeds and are_new {
     every design: Design {
       @designs.has(design) == ((old @designs).has(design) and has_safe_crop(name, design, self))
     }
@@ -364,6 +372,7 @@ fn Selection.mark(edit self, name: Text, faces: List<Rect>) {
 
   edit card = @cards.get(name) else fail Refusal.missing
   if not are_valid_faces(faces, card.picture.width, card.picture.height) { fail Refusal.faces }
+  if card.picture.has_just(faces) { return }
   picture = Picture { ..card.picture, faces }
   card.picture = picture
   @designs.retain(design => not design.is_spoiled_by(picture))
