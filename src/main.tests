@@ -154,18 +154,24 @@ test "whatever fails, a confirmed approval is kept" {
 
 test "a stranger sees nothing and changes nothing" {
   with_table(() => {
-    first_line = each("HELLO a-guess-at-a-long-token", "HELLO", "ADD gate 30x20 hanbok")
+    first_line = each("HELLO a-guess-at-a-long-token", "HELLO", "ADD gate 30x20 hanbok", "FAVOUR a")
     reply = write_bytes("stranger", "{first_line}\nADD gate 30x20 hanbok\n", 1s)
     expect reply.bytes() == "ERR token begin with HELLO and a valid token\n" and reply.is_closed()
     expect receive("partner1") == ""
   })
 }
 
-test "a line that isn't a command closes the connection, and the lines after it aren't run" {
+const unknown_reply = "ERR unknown there's no such command\n"
+
+test "a typo or a second HELLO is refused, and the next line is run for the same person" {
   with_table(() => {
-    reply = write_bytes("partner1", "EHLO\nADD gate 30x20 hanbok\n", 1s)
-    expect reply.bytes() == "ERR unknown there's no such command\n" and reply.is_closed()
-    expect receive("partner2") == ""
+    expect outcome("partner1", "ADD a 6000x4000 o") == "OK 1"
+    reply = write_bytes("partner1", "FAVOUR a\nHELLO {token_of("partner2")}\nFAVOR a\n", 1s)
+    text = reply.bytes().utf8_lossy()
+    expect text.starts_with(
+      "{unknown_reply.repeat(2)}UPDATE 2\nPICTURE a 6000x4000 o favor neutral\n"
+    )
+    expect text.ends_with("END\nOK 2\n") and not reply.is_closed()
   })
 }
 
