@@ -175,6 +175,27 @@ test "a typo or a second HELLO is refused, and the next line is run for the same
   })
 }
 
+type Printable = u8 where '!' <= it <= '~'
+
+test "no mistyped command word changes anything, or signs anyone out" (
+  place: u8,
+  stray: Printable,
+) {
+  with_table(() => {
+    choose_portraits("a")
+    for line in [
+      "ADD b 30x20 o", "DROP a", "VETO a", "APPROVE 1 2", "PAGES 2", "FITS a", "HELLO x",
+    ] {
+      at = Int(place) % (line.find_or_end(' ') + 1)
+      for person in everyone {
+        expect send(person, "{line[..at]}{Char(stray)}{line[at..]}") == unknown_reply
+      }
+    }
+
+    expect everyone.all(person => outcome(person, "FITS a") == "OK 2")
+  })
+}
+
 test "a blank line or a bad argument is refused, and the connection stays open" {
   with_table(() => {
     expect outcome("partner1", each("", "MOVE a")) == "ERR syntax"

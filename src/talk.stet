@@ -34,6 +34,9 @@ pub fn handle_connection(edit connection: listener.Connection, tokens: config.To
     any sign_in(_, _, _) returned person { command.may_come_from(person) }
   }
 
+  // It only hangs up on a stranger. Anyone else stays until the connection or the store fails.
+  claim if succeeds { sign_in never returned _ }
+
   connection.mark_idle()
   hello = connection.read_line(max_line_size)
   person = sign_in(connection.socket, hello, tokens) catch refusal {
