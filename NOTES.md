@@ -21,6 +21,7 @@
 14. The same sort sent twice running leaves the order as it was after the first.
 15. A new crop never leaves a face within 5 mm of the paper's edge where sliding it could safely avoid that.
 16. Marking the faces that a picture already has never costs an approval.
+17. A mistyped command word changes nothing, and never signs me out.
 
 ## Other rules
 - A crop keeps every marked face. It never leaves one out altogether.

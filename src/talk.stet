@@ -50,8 +50,6 @@ pub fn handle_connection(edit connection: listener.Connection, tokens: config.To
     line = next_line(edit connection, edit shown)
     reply = respond(line, person) catch e {
       match e {
-        // The client may be speaking another protocol, so its later lines mustn't run as commands.
-        Refusal(:unknown) => return connection.send(refusal_line(:unknown))
         Refusal(refusal) => refusal_line(refusal)
         error.Error(failure) => {
           Log.line("can't save an edit: {failure}")
