@@ -1,9 +1,5 @@
 # Notes
 
-## Open questions
-- Where should SORT put a design that mixes outfits? Sorting each picture by its own outfit could split it, against rules 11 and 12. For now it goes whole, with the outfit of its first picture.
-- Should SORT be refused when it would reorder a spread that both approved, as a move of one of its pictures is? The ticket lists no such refusal. For now it's accepted and the spread keeps its pages, so the book can show an outfit out of turn until one partner withdraws.
-
 ## Rules that must always hold
 1. No crop cuts a marked face.
 2. No marked face lies across the fold.
@@ -42,6 +38,8 @@
 - A design ends when one of its pictures is released, dropped, vetoed, put in another design, or marked so that it has no safe crop in its frame. Its pictures keep their places in the order, and lifting the veto doesn't bring it back.
 - A design is never a reason to refuse a drop, a veto, a mark or a page limit. Making one approves nothing, and a spread that comes out the same keeps its version and approval.
 - A sort is one edit and reflows as a move does, even if the order comes out the same.
+- A sort takes a design that mixes outfits whole, with the outfit of its first picture.
+- A sort is accepted even if it reorders a spread that both approved. That spread keeps its pages, so the book can show an outfit out of turn until one partner withdraws.
 - A sort may name an outfit that only a design's later pictures have, though those go with the design's first.
 - A picture never changes places to use spare pages. So it can be left out for `room` while pages are spare, if keeping the order would take more of them than there are.
 - A spread that both approved has the place of its first picture in the order. So a picture that's moved between two of its pictures belongs after it.
