@@ -12,8 +12,8 @@ import ./ordering { follows_order }
 import ./people { Partner, Person }
 import ./plans { is_unbeaten }
 import ./promises {
-  forges_no_approval, keeps_approved_spreads, keeps_designs, keeps_opinions, keeps_other_edits,
-  loses_no_approval, reuses_no_version, same_faces_cost_nothing,
+  forges_no_approval, keeps_approved_spreads, keeps_designs, keeps_every_approval, keeps_opinions,
+  keeps_other_edits, loses_no_approval, reuses_no_version, same_faces_cost_nothing,
 }
 import ./reflow { is_offered, keeps_locked, merit_held, reflow, renews }
 import ./refusal { Refusal }
@@ -193,6 +193,8 @@ fn Album.select(edit self, change: Edit) {
 }
 
 fn spares_approvals(before: [Spread], after: [Spread]) -> Bool {
+  claim result == keeps_every_approval(before, after)
+
   every at, spread in before { not spread.has_approval() or after.get(at) == spread }
 }
 

@@ -149,6 +149,7 @@ pub fn find_crop(picture: Picture, frame: Rect) -> Rect? {
     }
   }
 
+  claim if result is some(crop) { keeps_margins(crop, picture, frame) }
   claim (result is not none) == suits(picture, frame)
 
   // A crop is a whole number of these steps, so it has exactly the frame's shape.
@@ -193,29 +194,13 @@ fn position_crop(picture: Picture, frame: Rect, width: Int, height: Int) -> Rect
       }
   }
 
+  claim if result is some(crop) { keeps_margins(crop, picture, frame) }
   claim if result is none { has_no_safe_crop(picture, frame, width, height) }
 
   var columns = Span(picture.width, width, frame.x, frame.width, paper_width)
   var rows = Span(picture.height, height, frame.y, frame.height, paper_height)
   for at, face in picture.faces {
-    invariant every seen in picture.faces[..at] {
-      columns.faces is some((left, right))
-        and left <= seen.x
-        and seen.x + seen.width <= right
-        and rows.faces is some((top, bottom))
-        and top <= seen.y
-        and seen.y + seen.height <= bottom
-    }
-
-    invariant if columns.faces is some((left, right)) {
-      (any seen in picture.faces[..at] { seen.x == left })
-        and any seen in picture.faces[..at] { seen.x + seen.width == right }
-    }
-
-    invariant if rows.faces is some((top, bottom)) {
-      (any seen in picture.faces[..at] { seen.y == top })
-        and any seen in picture.faces[..at] { seen.y + seen.height == bottom }
-    }
+    invariant are_bounds(columns, rows, picture.faces[..at])
 
     columns.include(face.x, face.right())
     rows.include(face.y, face.bottom())
@@ -227,20 +212,61 @@ fn position_crop(picture: Picture, frame: Rect, width: Int, height: Int) -> Rect
   // The fold hides the crop's columns from `left` to `right`.
   left = ((fold_left - frame.x) * width).floor_div(frame.width)
   right = ((fold_right - frame.x) * width).ceil_div(frame.width)
+  prove every crop: Rect {
+    if crop.width == width and crop.height == height and is_safe_crop(crop, picture, frame) {
+      columns.allows(crop.x)
+        and rows.allows(crop.y)
+        and is_gap(picture.faces, crop.x + left, crop.x + right)
+    }
+  } by {
+    prove every face in picture.faces {
+      face.x + face.width <= crop.x + left or face.x >= crop.x + right
+    } by {
+      fold_in_columns(face, crop, frame)
+    }
+  }
+
   x = try start_clear_of_fold(columns, picture.faces, left, right)
-  Rect { x, y, width, height }
+  crop = Rect { x, y, width, height }
+  proof best_starts_keep_margins(columns, rows, crop, picture, frame)
+  crop
 }
 
 fn start_clear_of_fold(columns: Span, faces: [Rect], left: Int, right: Int) -> Int? {
+  claim if result is some(x) { columns.allows(x) and is_gap(faces, x + left, x + right) }
+  claim every other: Offset {
+    if columns.allows(other) and is_gap(faces, other + left, other + right) {
+      result is some(x) and columns.margin(x) >= columns.margin(other)
+    }
+  }
+
   centered = try columns.best_start(focus_percent: 50)
   ideal = columns.away_from_edges(centered)
   if avoids_fold(faces, ideal + left, ideal + right) { return ideal }
 
   // Otherwise the best safe start has some face right beside the fold.
   var beside_fold = List<Int>()
-  for face in faces { beside_fold.extend([face.right() - left, face.x - right]) }
-  beside_fold.retain(x => columns.allows(x) and avoids_fold(faces, x + left, x + right))
-  try beside_fold.max_by(x => (columns.margin(x), -(x - centered).abs()))
+  for at, face in faces {
+    invariant every seen in faces[..at] {
+      beside_fold.has(seen.x + seen.width - left) and beside_fold.has(seen.x - right)
+    }
+
+    beside_fold.extend([face.right() - left, face.x - right])
+  }
+
+  safe = beside_fold.filter(x => columns.allows(x) and avoids_fold(faces, x + left, x + right))
+  prove every other: Offset {
+    if columns.allows(other) and is_gap(faces, other + left, other + right) {
+      any x in safe { columns.margin(x) >= columns.margin(other) }
+    }
+  } by {
+    spec edge = last_gap(faces, left, right, other, ideal)
+    margin_has_no_dip(columns, other, edge, ideal)
+    prove beside_fold.has(edge)
+    prove safe.has(edge)
+  }
+
+  try safe.max_by(x => (columns.margin(x), -(x - centered).abs()))
 }
 
 fn avoids_fold(faces: [Rect], left: Int, right: Int) -> Bool {
@@ -257,7 +283,7 @@ data Span {
   frame_start: Offset,
   frame_length: Length,
   paper_length: Length,
-  faces: (Int, Int)? = none,
+  faces: (Offset, Offset)? = none,
 }
 
 fn Span.new(
@@ -270,7 +296,7 @@ fn Span.new(
   Span { picture_length, crop_length, frame_start, frame_length, paper_length }
 }
 
-fn Span.include(edit self, start: Int, end: Int) {
+fn Span.include(edit self, start: Offset, end: Offset) {
   (first, last) = @faces else (start, end)
   @faces = (min(first, start), max(last, end))
 }
@@ -297,7 +323,7 @@ fn Span.best_start(self, focus_percent: Int) -> Int? {
 
 // How much paper is left before the faces, and after them. These are millimeters times the crop's
 // length, so sliding the crop by a pixel changes each by `frame_length`.
-fn Span.gaps(self, start: Int) -> (Int, Int)? {
+fn Span.gaps(self, start: Offset) -> (Int, Int)? {
   (first, last) = try @faces
   (
     @frame_start * @crop_length + (first - start) * @frame_length,
@@ -308,18 +334,29 @@ fn Span.gaps(self, start: Int) -> (Int, Int)? {
 fn Span.full_gap(self) -> Int { full_margin * @crop_length }
 
 // The smaller gap. One that's more than full is no better.
-fn Span.margin(self, start: Int) -> Int {
+fn Span.margin(self, start: Offset) -> Int {
   (before, after) = @gaps(start) else return @full_gap()
   min(min(before, after), @full_gap())
 }
 
 // Of the allowed starts that have the most margin, the nearest to `start`.
-fn Span.away_from_edges(self, start: Int) -> Int {
+fn Span.away_from_edges(self, start: Offset) -> Offset {
+  require @allows(start)
+  claim @allows(result)
+  claim every other: Offset {
+    if @allows(other) { @margin(result) >= @margin(other) }
+  }
+
   (before, after) = @gaps(start) else return start
   slide = if before < after {
     -@pixels_to_widen(before, after)
   } else {
     @pixels_to_widen(after, before)
+  }
+
+  prove every other: Offset {
+    @margin(other) == @margin_after(before, after, start - other)
+      and @margin(other) == @margin_after(after, before, other - start)
   }
 
   (earliest, latest) = @limits()
@@ -328,6 +365,11 @@ fn Span.away_from_edges(self, start: Int) -> Int {
 
 // How far to slide until the narrow gap is full, or the two are as even as they can be.
 fn Span.pixels_to_widen(self, narrow: Int, wide: Int) -> Int {
+  require narrow <= wide
+  claim every pixels: Int {
+    @margin_after(narrow, wide, result) >= @margin_after(narrow, wide, pixels)
+  }
+
   to_full = max(@full_gap() - narrow, 0).ceil_div(@frame_length)
   to_even = (wide - narrow).ceil_div(@frame_length) / 2
   min(to_full, to_even)

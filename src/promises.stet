@@ -53,8 +53,13 @@ pub fn loses_no_approval(
 pub spec fn same_faces_cost_nothing(before: Album, after: Album, command: Command) -> Bool {
   :select(:mark(name, faces)) = command else return true
   card = before.selection.cards.get(before.selection.meaning(name)) else return true
-  not are_same_faces(card.picture.faces, faces) or every at, spread in before.spreads {
-    if spread.partner1_approves or spread.partner2_approves { after.spreads.get(at) == spread }
+  not are_same_faces(card.picture.faces, faces)
+    or keeps_every_approval(before.spreads, after.spreads)
+}
+
+pub spec fn keeps_every_approval(before: [Spread], after: [Spread]) -> Bool {
+  every at, spread in before {
+    if spread.partner1_approves or spread.partner2_approves { after.get(at) == spread }
   }
 }
 

@@ -45,7 +45,7 @@ spec fn comes_from(placements: [Placement], candidates: [Candidate]) -> Bool {
 
 spec fn has_source(spread: Spread, before: [Spread], layouts: [Layout]) -> Bool {
   (spread.is_locked() and before.has(spread))
-    or layouts.has(spread.layout)
+    or (any layout in layouts { spread.layout.is_arranged_like(layout) })
     or spread.layout.placements.is_empty()
 }
 
@@ -384,6 +384,17 @@ fn weave(before: [Spread], layouts: [Layout], limit: Int, revision: Int) -> List
 // A spread that comes out the same keeps its version, and a partner's approval of it. An approved
 // one also keeps its crops, which an earlier build may have positioned differently.
 fn renew(previous: Spread?, layout: Layout, revision: Int) -> Spread {
+  claim result == previous
+    or (result == Spread { layout, version: revision } and previous?.layout != layout)
+  claim result.layout.is_arranged_like(layout)
+  claim every name: Text {
+    times_among(result.layout.placements, name) == times_among(layout.placements, name)
+  }
+
+  claim every selection: Selection {
+    merit_among(result.layout.placements, selection) == merit_among(layout.placements, selection)
+  }
+
   if previous is some(spread) {
     if spread.layout == layout { return spread }
     if spread.has_approval() and spread.layout.is_arranged_like(layout) { return spread }

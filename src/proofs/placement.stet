@@ -1,4 +1,4 @@
-// Why the search for a crop misses none.
+// Why the search for a crop misses none, and finds the one with the most margin.
 part of placement
 
 proof fn fold_in_columns(face: Rect, crop: Rect, frame: Rect) {
@@ -36,4 +36,54 @@ proof fn off_fold_is_no_harder(other: Rect, frame: Rect) {
   claim every picture: Picture {
     if suits(picture, frame) { suits(picture, other) }
   }
+}
+
+// The margin once a slide of this many pixels has widened one gap, and narrowed the other.
+spec fn Span.margin_after(self, one: Int, other: Int, pixels: Int) -> Int {
+  min(min(one + pixels * @frame_length, other - pixels * @frame_length), @full_gap())
+}
+
+proof fn margin_has_no_dip(span: Span, one: Offset, between: Offset, other: Offset) {
+  require min(one, other) <= between <= max(one, other)
+  claim span.margin(between) >= min(span.margin(one), span.margin(other))
+}
+
+proof fn best_starts_keep_margins(
+  columns: Span,
+  rows: Span,
+  crop: Rect,
+  picture: Picture,
+  frame: Rect,
+) {
+  require columns
+    == Span { ..Span(picture.width, crop.width, frame.x, frame.width, 600), faces: columns.faces }
+  require rows
+    == Span { ..Span(picture.height, crop.height, frame.y, frame.height, 300), faces: rows.faces }
+  require are_bounds(columns, rows, picture.faces)
+  require every slid: Rect {
+    if slid.width == crop.width
+        and slid.height == crop.height
+        and is_safe_crop(slid, picture, frame) {
+      columns.margin(crop.x) >= columns.margin(slid.x)
+        and rows.margin(crop.y) >= rows.margin(slid.y)
+    }
+  }
+
+  claim keeps_margins(crop, picture, frame)
+}
+
+// The spans have the smallest box that holds these faces.
+spec fn are_bounds(columns: Span, rows: Span, faces: [Rect]) -> Bool {
+  (left, right) = columns.faces else return faces.size == 0 and rows.faces is none
+  (top, bottom) = rows.faces else return false
+  (every face in faces {
+    left <= face.x
+      and face.x + face.width <= right
+      and top <= face.y
+      and face.y + face.height <= bottom
+  })
+    and (any face in faces { face.x == left })
+    and (any face in faces { face.x + face.width == right })
+    and (any face in faces { face.y == top })
+    and any face in faces { face.y + face.height == bottom }
 }
