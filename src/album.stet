@@ -12,8 +12,9 @@ import ./ordering { follows_order }
 import ./people { Partner, Person }
 import ./plans { is_unbeaten }
 import ./promises {
-  forges_no_approval, keeps_approved_spreads, keeps_designs, keeps_every_approval, keeps_opinions,
-  keeps_other_edits, loses_no_approval, reuses_no_version, same_faces_cost_nothing,
+  changes_crops_safely, forges_no_approval, keeps_approved_spreads, keeps_designs,
+  keeps_every_approval, keeps_opinions, keeps_other_edits, loses_no_approval, reuses_no_version,
+  same_faces_cost_nothing,
 }
 import ./reflow { is_offered, keeps_locked, merit_held, reflow, renews }
 import ./refusal { Refusal }
@@ -40,6 +41,10 @@ pub spec fn Command.may_come_from(self, sender: Person) -> Bool {
       | :select(:add(_) | :mark(_, _) | :remove(_) | :choose(_) | :drop(_) | :move(_, _, _))
       | :select(:design(_, _) | :release(_) | :sort(_)) => true
   }
+}
+
+pub spec fn Command.withdrawn_spread(self) -> Int? {
+  if self is :withdraw(_, number) { number } else { none }
 }
 
 pub type Album {
@@ -81,6 +86,7 @@ pub fn Album.apply(edit self, command: Command) {
 
   claim keeps_designs(old @selection, @selection, command)
   claim same_faces_cost_nothing(old self, self, command)
+  claim changes_crops_safely(old @spreads, @spreads, command.withdrawn_spread())
 
   claim if (old self).is_laid_out() { @is_laid_out() }
   claim if succeeds { keeps_other_edits(old self, self, command) }
@@ -156,6 +162,7 @@ spec fn is_reflow_of(before: Album, after: Album) -> Bool {
   after.revision == before.revision
     and keeps_locked(before.spreads, after.spreads)
     and renews(before.spreads, after.spreads, before.revision + 1)
+    and changes_crops_safely(before.spreads, after.spreads, withdrawn: none)
 }
 
 fn Album.select(edit self, change: Edit) {

@@ -63,6 +63,18 @@ pub spec fn keeps_every_approval(before: [Spread], after: [Spread]) -> Bool {
   }
 }
 
+// A new layout's crops keep their margins. It never replaces an approved one for its crops alone,
+// unless that's the spread whose number is `withdrawn`.
+pub spec fn changes_crops_safely(before: [Spread], after: [Spread], withdrawn: Int?) -> Bool {
+  every at, spread in after {
+    if at >= before.size or before[at].layout != spread.layout {
+      was_approved = at < before.size and before[at].has_approval() and withdrawn != at + 1
+      spread.layout.has_margins()
+        and not (was_approved and before[at].layout.is_arranged_like(spread.layout))
+    }
+  }
+}
+
 // A partner's opinion of a picture, such as a veto, changes only by their command.
 pub fn keeps_opinions(
   partner: Partner,

@@ -7,9 +7,10 @@ import ./fullness {
   same_locks_leave_the_same, waiting,
 }
 import ./ordering { candidates_follow, follows_order, is_ordered, layouts_follow, precedes, rank }
-import ./placement { place, Placement }
+import ./placement { keeps_margins, place, Placement }
 import ./planner { Candidate, Choice, Crossings, Opening, Proposal, run_of }
 import ./plans { design_at, end_of, fills, is_plan, merit_of, merit_on }
+import ./promises { changes_crops_safely }
 import ./selection { Selection }
 import ./spread {
   appearances, Layout, locked_appearances, locked_extent, locked_pictures, Spread, times_among,
@@ -100,6 +101,8 @@ pub fn reflow(selection: Selection, before: [Spread], limit: Int, revision: Int)
   claim every spread in result { honors_designs(spread.layout, selection.designs) }
   claim keeps_locked(before, result) and renews(before, result, revision)
   claim follows_order(result, selection.order) and holds_the_most(result, selection, limit)
+  claim changes_crops_safely(before, result, withdrawn: none)
+  claim every spread in result { spread.has_approval() or spread.layout.has_margins() }
 
   candidates = find_candidates(selection, before)
   openings = find_openings(before, candidates, limit)
@@ -234,6 +237,7 @@ fn lay_out(candidates: [Candidate], proposals: [Proposal]) -> List<Layout> {
   }
 
   claim every layout in result { comes_from(layout.placements, candidates) }
+  claim every layout in result { layout.has_margins() }
   claim every selection: Selection {
     if are_true_to(candidates, selection) {
       every layout in result { honors_designs(layout, selection.designs) }
@@ -255,6 +259,7 @@ fn lay_out(candidates: [Candidate], proposals: [Proposal]) -> List<Layout> {
     }
 
     invariant every layout in layouts { comes_from(layout.placements, candidates[..next]) }
+    invariant every layout in layouts { layout.has_margins() }
 
     invariant every selection: Selection {
       if are_true_to(candidates, selection) {
@@ -282,6 +287,10 @@ fn lay_out(candidates: [Candidate], proposals: [Proposal]) -> List<Layout> {
       }
 
       invariant 0 <= next <= candidates.size and comes_from(placements, candidates[..next])
+      invariant every placed in placements {
+        keeps_margins(placed.crop, placed.picture, placed.frame)
+      }
+
       invariant every order: List<Text> {
         if candidates_follow(candidates, order) {
           is_ordered(placements, order)
@@ -320,6 +329,7 @@ proof fn taking_one_more(candidates: [Candidate], next: Int, taken: Int) {
 // the pages in between are blank.
 fn weave(before: [Spread], layouts: [Layout], limit: Int, revision: Int) -> List<Spread> {
   proved require limit >= 0
+  proved require every layout in layouts { layout.has_margins() }
   proved require every at, spread in before {
     if spread.is_locked() { at < limit }
   }
@@ -336,6 +346,8 @@ fn weave(before: [Spread], layouts: [Layout], limit: Int, revision: Int) -> List
     }
   }
 
+  claim changes_crops_safely(before, result, withdrawn: none)
+  claim every spread in result { spread.has_approval() or spread.layout.has_margins() }
   claim every spread in result { has_source(spread, before, layouts) }
   claim every order: List<Text> {
     if layouts_follow(layouts, order) { follows_order(result, order) }
@@ -352,6 +364,8 @@ fn weave(before: [Spread], layouts: [Layout], limit: Int, revision: Int) -> List
 
     invariant keeps_locked(before[..min(at, before.size)], spreads)
       and renews(before, spreads, revision)
+    invariant changes_crops_safely(before, spreads, withdrawn: none)
+    invariant every spread in spreads { spread.has_approval() or spread.layout.has_margins() }
     invariant every spread in spreads { has_source(spread, before, layouts[..used]) }
     invariant every order: List<Text> {
       if layouts_follow(layouts, order) { follows_order(spreads, order) }
@@ -387,6 +401,13 @@ fn renew(previous: Spread?, layout: Layout, revision: Int) -> Spread {
   claim result == previous
     or (result == Spread { layout, version: revision } and previous?.layout != layout)
   claim result.layout.is_arranged_like(layout)
+  claim result.layout
+    == if previous is some(was) and was.has_approval() and was.layout.is_arranged_like(layout) {
+      was.layout
+    } else {
+      layout
+    }
+
   claim every name: Text {
     times_among(result.layout.placements, name) == times_among(layout.placements, name)
   }

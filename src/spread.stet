@@ -1,6 +1,6 @@
 // Two facing pages of the album.
 import ./people { Partner }
-import ./placement { Placement }
+import ./placement { keeps_margins, Placement }
 
 pub data Layout { template: Text, placements: List<Placement> }
 
@@ -12,6 +12,11 @@ pub fn Layout.is_arranged_like(self, other: Layout) -> Bool {
       placement.picture == other.placements[at].picture
         and placement.frame == other.placements[at].frame
     }
+}
+
+// This isn't a claim of every Layout, since one that an earlier build saved may break it.
+pub spec fn Layout.has_margins(self) -> Bool {
+  every placed in @placements { keeps_margins(placed.crop, placed.picture, placed.frame) }
 }
 
 // `version` is the album's revision when this layout came to these pages. The approvals are of

@@ -5,8 +5,8 @@ import ./album { Album, Command }
 import ./people { Partner }
 import ./plans { no_pictures_have_no_merit }
 import ./promises {
-  forges_no_approval, keeps_approved_spreads, keeps_designs, keeps_opinions, keeps_other_edits,
-  loses_no_approval, reuses_no_version, same_faces_cost_nothing,
+  changes_crops_safely, forges_no_approval, keeps_approved_spreads, keeps_designs, keeps_opinions,
+  keeps_other_edits, loses_no_approval, reuses_no_version, same_faces_cost_nothing,
 }
 import ./selection { adds_no_namesake }
 
@@ -62,6 +62,7 @@ pub State is saved_state.Stored {
       proved require keeps_other_edits(was, now, command)
       proved require keeps_designs(was.selection, now.selection, command)
       proved require same_faces_cost_nothing(was, now, command)
+      proved require changes_crops_safely(was.spreads, now.spreads, command.withdrawn_spread())
       proved require adds_no_namesake(was.selection, now.selection)
       proved require if was.is_laid_out() { now.is_laid_out() }
     }
