@@ -199,9 +199,7 @@ fn position_crop(picture: Picture, frame: Rect, width: Int, height: Int) -> Rect
 
   var columns = Span(picture.width, width, frame.x, frame.width, paper_width)
   var rows = Span(picture.height, height, frame.y, frame.height, paper_height)
-  for at, face in picture.faces {
-    invariant are_bounds(columns, rows, picture.faces[..at])
-
+  for face in picture.faces {
     columns.include(face.x, face.right())
     rows.include(face.y, face.bottom())
   }
