@@ -92,6 +92,26 @@ def spare():
     assert name in [line[1] for line in having("FRAME", update)]
 
 
+def mark_and_withdraw():
+    first = Client("partner1")
+    locked = [line[1] for line in having("SPREAD", first.greeting) if len(line) == 6]
+    faces = {line[1]: line[6:] for line in having("PICTURE", first.greeting)}
+    for line in first.greeting:
+        if line[0] == "SPREAD":
+            number = line[1]
+        elif line[0] == "FRAME" and len(faces[line[1]]) == 50 and number not in locked:
+            name = line[1]
+
+    began = time.monotonic()
+    update = first.send(f"MARK {name} {' '.join(reversed(faces[name]))}")
+    assert having("PICTURE", update) == [] and having("SPREAD", update) == []
+
+    number = [line[1] for line in having("SPREAD", first.greeting) if len(line) == 5][-1]
+    update = first.send(f"WITHDRAW {number}")
+    print(f"a mark or a withdrawal takes {(time.monotonic() - began) / 2:.2f} s")
+    assert [line[1] for line in having("SPREAD", update)] == [number]
+
+
 def design():
     photographer = Client("photographer")
     assert photographer.send(f"FITS {' '.join(NAMES[:8])}") == [["FITS", "grid+grid"]]
@@ -150,6 +170,7 @@ try:
     fill(Client("photographer"))
     arrange()
     spare()
+    mark_and_withdraw()
     sort(1)
     check_full_and_restart()
     design()
