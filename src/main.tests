@@ -3,54 +3,21 @@ import tasks
 import server/scenarios {
   checkpoint, power_loss, send_sigterm, set_disk_fault, start, wait, write_bytes,
 }
-import ./client { Client, words_of }
+import ./client { client_after, lines_of, outline_of, spreads_in }
+import ./scenes/books {
+  choose_portraits, earlier_frame, slid_frame, with_approved_book, with_book, with_earlier_album,
+  with_outfits, with_seventy,
+}
+import ./scenes/steps {
+  accepted, everyone, greeting, outcome, receive, send, skip_updates, token_of, with_table,
+}
 
 with scenarios
-
-const everyone: List<Text> = ["partner1", "partner2", "photographer"]
-
-fn token_of(person: Str) -> Text { "the-secret-token-of-{person}" }
-
-// Starts the server, and signs everyone in on a connection that has their name.
-fn with_table(files: [(Str, [u8])] = [], scenario: fn()) {
-  tokens = everyone.map(person => "{person}:{token_of(person)}").join(",")
-  scenarios.run(
-    main,
-    settings: ["--listen", "127.0.0.1:8090", "TOKENS={tokens}"],
-    files: files,
-    () => {
-      for person in everyone {
-        expect send(person, "HELLO {token_of(person)}").ends_with("END\nOK {person}\n")
-      }
-
-      scenario()
-    },
-  )
-}
-
-// Sends a line on the named connection, which stays open, and returns what arrives.
-fn send(connection: Str, line: Str) -> Text {
-  write_bytes(connection, "{line}\n", 10s).bytes().utf8_lossy()
-}
-
-fn receive(connection: Str) -> Text { write_bytes(connection, "", 1s).bytes().utf8_lossy() }
-
-// The first two words of the reply to a line, such as "OK 3" or "ERR exists".
-fn outcome(connection: Str, line: Str) -> Text {
-  reply = send(connection, line)
-    .lines()
-    .first_where(each => { each.starts_with("OK ") or each.starts_with("ERR ") })
-
-  (reply else "").words().list().first_items(2).join(" ")
-}
-
-// The whole album, as it's sent to someone who signs in on a new connection.
-fn greeting(connection: Str) -> Text { send(connection, "HELLO {token_of("photographer")}") }
 
 test "everyone is sent an edit, and only what it changed" {
   with_table(() => {
     expect outcome("photographer", "ADD gate 6000x4000 hanbok") == "OK 1"
-    for person in everyone { _ = receive(person) }
+    skip_updates()
 
     update =
       "UPDATE 2\nPICTURE river 4000x6000 dress neutral neutral 500x600+900+800\nPAGES 0 200\nEND\n"
@@ -70,17 +37,6 @@ test "everyone is sent the order, the opinions and removals" {
     expect send("partner2", "DROP a").starts_with("UPDATE 7\nORDER b\n")
     expect send("partner2", "REMOVE a").starts_with("UPDATE 8\nREMOVED a\n")
   })
-}
-
-// Adds a 2:3 picture for each letter of `names`, and chooses it.
-fn choose_portraits(names: Str) {
-  for name in names.chars {
-    expect outcome("photographer", "ADD {name} 4000x6000 hanbok 800x800+1600+1200")
-      .starts_with("OK")
-    expect outcome("photographer", "CHOOSE {name}").starts_with("OK")
-  }
-
-  for person in everyone { _ = receive(person) }
 }
 
 test "everyone is sent the spreads that changed, and the page count" {
@@ -251,16 +207,6 @@ test "when everyone adds the same name at once, one of them succeeds" {
   })
 }
 
-// What a client knows after reading these lines, which may have replies among them.
-fn client_after(received: Str) -> Client {
-  var client = Client {}
-  for update in received.split_text("END\n") {
-    if update.cut_text("UPDATE ").1 is some(rest) { client.read("UPDATE {rest}") }
-  }
-
-  client
-}
-
 test "when everyone edits at once, they all end up with the album that's saved" {
   with_table(() => {
     choose_portraits("abcdef")
@@ -329,45 +275,6 @@ test "an edit that can't be saved isn't shown to anyone" {
     set_disk_fault(:ok)
     expect outcome("photographer", "ADD gate 30x20 hanbok") == "OK 1"
   })
-}
-
-// p1 to p8 are on three spreads of version 9.
-fn with_book(scenario: fn()) {
-  with_table(() => {
-    for n in 1..=8 {
-      expect outcome("photographer", "ADD p{n} 6000x4000 hanbok") == "OK {n}"
-    }
-
-    expect outcome("photographer", "CHOOSE p1 p2 p3 p4 p5 p6 p7 p8") == "OK 9"
-    for person in everyone { _ = receive(person) }
-    scenario()
-  })
-}
-
-// The same, where partner1 has approved them all.
-fn with_approved_book(scenario: fn()) {
-  with_book(() => {
-    for n in 1..=3 { expect outcome("partner1", "APPROVE {n} 9") == "OK {9 + n}" }
-    expect spreads_in(greeting("first"))
-      == ["1 v9 partner1: p1 p2 p3", "2 v9 partner1: p4 p5 p6", "3 v9 partner1: p7 p8"]
-    _ = receive("partner2")
-    scenario()
-  })
-}
-
-// The number, version, approvers and pictures of each spread that's sent.
-fn spreads_in(update: Str) -> List<Text> {
-  var spreads = List<Text>()
-  for line in update.lines() {
-    words = words_of(line)
-    if words[0] == "SPREAD" {
-      spreads.push("{words[1]} v{words[2]}{words[4..].map(name => " {name}").join("")}:")
-    } else if words[0] == "FRAME" {
-      spreads[spreads.size - 1].add(" {words[1]}")
-    }
-  }
-
-  spreads
 }
 
 test "a favor leaves one partner's approved spreads as they are" {
@@ -462,7 +369,7 @@ test "two spellings of an outfit don't part two pictures" {
 test "FITS tells only its sender which templates hold the pictures, chosen or not" {
   with_book(() => {
     expect outcome("photographer", "DROP p8") == "OK 10"
-    for person in everyone { _ = receive(person) }
+    skip_updates()
     sender = each(everyone)
     expect send(sender, "FITS p1 p2 p3 p4 p5 p6 p7 p8") == "FITS grid+grid\nOK 10\n"
     expect send(sender, "fits p1 p2 p3 p4 p5 p6 p7") == "FITS\nOK 10\n"
@@ -480,25 +387,6 @@ test "FITS needs different pictures that are on the table, in any spellings" {
     expect outcome("photographer", "FITS p1 {composed}") == "OK 10"
     expect outcome("photographer", "FITS {composed} p1 {decomposed}") == "ERR itself"
   })
-}
-
-// Sends a line that has to be accepted, and returns just its update.
-fn accepted(person: Str, line: Str) -> Text {
-  _ = receive(person)
-  update = send(person, line)
-  expect update.contains("END\nOK ")
-  update
-}
-
-fn lines_of(word: Str, update: Str) -> List<Text> {
-  update.lines().filter_map(line => "{try line.strip_prefix("{word} ")}")
-}
-
-// The pictures on each spread of the whole album, as in "p1 p2|p3".
-fn outline_of(album: Str) -> Text {
-  client_after(album).spreads
-    .map(spread => spread[1..].map(line => words_of(line)[1]).join(" "))
-    .join("|")
 }
 
 test "a design gives a picture a whole spread, which flows with the others and outlasts a restart" {
@@ -634,22 +522,6 @@ test "when everyone designs with the same picture at once, the last design stand
     album = greeting("later")
     expect lines_of("DESIGN", album) == [designs[replies.find("OK 12") else panic("one was last")]]
     client_after(album).check_rules()
-  })
-}
-
-// Seven pictures in three outfits, each on a spread of its own.
-fn with_outfits(scenario: fn()) {
-  with_table(() => {
-    for (outfit, count) in [("hanbok", 3), ("gown", 2), ("casual", 2)] {
-      for n in 1..=count {
-        _ = accepted("photographer", "ADD {outfit[..1]}{n} 6000x4000 {outfit}")
-      }
-    }
-
-    update = accepted("photographer", "CHOOSE h1 g1 c1 h2 g2 c2 h3")
-    expect update.ends_with("PAGES 14 200\nEND\nOK 8\n")
-    for person in everyone { _ = receive(person) }
-    scenario()
   })
 }
 
@@ -794,17 +666,6 @@ test "a crop takes a face across the fold to clear the paper's side, but not the
   })
 }
 
-// Journals that the build of 2d5771f saved. Those named "edge" have the picture p alone, with a
-// face on the top edge of spread 1, whose version is 2.
-const earlier_albums = embed "earlier/"
-const earlier_frame = "FRAME p 600x300+0+0 6000x3000+0+600\n"
-const slid_frame = "FRAME p 600x300+0+0 6000x3000+0+550\n"
-
-fn with_earlier_album(name: Str, scenario: fn()) {
-  saved = earlier_albums.first_where(each => each.0 == "{name}.bin") else panic("it's embedded")
-  with_table([("data/state.1", saved.1)], scenario)
-}
-
 test "a saved album with a face for an outfit still opens, and can be sorted by it" {
   with_earlier_album("face-as-outfit", () => {
     expect greeting("first").contains(" 400X400+2800+1000 neutral neutral\nORDER gate palace\n")
@@ -831,28 +692,11 @@ test "a saved spread that nobody approved gets the new crop at the next reflow" 
   })
 }
 
-// 70 pictures in three outfits are on 23 spreads of version 71.
-fn with_seventy(scenario: fn()) {
-  with_table(() => {
-    var names = List<Text>()
-    for (outfit, count) in [("hanbok", 28), ("gown", 21), ("casual", 21)] {
-      for n in 1..=count {
-        name = "{outfit[..1]}{n}"
-        names.push(name)
-        expect outcome("partner1", "ADD {name} 6000x4000 {outfit}") == "OK {names.size}"
-      }
-    }
-
-    expect send("partner1", "CHOOSE {names.join(" ")}").ends_with("PAGES 46 200\nEND\nOK 71\n")
-    scenario()
-  })
-}
-
 test "withdrawing the only approval mends a book that was stretched to spare it" {
   with_seventy(() => {
     _ = accepted("partner1", "APPROVE 17 71")
     expect lines_of("PAGES", accepted("partner1", "SORT gown casual hanbok")) == ["64 200"]
-    for person in everyone { _ = receive(person) }
+    skip_updates()
 
     update = send("partner1", "WITHDRAW 17")
     expect lines_of("UPDATE", update) == ["74"] and lines_of("PAGES", update) == ["46 200"]

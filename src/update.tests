@@ -1,6 +1,6 @@
 // Makes random edits, and checks the rules on the text that a client receives.
 import ./actions { Action, commands_for, Name, opening_actions }
-import ./client { Client, words_of }
+import ./client { Client }
 import ./samples { Shot }
 
 // The pictures whose designs the action may end.
@@ -17,7 +17,7 @@ test "after any edits, the rules hold, and a client that skips updates still has
   steps: [(Action, Bool)],
 ) {
   var album = Album(), shown = Album(), client = Client {}, previous = Client {}
-  var frames_by_version = Map<List<Text>, List<Text>>()
+  var frames_by_version = Map<(Int, Int), List<Text>>()
   for (action, is_listening) in opening_actions(shots).map(action => (action, false)) + steps {
     for command in commands_for(action, album) {
       album.apply(command) catch _ {}
@@ -29,9 +29,7 @@ test "after any edits, the rules hold, and a client that skips updates still has
 
     for at, spread in previous.spreads {
       is_withdrawn = action is :withdraw(_, number) and number == at + 1
-      if spread[0].ends_with(" partner1 partner2") and not is_withdrawn {
-        expect newcomer.spreads[at] == spread
-      }
+      if spread.is_locked() and not is_withdrawn { expect newcomer.spreads[at] == spread }
     }
 
     for design in previous.designs {
@@ -44,8 +42,8 @@ test "after any edits, the rules hold, and a client that skips updates still has
 
     // A number and a version always mean the same frames, so it's safe to approve by them.
     for spread in newcomer.spreads {
-      key = copy words_of(spread[0])[1..3]
-      expect frames_by_version.get_or_insert(key, copy spread[1..]) == spread[1..]
+      key = (spread.number, spread.version)
+      expect frames_by_version.get_or_insert(key, spread.frames) == spread.frames
     }
 
     if is_listening {
