@@ -4,6 +4,7 @@ import server/scenarios {
   checkpoint, power_loss, send_sigterm, set_disk_fault, start, wait, write_bytes,
 }
 import ./client { client_after, lines_of, outline_of, spreads_in }
+import ./samples { hanbok, palace }
 import ./scenes/books {
   choose_portraits, earlier_frame, slid_frame, with_approved_book, with_book, with_earlier_album,
   with_outfits, with_seventy,
@@ -327,40 +328,37 @@ test "an approved spread gives up pictures so that no spread is blank" {
   })
 }
 
-// 궁, as a Mac's file names spell it and as a keyboard types it.
-const decomposed = "\u{1100}\u{116e}\u{11bc}"
-const composed = "\u{ad81}"
-
 test "a typed name finds the picture that was added from a Mac's file name" {
   with_table(() => {
-    expect outcome("photographer", "ADD {decomposed} 6000x4000 hanbok") == "OK 1"
-    expect outcome("photographer", "CHOOSE {decomposed}") == "OK 2"
-    update = send("partner1", "VETO {composed}")
-    expect update.ends_with("UNPLACED {decomposed} vetoed\nEND\nOK 3\n")
-    expect not update.contains(composed)
-    expect outcome("partner1", "MOVE {composed} BEFORE {decomposed}") == "ERR itself"
-    expect outcome("partner1", "ADD {composed} 6000x4000 hanbok") == "ERR exists"
+    expect outcome("photographer", "ADD {palace.from_mac} 6000x4000 hanbok") == "OK 1"
+    expect outcome("photographer", "CHOOSE {palace.from_mac}") == "OK 2"
+    update = send("partner1", "VETO {palace.typed}")
+    expect update.ends_with("UNPLACED {palace.from_mac} vetoed\nEND\nOK 3\n")
+    expect not update.contains(palace.typed)
+    expect outcome("partner1", "MOVE {palace.typed} BEFORE {palace.from_mac}") == "ERR itself"
+    expect outcome("partner1", "ADD {palace.typed} 6000x4000 hanbok") == "ERR exists"
 
     power_loss()
     start([])
-    expect greeting("after").contains("PICTURE {decomposed} 6000x4000 hanbok veto neutral\n")
-    expect outcome("after", "ADD {composed} 6000x4000 hanbok") == "ERR exists"
+    expect greeting("after").contains("PICTURE {palace.from_mac} 6000x4000 hanbok veto neutral\n")
+    expect outcome("after", "ADD {palace.typed} 6000x4000 hanbok") == "ERR exists"
   })
 }
 
 test "the limit of 100 bytes is on a name as it's added" {
   with_table(() => {
-    expect outcome("photographer", "ADD {decomposed.repeat(33)} 30x20 suit") == "ERR syntax"
-    expect outcome("photographer", "ADD {composed.repeat(33)} 30x20 suit") == "OK 1"
-    expect outcome("photographer", "CHOOSE {decomposed.repeat(33)}") == "OK 2"
+    expect outcome("photographer", "ADD {palace.from_mac.repeat(33)} 30x20 suit") == "ERR syntax"
+    expect outcome("photographer", "ADD {palace.typed.repeat(33)} 30x20 suit") == "OK 1"
+    expect outcome("photographer", "CHOOSE {palace.from_mac.repeat(33)}") == "OK 2"
   })
 }
 
 test "two spellings of an outfit don't part two pictures" {
   with_table(() => {
-    (from_mac, typed) = ("\u{1112}\u{1161}\u{11ab}\u{1107}\u{1169}\u{11a8}", "\u{d55c}\u{bcf5}")
-    expect send("photographer", "ADD a 6000x4000 {from_mac}").contains(" a 6000x4000 {from_mac} ")
-    expect send("photographer", "ADD b 6000x4000 {typed}").contains(" b 6000x4000 {typed} ")
+    expect send("photographer", "ADD a 6000x4000 {hanbok.from_mac}")
+      .contains(" a 6000x4000 {hanbok.from_mac} ")
+    expect send("photographer", "ADD b 6000x4000 {hanbok.typed}")
+      .contains(" b 6000x4000 {hanbok.typed} ")
     update = send("photographer", "CHOOSE a b")
     expect spreads_in(update) == ["1 v3: a b"] and update.contains(" landscape+landscape\n")
   })
@@ -383,9 +381,9 @@ test "FITS needs different pictures that are on the table, in any spellings" {
     expect outcome("photographer", "FITS p1 p1") == "ERR itself"
     expect outcome("photographer", "FITS p9") == "ERR missing"
 
-    expect outcome("photographer", "ADD {decomposed} 6000x4000 hanbok") == "OK 10"
-    expect outcome("photographer", "FITS p1 {composed}") == "OK 10"
-    expect outcome("photographer", "FITS {composed} p1 {decomposed}") == "ERR itself"
+    expect outcome("photographer", "ADD {palace.from_mac} 6000x4000 hanbok") == "OK 10"
+    expect outcome("photographer", "FITS p1 {palace.typed}") == "OK 10"
+    expect outcome("photographer", "FITS {palace.typed} p1 {palace.from_mac}") == "ERR itself"
   })
 }
 
@@ -576,13 +574,16 @@ test "a sort spares the approved spread that stays on its pages" {
 
 test "a sort takes two spellings as one outfit" {
   with_outfits(() => {
-    (typed, from_mac) = ("\u{d55c}\u{bcf5}", "\u{1112}\u{1161}\u{11ab}\u{1107}\u{1169}\u{11a8}")
-    for line in ["ADD k1 6000x4000 {typed}", "ADD k2 6000x4000 {from_mac}", "CHOOSE k2 k1"] {
+    for line in [
+      "ADD k1 6000x4000 {hanbok.typed}",
+      "ADD k2 6000x4000 {hanbok.from_mac}",
+      "CHOOSE k2 k1",
+    ] {
       _ = accepted("photographer", line)
     }
 
-    expect order_after("SORT {each(typed, from_mac)}") == "k2 k1 h1 g1 c1 h2 g2 c2 h3"
-    expect outcome("photographer", "SORT {typed} {from_mac}") == "ERR itself"
+    expect order_after("SORT {each(hanbok.typed, hanbok.from_mac)}") == "k2 k1 h1 g1 c1 h2 g2 c2 h3"
+    expect outcome("photographer", "SORT {hanbok.typed} {hanbok.from_mac}") == "ERR itself"
   })
 }
 

@@ -1,4 +1,4 @@
-// Pictures for tests.
+// Pictures and words for tests.
 import ./geometry { Rect }
 import ./picture { Picture }
 
@@ -23,4 +23,30 @@ pub fn sample(name: Str, shot: Shot, outfit: Str = "hanbok") -> Picture {
   }
 
   Picture { name, width, height, outfit, faces }
+}
+
+// A keyboard types Hangul as whole syllables, and a Mac's file names have its separate letters.
+pub data Hangul { typed: Text, from_mac: Text, half_composed: Text }
+
+pub fn Hangul.spellings(self) -> List<Text> { [@typed, @from_mac, @half_composed] }
+
+// 궁
+pub const palace: Hangul = Hangul {
+  typed: "\u{ad81}",
+  from_mac: "\u{1100}\u{116e}\u{11bc}",
+  half_composed: "\u{ad6c}\u{11bc}",
+}
+
+// 한복
+pub const hanbok: Hangul = Hangul {
+  typed: "\u{d55c}\u{bcf5}",
+  from_mac: "\u{1112}\u{1161}\u{11ab}\u{1107}\u{1169}\u{11a8}",
+  half_composed: "\u{d558}\u{11ab}\u{bcf4}\u{11a8}",
+}
+
+// 양복
+pub const suit: Hangul = Hangul {
+  typed: "\u{c591}\u{bcf5}",
+  from_mac: "\u{110b}\u{1163}\u{11bc}\u{1107}\u{1169}\u{11a8}",
+  half_composed: "\u{c57c}\u{11bc}\u{bcf4}\u{11a8}",
 }

@@ -1,3 +1,5 @@
+import ./samples { palace }
+
 fn plain(name: Str) -> Picture {
   Picture { name, width: 30, height: 20, outfit: "suit", faces: [] }
 }
@@ -67,21 +69,19 @@ test "the table holds 2,000 pictures" {
   expect selection.apply(:add(plain("another"))) fails Refusal.full
 }
 
-// Three spellings of 궁.
-const composed = "\u{ad81}"
-const decomposed = "\u{1100}\u{116e}\u{11bc}"
-const half_composed = "\u{ad6c}\u{11bc}"
-
 // An earlier build could save this.
 fn with_namesakes() -> Selection {
   Selection {
-    cards: Map.of([composed, decomposed], name => ("{name}", Card { picture: plain(name) })),
+    cards: Map.of(
+      [palace.typed, palace.from_mac],
+      name => ("{name}", Card { picture: plain(name) }),
+    ),
   }
 }
 
 test "two pictures with equivalent names each go by their exact spelling" {
   var selection = with_namesakes()
-  (one, other) = each((composed, decomposed), (decomposed, composed))
+  (one, other) = each((palace.typed, palace.from_mac), (palace.from_mac, palace.typed))
   selection.apply(:choose([one, other]))
   selection.apply(:move(other, :before, one))
   selection.apply(:judge(one, :partner1, :veto))
@@ -91,13 +91,13 @@ test "two pictures with equivalent names each go by their exact spelling" {
 
 test "a third spelling is missing while it could mean either of two pictures" {
   var selection = with_namesakes()
-  expect selection.apply(:choose([half_composed])) fails Refusal.missing
-  expect selection.apply(:add(plain(half_composed))) fails Refusal.exists
+  expect selection.apply(:choose([palace.half_composed])) fails Refusal.missing
+  expect selection.apply(:add(plain(palace.half_composed))) fails Refusal.exists
 
-  selection.apply(:remove(composed))
-  expect selection.apply(:add(plain(composed))) fails Refusal.exists
-  selection.apply(:choose([each(half_composed, composed)]))
-  expect selection.order == [decomposed]
+  selection.apply(:remove(palace.typed))
+  expect selection.apply(:add(plain(palace.typed))) fails Refusal.exists
+  selection.apply(:choose([each(palace.half_composed, palace.typed)]))
+  expect selection.order == [palace.from_mac]
 }
 
 fn Selection.summary(self) -> Text {
@@ -177,9 +177,9 @@ test "a design needs its exact template, and different pictures that are chosen 
 
 test "two pictures with equivalent names can share a design" {
   var selection = with_namesakes()
-  selection.apply(:choose([composed, decomposed]))
-  selection.apply(:design("square+square", [decomposed, composed]))
-  expect selection.order == [decomposed, composed]
+  selection.apply(:choose([palace.typed, palace.from_mac]))
+  selection.apply(:design("square+square", [palace.from_mac, palace.typed]))
+  expect selection.order == [palace.from_mac, palace.typed]
 }
 
 // Chooses the pictures in this order. Each has the first letter of its name as its outfit.

@@ -2,21 +2,21 @@ import ./actions { Action, commands_for, Name, opening_actions }
 import ./album { Album, Command }
 import ./picture { Picture }
 import ./refusal { Refusal }
-import ./samples { Shot }
+import ./samples { hanbok, palace, Shot, suit }
 import ./update
 
 // Three spellings for each of the names and outfits that actions use. Some of the words differ only
 // in case, or in a way that isn't canonical, such as width.
 const spellings: Map<Text, List<Text>> = Map.of_pairs([
-  ("a", ["\u{ad81}", "\u{1100}\u{116e}\u{11bc}", "\u{ad6c}\u{11bc}"]),
+  ("a", palace.spellings()),
   ("b", ["\u{c5}", "A\u{30a}", "\u{212b}"]),
   ("c", ["\u{1ead}", "a\u{323}\u{302}", "a\u{302}\u{323}"]),
   ("d", ["\u{1eac}", "A\u{323}\u{302}", "\u{c2}\u{323}"]),
   ("e", ["KK", "\u{212a}K", "K\u{212a}"]),
   ("f", ["\u{ff2b}K", "\u{ff2b}\u{212a}", "\u{ff2b}K"]),
   ("g", ["\u{6a02}", "\u{f914}", "\u{f95c}"]),
-  ("true", ["\u{d55c}", "\u{1112}\u{1161}\u{11ab}", "\u{d558}\u{11ab}"]),
-  ("false", ["\u{bcf5}", "\u{1107}\u{1169}\u{11a8}", "\u{bcf4}\u{11a8}"]),
+  ("true", hanbok.spellings()),
+  ("false", suit.spellings()),
 ])
 
 type Way = Int where 0 <= it <= 2
