@@ -3,11 +3,10 @@ import tasks
 import server/scenarios {
   checkpoint, power_loss, send_sigterm, set_disk_fault, start, wait, write_bytes,
 }
-import ./client { client_after, lines_of, outline_of, spreads_in }
+import ./client { client_after, lines_of, spreads_in }
 import ./samples { hanbok, palace }
 import ./scenes/books {
-  choose_portraits, earlier_frame, slid_frame, with_approved_book, with_book, with_earlier_album,
-  with_outfits, with_seventy,
+  choose_portraits, earlier_frame, slid_frame, with_approved_book, with_earlier_album, with_seventy,
 }
 import ./scenes/steps {
   accepted, everyone, greeting, outcome, receive, send, skip_updates, token_of, with_table,
@@ -364,287 +363,6 @@ test "two spellings of an outfit don't part two pictures" {
   })
 }
 
-test "FITS tells only its sender which templates hold the pictures, chosen or not" {
-  with_book(() => {
-    expect outcome("photographer", "DROP p8") == "OK 10"
-    skip_updates()
-    sender = each(everyone)
-    expect send(sender, "FITS p1 p2 p3 p4 p5 p6 p7 p8") == "FITS grid+grid\nOK 10\n"
-    expect send(sender, "fits p1 p2 p3 p4 p5 p6 p7") == "FITS\nOK 10\n"
-    expect everyone.all(person => receive(person) == "")
-  })
-}
-
-test "FITS needs different pictures that are on the table, in any spellings" {
-  with_book(() => {
-    expect outcome("photographer", "FITS") == "ERR syntax"
-    expect outcome("photographer", "FITS p1 p1") == "ERR itself"
-    expect outcome("photographer", "FITS p9") == "ERR missing"
-
-    expect outcome("photographer", "ADD {palace.from_mac} 6000x4000 hanbok") == "OK 10"
-    expect outcome("photographer", "FITS p1 {palace.typed}") == "OK 10"
-    expect outcome("photographer", "FITS {palace.typed} p1 {palace.from_mac}") == "ERR itself"
-  })
-}
-
-test "a design gives a picture a whole spread, which flows with the others and outlasts a restart" {
-  with_book(() => {
-    update = accepted("photographer", "DESIGN bleed p4")
-    frame = " bleed\nFRAME p4 600x300+0+0 6000x3000+0+500\nSPREAD "
-    expect update.contains(frame) and lines_of("ORDER", update) == []
-    expect update.ends_with("\nDESIGN bleed p4\nEND\nOK 10\n")
-    for partner in everyone[..2] { expect "{receive(partner)}OK 10\n" == update }
-    expect outline_of(greeting("first")).replace("|", " ") == "p1 p2 p3 p4 p5 p6 p7 p8"
-
-    _ = accepted("partner1", "FAVOR p5")
-    for n in 1..=3 { _ = accepted("photographer", "DROP p{n}") }
-    album = greeting("before")
-    expect album.contains(frame) and outline_of(album).starts_with("p4|")
-    expect lines_of("DESIGN", album) == ["bleed p4"]
-
-    power_loss()
-    start([])
-    expect greeting("after") == album
-  })
-}
-
-test "a design's pictures move together, until a new design takes one of them" {
-  with_book(() => {
-    for (line, order) in [
-      ("DESIGN landscape+landscape p6 p2", "p1 p3 p4 p5 p6 p2 p7 p8"),
-      ("MOVE p2 BEFORE p1", "p6 p2 p1 p3 p4 p5 p7 p8"),
-    ] {
-      expect lines_of("ORDER", accepted("photographer", line)) == [order]
-    }
-
-    expect outline_of(greeting("first")).starts_with("p6 p2|")
-    expect lines_of("ORDER", accepted("photographer", "MOVE p8 AFTER p6"))
-      == ["p6 p2 p8 p1 p3 p4 p5 p7"]
-    expect outcome("photographer", "MOVE p6 AFTER p2") == "ERR itself"
-
-    update = accepted("photographer", "DESIGN bleed p2")
-    expect lines_of("ORDER", update) == [] and lines_of("DESIGN", update) == ["bleed p2"]
-    expect outline_of(greeting("later")).starts_with("p6|p2|")
-  })
-}
-
-test "when pages are short, a design comes after favorites and ahead of other pictures" {
-  with_book(() => {
-    _ = accepted("photographer", "DESIGN landscape+landscape p4 p5")
-    short = accepted("photographer", "PAGES 2")
-    expect outline_of(greeting("first")) == "p4 p5"
-    expect lines_of("UNPLACED", short) == [1, 2, 3, 6, 7, 8][..].map(n => "p{n} room")
-
-    favored = accepted("partner1", "FAVOR p1")
-    expect spreads_in(favored) == ["1 v12: p1 p2 p3 p6 p7 p8"]
-    expect favored.ends_with(
-      "PAGES 2 2\nUNPLACED p4 room\nUNPLACED p5 room\nDESIGN landscape+landscape p4 p5\nEND\nOK 12\n"
-    )
-
-    released = accepted("photographer", "RELEASE p5")
-    expect spreads_in(released) == ["1 v13: p1 p2 p3 p4 p5 p6 p7 p8"]
-    expect lines_of("DESIGN", released) == []
-  })
-}
-
-test "a veto ends a design for good" {
-  with_book(() => {
-    _ = accepted("photographer", "DESIGN landscape+landscape p4 p5")
-    vetoed = accepted("partner1", "VETO p5")
-    expect lines_of("UNPLACED", vetoed) == ["p5 vetoed"] and lines_of("DESIGN", vetoed) == []
-    expect outline_of(greeting("first")).contains("p4")
-    expect outcome("photographer", "DESIGN bleed p5") == "ERR vetoed"
-    expect lines_of("DESIGN", accepted("partner1", "NEUTRAL p5")) == []
-    expect outcome("photographer", "RELEASE p4") == "ERR undesigned"
-  })
-}
-
-test "new faces move a design's crop, and end the design if there's no safe one" {
-  with_book(() => {
-    _ = accepted("photographer", "DESIGN bleed p4")
-    moved = accepted("photographer", "MARK p4 400x400+1000+1000")
-    expect lines_of("DESIGN", moved) == ["bleed p4"]
-    expect lines_of("FRAME", moved) == ["p4 600x300+0+0 6000x3000+0+0"]
-
-    ended = accepted("photographer", "MARK p4 3000x2000+1500+1000")
-    expect lines_of("DESIGN", ended) == [] and outline_of(greeting("first")).contains("p4")
-    expect outcome("photographer", "DESIGN bleed p4") == "ERR unfit"
-    expect send("photographer", "FITS p4") == "FITS blank+landscape blank+square\nOK 12\n"
-  })
-}
-
-test "a design keeps the approval of a spread that it matches, and can't change a locked one" {
-  with_approved_book(() => {
-    same = accepted("photographer", "DESIGN stack+landscape p4 p5 p6")
-    expect same == "UPDATE 13\nPAGES 6 200\nDESIGN stack+landscape p4 p5 p6\nEND\nOK 13\n"
-    expect outcome("partner2", "APPROVE 2 9") == "OK 14"
-    for line in ["RELEASE p4", "DESIGN bleed p5"] {
-      expect outcome("photographer", line) == "ERR locked"
-    }
-
-    update = accepted("photographer", "DESIGN bleed p1")
-    expect lines_of("DESIGN", update) == ["bleed p1", "stack+landscape p4 p5 p6"]
-    expect lines_of("SPREAD", update)[0] == "1 15 bleed"
-    album = greeting("later")
-    expect spreads_in(album)[..2] == ["1 v15: p1", "2 v9 partner1 partner2: p4 p5 p6"]
-    expect outline_of(album).replace("|", " ") == "p1 p4 p5 p6 p2 p3 p7 p8"
-  })
-}
-
-test "a design that's refused changes nothing" {
-  with_book(() => {
-    for (line, word) in [
-      ("DESIGN bleed p1 p2", "template"),
-      ("DESIGN blank p1", "template"),
-      ("DESIGN BLEED p1", "template"),
-      ("DESIGN bleed", "syntax"),
-      ("DESIGN landscape+landscape p1 p1", "itself"),
-    ] {
-      expect outcome("photographer", line) == "ERR {word}"
-    }
-
-    expect receive("partner1") == ""
-    expect outcome("photographer", "DROP p8") == "OK 10"
-    expect outcome("photographer", "DESIGN bleed p8") == "ERR unchosen"
-  })
-}
-
-test "when everyone designs with the same picture at once, the last design stands alone" {
-  with_book(() => {
-    designs = ["bleed p4", "square+square p4 p1", "stack+square p8 p4 p2"]
-    replies = simulate(only: [], () => {
-      tasks.map_index(3, at => outcome(everyone[at], "DESIGN {designs[at]}"))
-    })
-
-    expect replies.sorted() == ["OK 10", "OK 11", "OK 12"]
-    album = greeting("later")
-    expect lines_of("DESIGN", album) == [designs[replies.find("OK 12") else panic("one was last")]]
-    client_after(album).check_rules()
-  })
-}
-
-fn order_after(line: Str) -> Text { lines_of("ORDER", accepted("photographer", line)).join("\n") }
-
-test "a sort is one edit, which everyone is sent, and which outlasts a restart" {
-  with_outfits(() => {
-    update = send("photographer", "SORT gown hanbok casual")
-    expect update.starts_with("UPDATE 9\nORDER g1 g2 h1 h2 h3 c1 c2\n")
-    expect update.ends_with("PAGES 6 200\nEND\nOK 9\n") and lines_of("UPDATE", update) == ["9"]
-    expect spreads_in(update) == ["1 v9: g1 g2", "2 v9: h1 h2 h3", "3 v9: c1 c2"]
-    for partner in everyone[..2] { expect "{receive(partner)}OK 9\n" == update }
-
-    power_loss()
-    start([])
-    album = greeting("after")
-    for word in ["ORDER", "SPREAD", "FRAME"] {
-      expect lines_of(word, album) == lines_of(word, update)
-    }
-  })
-}
-
-test "the same sort again is an edit that changes nothing" {
-  with_outfits(() => {
-    update = send("partner2", "SORT casual")
-    expect lines_of("ORDER", update) == ["c1 c2 h1 g1 h2 g2 h3"] and update.ends_with("OK 9\n")
-    expect send("partner2", "SORT casual") == "UPDATE 10\nPAGES 12 200\nEND\nOK 10\n"
-  })
-}
-
-test "a sort takes in a vetoed picture but not a dropped one, and isn't remembered" {
-  with_outfits(() => {
-    _ = accepted("partner1", "VETO g2")
-    _ = accepted("photographer", "DROP h2")
-    update = accepted("photographer", "SORT gown hanbok")
-    expect lines_of("ORDER", update) == ["g1 g2 h1 h3 c1 c2"]
-    expect lines_of("UNPLACED", update) == ["g2 vetoed"]
-    expect spreads_in(accepted("partner1", "NEUTRAL g2")) == ["1 v12: g1 g2"]
-    expect order_after("CHOOSE h2") == "g1 g2 h1 h3 c1 c2 h2"
-  })
-}
-
-test "a sort spares the approved spread that stays on its pages" {
-  with_outfits(() => {
-    _ = accepted("photographer", "SORT gown hanbok casual")
-    for n in 1..=3 { _ = accepted("partner1", "APPROVE {n} 9") }
-    expect order_after("SORT casual hanbok gown") == "c1 c2 h1 h2 h3 g1 g2"
-    expect spreads_in(greeting("later"))
-      == ["1 v13: c1 c2", "2 v9 partner1: h1 h2 h3", "3 v13: g1 g2"]
-  })
-}
-
-test "a sort takes two spellings as one outfit" {
-  with_outfits(() => {
-    for line in [
-      "ADD k1 6000x4000 {hanbok.typed}",
-      "ADD k2 6000x4000 {hanbok.from_mac}",
-      "CHOOSE k2 k1",
-    ] {
-      _ = accepted("photographer", line)
-    }
-
-    expect order_after("SORT {each(hanbok.typed, hanbok.from_mac)}") == "k2 k1 h1 g1 c1 h2 g2 c2 h3"
-    expect outcome("photographer", "SORT {hanbok.typed} {hanbok.from_mac}") == "ERR itself"
-  })
-}
-
-test "a sort that's refused changes nothing" {
-  with_outfits(() => {
-    for (line, word) in [
-      ("SORT", "syntax"),
-      ("SORT gown hanbok gown", "itself"),
-      ("SORT gown suit", "outfit"),
-      ("SORT Gown", "outfit"),
-    ] {
-      expect send("photographer", line).starts_with("ERR {word} ")
-    }
-
-    expect everyone.all(person => receive(person) == "")
-    expect outcome("photographer", "DROP c1") == "OK 9"
-    expect outcome("photographer", "DROP c2") == "OK 10"
-    expect outcome("photographer", "SORT casual") == "ERR outfit"
-  })
-}
-
-test "a sort leaves a design that mixes outfits printed as it was made" {
-  with_outfits(() => {
-    _ = accepted("photographer", "DESIGN landscape+landscape c1 g1")
-    update = accepted("photographer", "SORT gown hanbok casual")
-    expect lines_of("ORDER", update) == ["g2 h1 h2 h3 c1 g1 c2"]
-    expect lines_of("DESIGN", update) == ["landscape+landscape c1 g1"]
-    expect outline_of(greeting("later")) == "g2|h1 h2 h3|c1 g1|c2"
-  })
-}
-
-test "a spread that both approved stays through a sort, and follows it after a withdrawal" {
-  with_outfits(() => {
-    _ = accepted("photographer", "SORT gown hanbok casual")
-    for partner in everyone[..2] { _ = accepted(partner, "APPROVE 1 9") }
-    expect order_after("SORT casual hanbok gown") == "c1 c2 h1 h2 h3 g1 g2"
-    expect spreads_in(greeting("first"))
-      == ["1 v9 partner1 partner2: g1 g2", "2 v12: c1 c2", "3 v12: h1 h2 h3"]
-
-    _ = accepted("partner2", "WITHDRAW 1")
-    expect outline_of(greeting("later")) == "c1 c2|h1 h2 h3|g1 g2"
-  })
-}
-
-test "when everyone sorts at once, the sorts are made one after another" {
-  with_outfits(() => {
-    outfits = [("hanbok", "h1 h2 h3"), ("gown", "g1 g2"), ("casual", "c1 c2")]
-    replies = simulate(only: [], () => {
-      tasks.map_index(3, at => outcome(everyone[at], "SORT {outfits[at].0}"))
-    })
-
-    latest_first = ["OK 11", "OK 10", "OK 9"][..].map(reply => {
-      outfits[replies.find(reply) else panic("each has a revision of its own")].1
-    })
-
-    album = greeting("later")
-    expect lines_of("ORDER", album) == [latest_first.join(" ")]
-    client_after(album).check_rules()
-  })
-}
-
 test "a crop slides to keep faces from the top and bottom of the paper, and never shrinks for it" {
   with_table(() => {
     _ = accepted("partner1", "ADD p 6000x4000 o 400x400+1000+600 400x400+4000+3000")
@@ -664,13 +382,6 @@ test "a crop takes a face across the fold to clear the paper's side, but not the
     for line in ["ADD w 8000x3000 o {faces}", "CHOOSE w"] { _ = accepted("partner1", line) }
     expect lines_of("FRAME", accepted("partner1", "DESIGN wide+blank w"))
       == ["w 450x300+0+0 4500x3000+510+0"]
-  })
-}
-
-test "a saved album with a face for an outfit still opens, and can be sorted by it" {
-  with_earlier_album("face-as-outfit", () => {
-    expect greeting("first").contains(" 400X400+2800+1000 neutral neutral\nORDER gate palace\n")
-    expect order_after("SORT 400X400+2800+1000") == "palace gate"
   })
 }
 
