@@ -1,5 +1,5 @@
 // Scenes of starting and stopping the server, and of its connections. src/scenes/ has the others.
-import server/scenarios { checkpoint, send_sigterm, wait, write_bytes }
+import server/scenarios { checkpoint, run_command, send_sigterm, wait, write_bytes }
 import ./scenes/books { choose_portraits }
 import ./scenes/steps { everyone, outcome, receive, send, token_of, with_table }
 
@@ -8,6 +8,25 @@ with scenarios
 const unknown_reply = "ERR unknown there's no such command\n"
 
 type Printable = u8 where '!' <= it <= '~'
+
+// Runs the server with these settings, until it exits.
+fn expect_no_start(settings: [Str], complaint: Str) {
+  scenarios.run(main, autostart: false, settings: settings, () => {
+    ended = run_command("--listen 127.0.0.1:8090")
+    expect ended.exit_code == 2 and ended.stdout == "" and ended.stderr.contains(complaint)
+  })
+}
+
+test "the server doesn't start with a token for anyone but the three" {
+  expect_no_start(
+    ["TOKENS=bride:{"x".repeat(32)}"],
+    "each name in TOKENS has to be partner1, partner2 or photographer",
+  )
+}
+
+test "the server doesn't start without its data folder, once it's told that there is one" {
+  expect_no_start(["TOKENS=partner1:{token_of("partner1")}", "DATA_THERE=1"], "DATA_THERE")
+}
 
 test "a stranger sees nothing and changes nothing" {
   with_table(() => {
@@ -53,6 +72,37 @@ test "a blank line or a bad argument is refused, and the connection stays open" 
   with_table(() => {
     expect outcome("partner1", each("", "MOVE a")) == "ERR syntax"
     expect outcome("partner1", "PAGES 40\r") == "OK 1"
+  })
+}
+
+test "a line that isn't UTF-8 is refused, and the next may have tabs, lower case and END as a name" {
+  with_table(() => {
+    reply = write_bytes("partner1", concat(["ADD ", [0xff], " 60x40 o\n"]), 1s)
+    expect reply.bytes().starts_with("ERR syntax ") and not reply.is_closed()
+    expect send("partner1", "add\tEND\t60x40\to")
+      == "UPDATE 1\nPICTURE END 60x40 o neutral neutral\nPAGES 0 200\nEND\nOK 1\n"
+  })
+}
+
+test "a line may have 4,096 bytes, and a longer one closes just its own connection" {
+  with_table(() => {
+    longest = "CHOOSE {"x".repeat(4_089)}"
+    expect outcome("partner1", longest) == "ERR missing"
+    reply = write_bytes("partner1", "{longest}x\n", 1s)
+    expect reply.bytes() == "BYE that line is too long\n" and reply.is_closed()
+    expect outcome("partner2", "PAGES 40") == "OK 1"
+  })
+}
+
+test "everyone is told when the server stops" {
+  with_table(() => {
+    since = checkpoint()
+    send_sigterm()
+    expect since.exit_codes() == [0]
+    for person in everyone {
+      reply = write_bytes(person, "", 1s)
+      expect reply.bytes() == "BYE the server is stopping\n" and reply.is_closed()
+    }
   })
 }
 

@@ -29,6 +29,35 @@ test "nobody can give or withdraw another's approval, and approvals outlast a re
   })
 }
 
+test "an approval is the partner's, whichever of their connections repeats or withdraws it" {
+  with_table(() => {
+    expect outcome("second", "HELLO {token_of("partner1")}") == "OK partner1"
+    for line in ["ADD a 6000x4000 o", "CHOOSE a", "APPROVE 1 2"] { _ = accepted("partner1", line) }
+    expect lines_of("UPDATE", receive("second")) == ["1", "2", "3"]
+    expect send("second", "APPROVE 1 2") == "UPDATE 4\nPAGES 2 200\nEND\nOK 4\n"
+    skip_updates()
+
+    update = send("second", "WITHDRAW 1")
+    expect lines_of("SPREAD", update) == ["1 2 bleed"] and "{receive("partner1")}OK 5\n" == update
+    expect outcome("partner1", "WITHDRAW 1") == "ERR unapproved"
+  })
+}
+
+test "an approval doesn't pass to another picture that's given the same name" {
+  with_table(() => {
+    for line in [
+      "ADD a 6000x4000 o", "CHOOSE a", "APPROVE 1 2", "DROP a", "REMOVE a", "ADD a 4000x6000 o",
+    ] {
+      _ = accepted("partner1", line)
+    }
+
+    update = send("partner1", "CHOOSE a")
+    expect lines_of("SPREAD", update) == ["1 7 blank+portrait"] and update.ends_with("OK 7\n")
+    expect lines_of("FRAME", update) == ["a 180x270+360+15 4000x6000+0+0"]
+    expect outcome("partner2", "APPROVE 1 2") == "ERR stale"
+  })
+}
+
 // Whichever comes first, the second approval or the move, the other has to be refused.
 test "an approval that races with a move never locks a spread that the partner didn't see" {
   with_table(() => {
