@@ -1,6 +1,7 @@
 // Edits for tests to draw at random. They have few names and numbers, so that they often overlap.
 import ./album { Album, Command }
 import ./people { Partner }
+import ./picture { Picture }
 import ./samples { sample, Shot }
 import ./selection { Opinion, Side }
 import ./templates
@@ -59,6 +60,11 @@ pub fn design_command(album: Album, names: [Text], choice: Int) -> Command {
 
 fn approval(album: Album, partner: Partner, number: Int) -> Command {
   :approve(partner, number, album.spreads.get(number - 1)?.version else 0)
+}
+
+// A picture for each name. Its shot comes with one of the two outfits that a sort can name.
+pub fn pictures_for(shots: [(Shot, Bool)]) -> List<Picture> {
+  List.filled_by(Name.all.size, at => sample(Name.all[at].name, shots[at].0, "{shots[at].1}"))
 }
 
 pub fn opening_actions(shots: [Shot]) -> List<Action> {

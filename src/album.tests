@@ -1,99 +1,79 @@
-import ./samples { sample, Shot }
+import ./arranging { add_chosen, album_of, approve, lock, outline }
+import ./samples { lettered, sample }
 
-// An album with a chosen picture for each letter of `names`.
-fn album_of(names: Str, shot: Shot = :portrait) -> Album {
-  var album = Album()
-  for name in names.chars { album.add_chosen("{name}", shot) }
+// "abc|def|ghi", where both partners have approved "def".
+fn with_middle_locked() -> Album {
+  var album = album_of(lettered("abcdefghi"))
+  lock(edit album, 2)
   album
 }
 
-fn Album.add_chosen(edit self, name: Str, shot: Shot) {
-  @apply(:select(:add(sample(name, shot))))
-  @apply(:select(:choose([name])))
-}
-
-// The pictures on each spread, as in "abc|de".
-fn Album.outline(self) -> Text {
-  @spreads.map(spread => spread.layout.placements.map(each => each.picture.name).join("")).join("|")
-}
-
 test "a move reflows the spreads that it touches, and the others keep their versions" {
-  var album = album_of("abcdefghi")
-  expect album.outline() == "abc|def|ghi"
+  var album = album_of(lettered("abcdefghi"))
+  expect outline(album) == "abc|def|ghi"
   first = album.spreads[0]
 
   album.apply(:select(:move("i", :before, "d")))
-  expect album.outline() == "abc|ide|fgh"
+  expect outline(album) == "abc|ide|fgh"
   expect album.spreads.map(spread => spread.version) == [first.version, 19, 19]
 }
 
 test "a vetoed picture leaves the spreads, and returns to its place when the veto is lifted" {
-  var album = album_of("abc")
+  var album = album_of(lettered("abc"))
   album.apply(:select(:judge("b", :partner2, :veto)))
   album.apply(:select(:judge("b", :partner1, :favor)))
-  expect album.outline() == "ac"
+  expect outline(album) == "ac"
   album.apply(:select(:judge("b", :partner2, :neutral)))
-  expect album.outline() == "abc"
+  expect outline(album) == "abc"
 }
 
 test "pictures that are chosen together go in together, or not at all" {
-  var album = album_of("a")
+  var album = album_of(lettered("a"))
   for name in ["b", "c"] { album.apply(:select(:add(sample(name, :portrait)))) }
   expect album.apply(:select(:choose(["c", "b", "c"]))) fails Refusal.chosen
   expect album.selection.order == ["a"]
   album.apply(:select(:choose(["c", "b"])))
-  expect album.outline() == "acb"
+  expect outline(album) == "acb"
 }
 
 test "a page limit packs the pictures tighter" {
-  var album = album_of("abcdefgh", :square)
+  var album = album_of(lettered("abcdefgh", :square))
   expect album.spreads.size > 1
   album.apply(:limit(1))
-  expect album.outline() == "abcdefgh" and album.spreads[0].layout.template == "grid+grid"
+  expect outline(album) == "abcdefgh" and album.spreads[0].layout.template == "grid+grid"
 }
 
 test "a face that's marked later moves the crop out of its way" {
-  var album = album_of("a", :landscape)
+  var album = album_of(lettered("a", :landscape))
   for partner in Partner.all { album.apply(:select(:judge("a", partner, :favor))) }
   expect album.spreads[0].layout.template == "bleed"
   album.apply(:select(:mark("a", sample("a", :close_up).faces)))
   expect album.spreads[0].layout.template == "blank+landscape"
 }
 
-fn Album.approve_as(edit self, partner: Partner, number: Int) {
-  @apply(:approve(partner, number, @spreads[number - 1].version))
-}
-
-// "abc|def|ghi", where both partners have approved "def".
-fn with_middle_locked() -> Album {
-  var album = album_of("abcdefghi")
-  for partner in Partner.all { album.approve_as(partner, 2) }
-  album
-}
-
 test "pictures stay on their side of an approved spread while they can, and then flow past it" {
   var album = with_middle_locked()
   locked = album.spreads[1]
   album.apply(:select(:move("g", :before, "a")))
-  expect album.outline() == "gabc|def|hi"
+  expect outline(album) == "gabc|def|hi"
 
   // This one needs a whole spread.
-  album.add_chosen("x", :long_group)
+  add_chosen(edit album, sample("x", :long_group))
   album.apply(:select(:move("x", :before, "g")))
-  expect album.outline() == "x|def|gab|chi"
+  expect outline(album) == "x|def|gab|chi"
   expect album.spreads[1] == locked
 }
 
 test "an approved spread keeps its pages, even with nothing left to go ahead of it" {
   var album = with_middle_locked()
   for name in ["a", "b", "c"] { album.apply(:select(:drop(name))) }
-  expect album.outline() == "g|def|hi"
+  expect outline(album) == "g|def|hi"
   for name in ["g", "h", "i"] { album.apply(:select(:drop(name))) }
-  expect album.outline() == "|def"
-  expect album.approve_as(:partner1, 1) fails Refusal.blank
+  expect outline(album) == "|def"
+  expect approve(edit album, :partner1, 1) fails Refusal.blank
 
   album.apply(:withdraw(each(Partner.all), 2))
-  expect album.outline() == "def"
+  expect outline(album) == "def"
 }
 
 test "an edit that would change an approved spread is refused until a partner withdraws" {
@@ -117,12 +97,12 @@ test "a picture on an approved spread can still be favored, or be a move's neigh
   var album = with_middle_locked()
   album.apply(:select(:judge("e", :partner1, :favor)))
   album.apply(:select(:move("a", :after, "e")))
-  expect album.outline() == "bc|def|aghi"
+  expect outline(album) == "bc|def|aghi"
 }
 
 test "one partner's approval lasts until the spread changes" {
-  var album = album_of("abcdef")
-  for number in [1, 2] { album.approve_as(:partner1, number) }
+  var album = album_of(lettered("abcdef"))
+  for number in [1, 2] { approve(edit album, :partner1, number) }
   seen = album.spreads[1].version
   album.apply(:select(:move("f", :before, "d")))
   expect album.spreads.map(spread => spread.partner1_approves) == [true, false]
@@ -130,8 +110,8 @@ test "one partner's approval lasts until the spread changes" {
 }
 
 test "a partner can only withdraw their own approval, of a spread that exists" {
-  var album = album_of("abc")
-  album.approve_as(:partner1, 1)
+  var album = album_of(lettered("abc"))
+  approve(edit album, :partner1, 1)
   expect album.apply(:withdraw(:partner2, 1)) fails Refusal.unapproved
   expect album.apply(:withdraw(:partner1, each(Int.min_value(), 0, 2))) fails Refusal.spread
 }

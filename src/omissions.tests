@@ -1,4 +1,5 @@
-import ./samples { sample, Shot }
+import ./arranging { album_of }
+import ./samples { numbered, sample, Shot }
 
 // A book of one spread, with more chosen than it can hold. partner1 favors every picture but
 // "plain".
@@ -32,12 +33,7 @@ expect describe(missing_favorites(crowded()))
   == "squeezed:room party:faces disputed:vetoed spare:unchosen"
 
 test "with enough pages, nothing is left out for want of room" (shots: [Shot]) {
-  var album = Album()
-  for at, shot in shots.first_items(12) {
-    album.apply(:select(:add(sample("{at}", shot))))
-    album.apply(:select(:choose(["{at}"])))
-  }
-
+  album = album_of(numbered(shots.first_items(12)))
   expect unplaced(album).all(each => each.reason is :faces)
   expect unplaced(album).size == shots.first_items(12).count(shot => shot is :whole_party)
 }

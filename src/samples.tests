@@ -25,6 +25,16 @@ pub fn sample(name: Str, shot: Shot, outfit: Str = "hanbok") -> Picture {
   Picture { name, width, height, outfit, faces }
 }
 
+// A picture for each letter of `names`.
+pub fn lettered(names: Str, shot: Shot = :portrait) -> List<Picture> {
+  names.char_list().map(name => sample("{name}", shot))
+}
+
+// The pictures are named 0, 1, 2 and so on.
+pub fn numbered(shots: [Shot]) -> List<Picture> {
+  List.filled_by(shots.size, at => sample("{at}", shots[at]))
+}
+
 // A keyboard types Hangul as whole syllables, and a Mac's file names have its separate letters.
 pub data Hangul { typed: Text, from_mac: Text, half_composed: Text }
 

@@ -233,7 +233,7 @@ fn slowly_sorted(runs: [List<Text>], outfits: [Text]) -> Text {
   (named + runs.filter(run => not named.has(run))).map(run => run.join(" ")).join(" ")
 }
 
-test "a sort is as the ticket says unless that would split a design, and a second changes nothing" (
+test "a sort goes picture by picture unless that splits a design, and a second changes nothing" (
   pictures: [(Outfit, Bool)],
   asked: [Outfit],
 ) {
