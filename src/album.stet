@@ -12,7 +12,7 @@ import ./ordering { follows_order }
 import ./people { Partner, Person }
 import ./plans { is_unbeaten }
 import ./promises {
-  changes_crops_safely, forges_no_approval, keeps_approved_spreads, keeps_designs,
+  changes_crops_safely, forges_no_approval, keeps_locked_spreads, keeps_designs,
   keeps_every_approval, keeps_opinions, keeps_other_edits, loses_no_approval, reuses_no_version,
   same_faces_cost_nothing,
 }
@@ -79,7 +79,7 @@ pub fn Album.apply(edit self, command: Command) {
     @revision == old @revision + 1 and reuses_no_version(old self, self)
   }
 
-  claim keeps_approved_spreads(old @spreads, @spreads, command)
+  claim keeps_locked_spreads(old @spreads, @spreads, command)
   claim every partner: Partner { forges_no_approval(partner, old @spreads, @spreads, command) }
   claim every partner: Partner { loses_no_approval(partner, old @spreads, @spreads, command) }
   claim every partner: Partner { keeps_opinions(partner, old @selection, @selection, command) }
@@ -113,16 +113,16 @@ pub fn Album.apply(edit self, command: Command) {
       }
   }
 
-  // Only an approved spread can stand in the way of a veto, a drop, a mark or a page limit.
+  // Only a locked spread can stand in the way of a veto, a drop, a mark or a page limit.
   claim if command is :select(:drop(name)) { succeeds == can_drop(old self, name) }
   claim if command is :select(:mark(name, faces)) { succeeds == can_mark(old self, name, faces) }
   claim if command is :select(:judge(name, _, opinion)) {
     succeeds == can_judge(old self, name, opinion)
   }
 
-  claim if command is :limit(limit) { succeeds == spares_locked(old @spreads, limit) }
+  claim if command is :limit(limit) { succeeds == cuts_off_no_locked(old @spreads, limit) }
 
-  // Neither an approved spread nor a design can stand in the way of a sort.
+  // Neither a locked spread nor a design can stand in the way of a sort.
   claim if command is :select(:sort(outfits)) { succeeds == (old @selection).takes_sort(outfits) }
 
   match command {
@@ -151,7 +151,7 @@ spec fn can_mark(album: Album, spelled: Text, faces: [Rect]) -> Bool {
   album.selection.takes_faces(name, faces) and locked_appearances(album.spreads, name) == 0
 }
 
-spec fn spares_locked(spreads: [Spread], limit: Int) -> Bool {
+spec fn cuts_off_no_locked(spreads: [Spread], limit: Int) -> Bool {
   every at, spread in spreads {
     if spread.is_locked() { at < limit }
   }
@@ -205,7 +205,7 @@ fn spares_approvals(before: [Spread], after: [Spread]) -> Bool {
   every at, spread in before { not spread.has_approval() or after.get(at) == spread }
 }
 
-// One of these pictures is on a spread that both partners approved.
+// One of these pictures is on a locked spread.
 fn Album.has_locked(self, names: [Text]) -> Bool {
   claim result == any name in names { locked_appearances(@spreads, @selection.meaning(name)) > 0 }
 
@@ -216,7 +216,7 @@ fn Album.has_locked(self, names: [Text]) -> Bool {
 
 fn Album.set_limit(edit self, limit: SpreadLimit) {
   claim if fails { identical(self, old self) } else { @spread_limit == limit and @is_laid_out() }
-  claim succeeds == spares_locked(old @spreads, limit)
+  claim succeeds == cuts_off_no_locked(old @spreads, limit)
   claim is_reflow_of(old self, self) and identical(@selection, old @selection)
 
   if limit < locked_extent(@spreads) { fail Refusal.locked }

@@ -1,7 +1,7 @@
 import ./arranging { add_chosen, album_of, approve, lock, outline }
 import ./samples { lettered, sample }
 
-// "abc|def|ghi", where both partners have approved "def".
+// "abc|def|ghi", where "def" is locked.
 fn with_middle_locked() -> Album {
   var album = album_of(lettered("abcdefghi"))
   lock(edit album, 2)
@@ -51,7 +51,7 @@ test "a face that's marked later moves the crop out of its way" {
   expect album.spreads[0].layout.template == "blank+landscape"
 }
 
-test "pictures stay on their side of an approved spread while they can, and then flow past it" {
+test "pictures stay on their side of a locked spread while they can, and then flow past it" {
   var album = with_middle_locked()
   locked = album.spreads[1]
   album.apply(:select(:move("g", :before, "a")))
@@ -64,7 +64,7 @@ test "pictures stay on their side of an approved spread while they can, and then
   expect album.spreads[1] == locked
 }
 
-test "an approved spread keeps its pages, even with nothing left to go ahead of it" {
+test "a locked spread keeps its pages, even with nothing left to go ahead of it" {
   var album = with_middle_locked()
   for name in ["a", "b", "c"] { album.apply(:select(:drop(name))) }
   expect outline(album) == "g|def|hi"
@@ -76,7 +76,7 @@ test "an approved spread keeps its pages, even with nothing left to go ahead of 
   expect outline(album) == "def"
 }
 
-test "an edit that would change an approved spread is refused until a partner withdraws" {
+test "an edit that would change a locked spread is refused until a partner withdraws" {
   var album = with_middle_locked()
   command = each(
     Command.select(:drop("e")),
@@ -93,7 +93,7 @@ test "an edit that would change an approved spread is refused until a partner wi
   album.apply(command)
 }
 
-test "a picture on an approved spread can still be favored, or be a move's neighbor" {
+test "a picture on a locked spread can still be favored, or be a move's neighbor" {
   var album = with_middle_locked()
   album.apply(:select(:judge("e", :partner1, :favor)))
   album.apply(:select(:move("a", :after, "e")))

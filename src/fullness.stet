@@ -33,7 +33,7 @@ pub spec fn entry_for(name: Text, spreads: [Spread], selection: Selection) -> [E
 pub spec fn entry_of(picture: Picture, selection: Selection) -> Entry {
   Entry {
     picture,
-    hearts: favors(picture.name, selection),
+    favors: favors(picture.name, selection),
     design: selection.design_of(picture.name),
   }
 }

@@ -80,7 +80,7 @@ pub fn missing_favorites(album: Album) -> List<Omission> {
         and (listed.partner1 is :favor or listed.partner2 is :favor)
     }
 
-    if card.hearts() > 0 and not placed.has(name) {
+    if card.favors() > 0 and not placed.has(name) {
       reason = if album.selection.order.has(name) { why_unplaced(card) } else { Reason.unchosen }
       omissions.push(Omission { name, reason })
     }

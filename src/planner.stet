@@ -12,7 +12,7 @@ import ./plans {
 import ./spelling
 import ./templates { Template }
 
-pub type Hearts = Int where 0 <= it <= 2
+pub type Favors = Int where 0 <= it <= 2
 
 // How many locked spreads a picture is on the wrong side of.
 pub type Crossings = Int where 0 <= it <= 100
@@ -21,13 +21,13 @@ pub type Crossings = Int where 0 <= it <= 100
 // picture's would be in each section.
 pub data Candidate {
   picture: Picture,
-  hearts: Hearts,
+  favors: Favors,
   crossings: List<Crossings>,
   design: Design? = none,
 }
 
 pub spec fn Candidate.entry(self) -> Entry {
-  Entry { picture: @picture, hearts: @hearts, design: @design }
+  Entry { picture: @picture, favors: @favors, design: @design }
 }
 
 pub spec fn run_of(candidates: [Candidate]) -> [Entry] { candidates.map(each => each.entry()) }
@@ -37,7 +37,7 @@ pub data Choice { template: Template, picks: List<Size>? = none } where template
 
 // A spread that the planner may fill. One that's ahead of a locked spread is in the book even if
 // it's left blank. If one partner has approved it, `sparing` leaves it as it is.
-pub data Opening { number: Int, section: Int, is_ahead_of_approved: Bool, sparing: Choice? = none }
+pub data Opening { number: Int, section: Int, is_ahead_of_locked: Bool, sparing: Choice? = none }
   where 1 <= number <= max_openings
 
 fn Opening.choices(self) -> List<Choice> {
@@ -54,13 +54,13 @@ fn Opening.choices(self) -> List<Choice> {
 pub data Proposal { template: Template, skips: List<Size> }
 
 // What placing a picture counts for. A design outweighs the 800 pictures of a full album, and a
-// heart outweighs those and its 100 designs.
-pub fn merit(name: Str, hearts: Int, design: Design?) -> Int {
+// favor outweighs those and its 100 designs.
+pub fn merit(name: Str, favors: Int, design: Design?) -> Int {
   opens_design = design is some(own) and own.names[0] == name
-  1_000_000 * hearts + 1_000 * Int(opens_design) + 1
+  1_000_000 * favors + 1_000 * Int(opens_design) + 1
 }
 
-// With more than these, matters of taste could add up to more than a picture.
+// With more than these, the rest of a score could add up to more than the merit of one picture.
 const max_candidates = 2_000
 const max_openings = 100
 
@@ -95,7 +95,7 @@ pub fn plan(candidates: [Candidate], openings: [Opening]) -> List<Proposal> {
   stages[0][0] = Step { score: 0, via: 0 }
   spec first = stages[0]
   var best_score: Score = 0, spread_count = 0, end = 0
-  most_blanks = openings.count(opening => opening.is_ahead_of_approved)
+  most_blanks = openings.count(opening => opening.is_ahead_of_locked)
   for at, opening in openings.first_items(candidates.size + most_blanks) {
     invariant stages.size == at + 1 and stages[0] == first and is_search(run, stages, best_score)
     invariant every done in 0..at {
@@ -125,8 +125,8 @@ pub fn plan(candidates: [Candidate], openings: [Opening]) -> List<Proposal> {
       end,
       best_score
         - per_merit * merit_of(run, end, proposals)
-        - taste_per_candidate * (run.size - end)
-        - taste_per_spread * proposals.size,
+        - slack_per_candidate * (run.size - end)
+        - slack_per_spread * proposals.size,
     )
 
     spec later = proposals
@@ -160,7 +160,7 @@ fn trace_back(
   claim reaches(
     stage,
     end,
-    score - per_merit * merit_on(run, end, result) - taste_per_candidate * (old end - end),
+    score - per_merit * merit_on(run, end, result) - slack_per_candidate * (old end - end),
   )
 
   var skips = List<Size>()
@@ -172,7 +172,7 @@ fn trace_back(
       or reaches(
         if at == 0 { stage } else { rows[at - 1] },
         end,
-        score - per_merit * merit_on(run, end, skips) - taste_per_candidate * (old end - end),
+        score - per_merit * merit_on(run, end, skips) - slack_per_candidate * (old end - end),
       )
 
     previous_end = step_at(rows[at], end).via
@@ -256,8 +256,8 @@ fn worth(candidate: Candidate, frame: Rect) -> Score? {
   percent_lost = 100 - 100 * crop.width * crop.height / (picture.width * picture.height)
   looks = (frame.width * frame.height).isqrt() - percent_lost * percent_lost / 12
   fold = if frame.x < templates.page_width < frame.right() { per_picture_across_fold } else { 0 }
-  per_merit * merit(picture.name, candidate.hearts, candidate.design)
-    + looks * (1 + candidate.hearts)
+  per_merit * merit(picture.name, candidate.favors, candidate.design)
+    + looks * (1 + candidate.favors)
     + fold
 }
 
@@ -272,7 +272,7 @@ fn Planner.next_stage(self, stage: Row, opening: Opening) -> Row {
         and reaches(
           last_row(stage, @fill(stage, opening.choices()[step.via], opening)),
           position,
-          step.score - taste_per_spread,
+          step.score - slack_per_spread,
         )
     }
   }
@@ -286,20 +286,20 @@ fn Planner.next_stage(self, stage: Row, opening: Opening) -> Row {
     for position, step in last_row(stage, rows) {
       invariant next.size == earlier.size
         and improves(earlier, next, 0)
-        and improves(last_row(stage, rows)[..position], next, taste_per_spread)
+        and improves(last_row(stage, rows)[..position], next, slack_per_spread)
 
       score = (step else continue).score + bonus
       if beats(score, next[position]) { next[position] = Step { score, via: index } }
     }
 
     prove if choice.picks is none {
-      covers(@run, stage, choice.template, next, taste_per_spread)
+      covers(@run, stage, choice.template, next, slack_per_spread)
     } by {
       last_row_covers(@run, stage, choice.template, rows)
     }
 
     prove every tried in choices[..index] {
-      if tried.picks is none { covers(@run, stage, tried.template, next, taste_per_spread) }
+      if tried.picks is none { covers(@run, stage, tried.template, next, slack_per_spread) }
     }
   }
 
@@ -373,7 +373,7 @@ fn Planner.fill_frame(
     if index == 0 {
       row[at + 1] = free
     } else if pick is none or pick == at {
-      score = step_at(before, at).score + (fits[at] else continue) + @stray(at, opening)
+      score = step_at(before, at).score + (fits[at] else continue) + @crossing_score(at, opening)
       row[at + 1] = Step { score, via: at }
     }
   }
@@ -451,14 +451,14 @@ fn Planner.fill_freely(
     edit leader = best else continue
     if @changes_outfit[at] { leader.score += per_outfit_change }
     if pick is some(only) and only != at { continue }
-    score = leader.score + (fit else continue) + @stray(at, opening)
+    score = leader.score + (fit else continue) + @crossing_score(at, opening)
     row[at + 1] = Step { score, via: leader.via }
   }
 
   row
 }
 
-fn Planner.stray(self, at: Size, opening: Opening) -> Int {
+fn Planner.crossing_score(self, at: Size, opening: Opening) -> Int {
   per_crossing * @crossings[at][opening.section]
 }
 
@@ -466,11 +466,11 @@ fn beats(score: Score, rival: Step?) -> Bool { score > (rival else return true).
 
 // To give the book a rhythm, this prefers a busy page facing a calm one, on alternate sides.
 fn spread_score(choice: Choice, opening: Opening) -> Int {
-  claim -taste_per_spread <= result <= taste_per_spread
+  claim -slack_per_spread <= result <= slack_per_spread
 
   template = choice.template
   if template.frames.is_empty() {
-    return if opening.is_ahead_of_approved { 0 } else { -per_blank_filled }
+    return if opening.is_ahead_of_locked { 0 } else { -per_blank_filled }
   }
 
   on_left = template.frames.count(frame => frame.right() <= templates.page_width)
@@ -486,5 +486,5 @@ fn spread_score(choice: Choice, opening: Opening) -> Int {
   // Where some have to stay blank, the earlier ones are filled, whatever the rhythm.
   filling = per_blank_filled + per_later_blank_filled * opening.number
   spared = if choice == opening.sparing { per_spread_spared } else { 0 }
-  per_spread + rhythm + spared + if opening.is_ahead_of_approved { filling } else { 0 }
+  per_spread + rhythm + spared + if opening.is_ahead_of_locked { filling } else { 0 }
 }

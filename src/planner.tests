@@ -1,7 +1,7 @@
 import ./samples { sample, Shot }
 
-fn candidate(shot: Shot, hearts: Hearts = 0, outfit: Str = "hanbok") -> Candidate {
-  Candidate { picture: sample("shot", shot, outfit), hearts, crossings: [0] }
+fn candidate(shot: Shot, favors: Favors = 0, outfit: Str = "hanbok") -> Candidate {
+  Candidate { picture: sample("shot", shot, outfit), favors, crossings: [0] }
 }
 
 // A design of these shots, which change their outfit from one to the next.
@@ -10,7 +10,7 @@ fn designed(name: Str, template_name: Str, shots: [Shot]) -> List<Candidate> {
   design = Design { template, names: List.filled_by(shots.size, at => "{name}{at}") }
   List.filled_by(shots.size, at => Candidate {
     picture: sample(design.names[at], shots[at], "{at}"),
-    hearts: 0,
+    favors: 0,
     crossings: [0],
     design,
   })
@@ -20,7 +20,7 @@ fn empty_book(spread_count: Int) -> List<Opening> {
   List.filled_by(spread_count, at => Opening {
     number: at + 1,
     section: 0,
-    is_ahead_of_approved: false,
+    is_ahead_of_locked: false,
   })
 }
 
@@ -59,13 +59,13 @@ test "a change of outfit starts a new spread, unless that would leave a picture 
 
 test "a picture that both partners favor gets a spread to itself" {
   var run = List.filled(7, candidate(:landscape))
-  run[3].hearts = 2
+  run[3].favors = 2
   expect picks(plan(run, empty_book(9))) == [[0, 1, 2], [3], [4, 5, 6]]
 }
 
 test "ordinary pictures stay off the fold, and a favorite portrait isn't cut to a strip" {
   expect template_names(List.filled(6, candidate(:landscape))) == "landscape+stack stack+landscape"
-  expect template_names([candidate(:portrait, hearts: 2)]) == "blank+portrait"
+  expect template_names([candidate(:portrait, favors: 2)]) == "blank+portrait"
 }
 
 test "a picture that fits no frame doesn't part its neighbors" {
@@ -88,10 +88,10 @@ fn spreads_for(run: [Candidate], spread_count: Int) -> List<(Text, List<Candidat
 }
 
 test "the spreads are the same with and without the pictures that fit no frame" (
-  shots: [(Shot, Hearts, Bool)],
+  shots: [(Shot, Favors, Bool)],
   spread_count: FewSpreads,
 ) {
-  run = shots.first_items(12).map(((shot, hearts, outfit)) => candidate(shot, hearts, "{outfit}"))
+  run = shots.first_items(12).map(((shot, favors, outfit)) => candidate(shot, favors, "{outfit}"))
   fitting = run.filter(one => templates.has_frame_for(one.picture))
   for count in [Int(spread_count), 12] {
     expect spreads_for(run, count) == spreads_for(fitting, count)
@@ -99,12 +99,12 @@ test "the spreads are the same with and without the pictures that fit no frame" 
 }
 
 test "a favorite keeps its place at the cost of any number of other pictures" {
-  run = List.filled(8, candidate(:square)) + [candidate(:long_group, hearts: 1)]
+  run = List.filled(8, candidate(:square)) + [candidate(:long_group, favors: 1)]
   expect picks(plan(run, empty_book(1))) == [[8]]
 }
 
 test "the score of a full album that both partners favor doesn't overflow" {
-  proposals = plan(List.filled(801, candidate(:square, hearts: 2)), empty_book(100))
+  proposals = plan(List.filled(801, candidate(:square, favors: 2)), empty_book(100))
   expect proposals.sum(proposal => proposal.skips.size) == 800
 }
 
@@ -133,11 +133,11 @@ fn can_all_be_placed(run: [Candidate], spread_count: Int) -> Bool {
 
 type FewSpreads = Int where 0 <= it <= 3
 
-test "no other plan has more hearts, or as many and more pictures" (
-  shots: [(Shot, Hearts, Bool)],
+test "no other plan has more favors, or as many and more pictures" (
+  shots: [(Shot, Favors, Bool)],
   spread_count: FewSpreads,
 ) {
-  run = shots.first_items(7).map(((shot, hearts, outfit)) => candidate(shot, hearts, "{outfit}"))
+  run = shots.first_items(7).map(((shot, favors, outfit)) => candidate(shot, favors, "{outfit}"))
   var best = (0, 0)
   for subset in 0..(1 << run.size) {
     var kept = List<Candidate>()
@@ -145,7 +145,7 @@ test "no other plan has more hearts, or as many and more pictures" (
       if ((subset >> at) & 1) == 1 { kept.push(one) }
     }
 
-    value: (Int, Int) = (kept.sum(one => one.hearts), kept.size)
+    value: (Int, Int) = (kept.sum(one => one.favors), kept.size)
     if value > best and can_all_be_placed(kept, spread_count) { best = value }
   }
 
@@ -158,7 +158,7 @@ test "no other plan has more hearts, or as many and more pictures" (
     placed.extend(on_spread)
   }
 
-  expect placed.sum(one => one.hearts) == best.0 and placed.size == best.1
+  expect placed.sum(one => one.favors) == best.0 and placed.size == best.1
 }
 
 test "an approval outweighs all the changes of outfit that an album can have" {
@@ -182,10 +182,10 @@ test "a design has a spread to itself, with its template, whatever would look be
 test "a design that there's no room for is passed over whole, and lends no picture to its twin" {
   var run = designed("a", "square+square", [:square, :square])
     + designed("b", "square+square", [:square, :square])
-  (run[0].hearts, run[3].hearts) = (1, 2)
+  (run[0].favors, run[3].favors) = (1, 2)
   expect picks(plan(run, empty_book(1))) == [[2, 3]]
 
-  favorite = [candidate(:square, hearts: 2)]
+  favorite = [candidate(:square, favors: 2)]
   expect picks(plan(favorite + run + favorite, empty_book(1))) == [[0, 5]]
 }
 
@@ -194,7 +194,7 @@ test "a book of designs outweighs a book of pictures, but not one favorite" {
   for at in 0..100 { run.extend(designed("{at}-", "bleed", [:square])) }
   expect plan(run, empty_book(100)).all(proposal => proposal.template.name == "bleed")
 
-  run[0].hearts = 1
+  run[0].favors = 1
   expect picks(plan(run, empty_book(100)))[0] == [0, 1, 2, 3, 4, 5, 6, 7]
 }
 
@@ -212,6 +212,6 @@ test "each picture of a design counts as a crossing" {
   }
 
   book =
-    List.filled_by(3, at => Opening { number: 2 * at + 1, section: at, is_ahead_of_approved: true })
+    List.filled_by(3, at => Opening { number: 2 * at + 1, section: at, is_ahead_of_locked: true })
   expect picks(plan(run, book)) == [[], [0, 1, 2], [3]]
 }

@@ -6,13 +6,13 @@ import ./planner { Proposal }
 import ./templates { Template }
 
 // A picture that's waiting for a frame, how many partners favor it, and its design.
-pub spec data Entry { picture: Picture, hearts: Int, design: Design? }
+pub spec data Entry { picture: Picture, favors: Int, design: Design? }
 
 // The largest album holds 800 pictures and 100 designs. A design counts for more than all those
 // pictures, and a favor for more than both together. A design is counted at its first picture.
 pub spec fn merit_for(entry: Entry) -> Int {
   opens_design = entry.design is some(design) and design.names[0] == entry.picture.name
-  1_000_000 * entry.hearts + (if opens_design { 1_000 } else { 0 }) + 1
+  1_000_000 * entry.favors + (if opens_design { 1_000 } else { 0 }) + 1
 }
 
 // No plan of up to `spread_count` spreads places pictures of more merit than this.

@@ -77,13 +77,13 @@ fn small_album(limit: SpreadLimit) -> Album {
   album_of(pictures_for(shots), limit)
 }
 
-test "no other layout holds more, whichever spread of a small album is approved" {
+test "no other layout holds more, whichever spread of a small album is locked" {
   shots = List.filled_by(5, _ => each(Shot.portrait, Shot.long_group))
   album = album_of(numbered(shots), 3)
   for number in 1..=album.spreads.size {
-    var approved = copy album
-    lock(edit approved, number)
-    check_fullness(approved)
+    var locked = copy album
+    lock(edit locked, number)
+    check_fullness(locked)
   }
 }
 
@@ -100,7 +100,7 @@ test "after any edits, no other layout holds more, and each reason for leaving o
   }
 }
 
-test "no other layout has fewer blanks, or as few and fewer pictures on the wrong side" (
+test "no other layout has fewer blanks, or as few and fewer crossings" (
   is_long: [Bool; 8],
   is_locked: [Bool; 8],
   steps: [Step],
@@ -120,7 +120,7 @@ test "no other layout has fewer blanks, or as few and fewer pictures on the wron
   }
 }
 
-test "a reflow spares the most approvals that it can without holding less or adding a flaw" (
+test "a reflow spares the most approvals that it can at no cost to what ranks higher" (
   shots: [(Shot, Bool); 7],
   more_spreads: Place,
   rounds: [([Review; 7], Action); 6],

@@ -6,9 +6,9 @@ import ./picture { are_same_faces }
 import ./selection { follows_edit, Opinion, Selection }
 import ./spread { Spread }
 
-// A spread that both partners approved stays on its pages, with the same pictures, crops and
-// approvals, unless this is a withdrawal from that very spread.
-pub fn keeps_approved_spreads(before: [Spread], after: [Spread], command: Command) -> Bool {
+// A locked spread stays on its pages, with the same pictures, crops and approvals, unless this is a
+// withdrawal from that very spread.
+pub fn keeps_locked_spreads(before: [Spread], after: [Spread], command: Command) -> Bool {
   every at, spread in before {
     is_withdrawal = command is :withdraw(_, number) and number == at + 1
     is_held = spread.partner1_approves and spread.partner2_approves and not is_withdrawal

@@ -1,6 +1,6 @@
-// Lays the chosen pictures out again, around the spreads that both partners have approved. Those
-// are locked: they keep their pages, and the other pictures flow through the pages that are left. A
-// spread that just one partner has approved is spared where it can be.
+// Lays the chosen pictures out again, around the locked spreads. Those keep their pages, and the
+// other pictures flow through the pages that are left. A spread that just one partner has approved
+// is spared where it can be.
 import ./design { Design, honors_designs }
 import ./fullness {
   entry_for, entry_of, flowing_merit, holds_the_most, locked_count, merit_among,
@@ -121,7 +121,7 @@ pub fn merit_held(spreads: [Spread], selection: Selection) -> Int {
     if spread.is_locked() { continue }
     for placement in spread.layout.placements {
       name = placement.picture.name
-      total += planner.merit(name, selection.cards[name].hearts(), selection.design_of(name))
+      total += planner.merit(name, selection.cards[name].favors(), selection.design_of(name))
     }
   }
 
@@ -160,7 +160,7 @@ fn find_candidates(selection: Selection, before: [Spread]) -> List<Candidate> {
       crossings = count_crossings(before, locks_passed)
       candidates.push(Candidate {
         picture: card.picture,
-        hearts: card.hearts(),
+        favors: card.favors(),
         crossings,
         design: selection.design_of(name),
       })
@@ -200,7 +200,7 @@ fn find_openings(before: [Spread], candidates: [Candidate], limit: Int) -> List<
       section += 1
     } else {
       sparing = if before.get(at) is some(spread) { way_to_spare(spread, candidates) } else { none }
-      openings.push(Opening { number: at + 1, section, is_ahead_of_approved: at < extent, sparing })
+      openings.push(Opening { number: at + 1, section, is_ahead_of_locked: at < extent, sparing })
     }
   }
 

@@ -39,7 +39,7 @@ test "an approval that makes no more room leaves the other spreads alone" {
   expect album.spreads.map(spread => spread.layout) != layouts
 }
 
-test "a picture doesn't cross an approved spread if that would only move a blank one" {
+test "a picture doesn't cross a locked spread if that would only move a blank one" {
   var album = album_of(numbered(List.filled(4, :long_group)), 4)
   for number in [2, 4] { lock(edit album, number) }
   approve(edit album, :partner1, 3)
@@ -55,14 +55,14 @@ test "a blank spread comes after the pictures on its side, so they keep their pa
   expect outline(album) == "0|1||3|4|5"
 }
 
-test "a picture with no room on its own side crosses as few approved spreads as it can" {
+test "a picture with no room on its own side crosses as few locked spreads as it can" {
   var album = album_of(numbered([:portrait, :long_group, :long_group, :long_group, :portrait]), 9)
   for number in 2..=4 { lock(edit album, number) }
   album.apply(:select(:move("4", :before, "3")))
   expect outline(album) == "0|1|2|3|4"
 }
 
-test "a picture isn't put on the wrong side of two approved spreads that are out of order" {
+test "a picture isn't put on the wrong side of two locked spreads that are out of order" {
   var album =
     album_of(numbered([:long_group, :long_group, :portrait, :long_group, :portrait, :portrait]), 9)
   lock(edit album, 2)
@@ -72,7 +72,7 @@ test "a picture isn't put on the wrong side of two approved spreads that are out
   expect outline(album) == "0|1|2|3|45"
 }
 
-test "pictures fill a blank spread, however many approved spreads they have to cross" {
+test "pictures fill a blank spread, however many locked spreads they have to cross" {
   var album =
     album_of(numbered(List.filled(2, Shot.portrait) + List.filled(45, Shot.long_group)), 50)
   for number in 2..=46 by 2 { lock(edit album, number) }
@@ -100,7 +100,7 @@ test "the same faces set off a reflow that was waiting, unless it would cost an 
   is_approved = each(false, true)
   if is_approved { approve(edit album, each(Partner.all), 5) }
 
-  // Picture 4 could now cross one approved spread in place of two.
+  // Picture 4 could now cross one locked spread in place of two.
   lock(edit album, 4)
   expect outline(album) == "0|1|2|3|4"
   album.apply(:select(:mark("0", sample("0", :portrait).faces)))
@@ -142,14 +142,14 @@ test "many changes of outfit don't outweigh a crossing, with or without an appro
   expect outline(album) == "01|2|3|4"
 }
 
-test "a design crosses an approved spread whole, to fill a blank or to find room" {
+test "a design crosses a locked spread whole, to fill a blank or to find room" {
   var album = album_of(numbered([:long_group, :long_group, :portrait, :portrait, :long_group]), 9)
   lock(edit album, 2)
   album.apply(:select(:design("portrait+portrait", ["2", "3"])))
   album.apply(:select(:drop("0")))
   expect outline(album) == "23|1|4"
 
-  // Only one spread fits ahead of the approved one, and what follows in the order has to cross.
+  // Only one spread fits ahead of the locked one, and what follows in the order has to cross.
   album.apply(:select(:move("4", :before, "1")))
   album.apply(:select(:move("3", :before, "1")))
   expect outline(album) == "4|1|23"

@@ -27,7 +27,7 @@ pub fn Card.opinion_of(self, partner: Partner) -> Opinion {
 }
 
 // How many of the partners favor the picture.
-pub fn Card.hearts(self) -> Int { Int(@partner1 is :favor) + Int(@partner2 is :favor) }
+pub fn Card.favors(self) -> Int { Int(@partner1 is :favor) + Int(@partner2 is :favor) }
 
 // A move names a neighbor and not a position, so it means the same after someone else's edit.
 pub type Side = before | after
@@ -45,7 +45,7 @@ pub type Edit =
   | release(name: Text)
   | sort(outfits: List<Text>)
 
-// The pictures that this edit can't be made to while they're on a spread that both approved.
+// The pictures that this edit can't be made to while they're on a locked spread.
 pub fn Edit.disturbed_pictures(self) -> List<Text> {
   match self {
     :mark(name, _) | :drop(name) | :move(name, _, _) | :judge(name, _, :veto) | :release(name) => [
@@ -392,7 +392,7 @@ fn Selection.remove(edit self, name: Text) {
   card = @cards.get(name) else fail Refusal.missing
 
   // Otherwise anyone could clear a veto, by removing the picture and adding it again.
-  if card.is_vetoed() or card.hearts() > 0 { fail Refusal.judged }
+  if card.is_vetoed() or card.favors() > 0 { fail Refusal.judged }
   if @order.has(name) { fail Refusal.chosen }
   @cards.retain((each, _) => each != name)
 }

@@ -45,9 +45,9 @@ test "a picture is chosen once, and stays on the table when it's dropped" {
 test "each partner has an opinion of their own" {
   var selection = after(:judge("a", :partner1, :veto))
   selection.apply(:judge("a", :partner2, :favor))
-  expect selection.cards["a"].is_vetoed() and selection.cards["a"].hearts() == 1
+  expect selection.cards["a"].is_vetoed() and selection.cards["a"].favors() == 1
   selection.apply(:judge("a", :partner1, :favor))
-  expect not selection.cards["a"].is_vetoed() and selection.cards["a"].hearts() == 2
+  expect not selection.cards["a"].is_vetoed() and selection.cards["a"].favors() == 2
 }
 
 test "a picture can't be removed while it's chosen, favored or vetoed" {

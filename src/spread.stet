@@ -1,4 +1,6 @@
-// Two facing pages of the album.
+// Two facing pages of the album. In the code and its tests, a spread is "approved" if either
+// partner approves it, and "locked" if both do. A reflow "spares" a spread that has just one
+// approval, by leaving it as it is.
 import ./people { Partner }
 import ./placement { keeps_margins, Placement }
 

@@ -5,7 +5,7 @@ import ./album { Album, Command }
 import ./people { Partner }
 import ./plans { no_pictures_have_no_merit }
 import ./promises {
-  changes_crops_safely, forges_no_approval, keeps_approved_spreads, keeps_designs, keeps_opinions,
+  changes_crops_safely, forges_no_approval, keeps_locked_spreads, keeps_designs, keeps_opinions,
   keeps_other_edits, loses_no_approval, reuses_no_version, same_faces_cost_nothing,
 }
 import ./selection { adds_no_namesake }
@@ -35,8 +35,8 @@ pub State is saved_state.Stored {
     proved require kept_versions
 
     kept_spreads = tx.keeps_rule(
-      "an approved spread stays",
-      keeps_approved_spreads(was.spreads, now.spreads, command),
+      "a locked spread stays",
+      keeps_locked_spreads(was.spreads, now.spreads, command),
     )
     proved require kept_spreads
 

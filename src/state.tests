@@ -64,9 +64,9 @@ test "a spread can't change under a version that isn't the new revision" {
   expect broken_by([:select(:drop("b")), :limit(50)], :limit(50)) == "no version is used again"
 }
 
-test "an approved spread changes only by a withdrawal from that spread" {
+test "a locked spread changes only by a withdrawal from that spread" {
   asked = each(Command.limit(50), Command.withdraw(:partner1, 2))
-  expect broken_by([:withdraw(:partner1, 1)], asked) == "an approved spread stays"
+  expect broken_by([:withdraw(:partner1, 1)], asked) == "a locked spread stays"
 }
 
 test "an approval comes and goes only by its partner's command for that spread" {

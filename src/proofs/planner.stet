@@ -1,10 +1,11 @@
 // Why the best score belongs to a plan of the most merit. A score is `per_merit` times the merit,
-// give or take matters of taste, and over a whole album those add up to less than `per_merit`.
+// give or take some slack for all that ranks lower: blanks, crossings, spared approvals and taste.
+// Over a whole album, the slack adds up to less than `per_merit`.
 part of planner
 
-// The most that taste can add to a score or take from it, for each candidate and for each spread.
-const taste_per_candidate = 211_000_000_000
-const taste_per_spread = 51_000_000_000_000
+// The most that those can add to a score or take from it, for each candidate and for each spread.
+const slack_per_candidate = 211_000_000_000
+const slack_per_spread = 51_000_000_000_000
 
 spec fn reaches(row: [Step?], position: Int, score: Int) -> Bool {
   0 <= position < row.size and row[position] is some(step) and step.score >= score
@@ -23,7 +24,7 @@ spec fn continues(run: [Entry], before: [Step?], at: Int, step: Step) -> Bool {
     and step.via <= at
     and step.via < before.size
     and before[step.via] is some(previous)
-    and step.score <= previous.score + per_merit * merit_for(run[at]) + taste_per_candidate
+    and step.score <= previous.score + per_merit * merit_for(run[at]) + slack_per_candidate
 }
 
 // That step is as good as continuing the one at `from`, if there is one.
@@ -31,7 +32,7 @@ spec fn is_as_good(run: [Entry], before: [Step?], from: Int, at: Int, entry: Ste
   if 0 <= from <= at < run.size and from < before.size and before[from] is some(previous) {
     entry is some(step)
       and step.score
-        >= previous.score + per_merit * merit_for(run[at]) - taste_per_candidate * (at + 1 - from)
+        >= previous.score + per_merit * merit_for(run[at]) - slack_per_candidate * (at + 1 - from)
   }
 }
 
@@ -115,7 +116,7 @@ spec fn covers(
           end,
           step.score
             + per_merit * merit_on(run, start, skips)
-            - taste_per_candidate * (end - start)
+            - slack_per_candidate * (end - start)
             - slack,
         )
       }
@@ -125,7 +126,7 @@ spec fn covers(
 
 spec fn adds_spread(run: [Entry], stage: [Step?], next: [Step?]) -> Bool {
   opaque
-  every template in templates.all { covers(run, stage, template, next, taste_per_spread) }
+  every template in templates.all { covers(run, stage, template, next, slack_per_spread) }
 }
 
 spec fn is_at_most(row: [Step?], score: Int) -> Bool {
@@ -153,7 +154,7 @@ proof fn last_row_covers(run: [Entry], stage: [Step?], template: Template, rows:
           end,
           step.score
             + per_merit * merit_on(run, start, skips)
-            - taste_per_candidate * (end - start),
+            - slack_per_candidate * (end - start),
         )
       }
     }
@@ -182,12 +183,12 @@ proof fn last_row_reaches(
     end_of(start, skips),
     score
       + per_merit * merit_on(run, start, skips)
-      - taste_per_candidate * (end_of(start, skips) - start),
+      - slack_per_candidate * (end_of(start, skips) - start),
   )
   decreases skips.size
 
   at = start + skips[0]
-  gained = score + per_merit * merit_for(run[at]) - taste_per_candidate * (at + 1 - start)
+  gained = score + per_merit * merit_for(run[at]) - slack_per_candidate * (at + 1 - start)
   if index + 1 < rows.size {
     last_row_reaches(run, stage, template, rows, index + 1, at + 1, gained, skips[1..])
   }
@@ -232,8 +233,8 @@ proof fn best_reaches(
   claim best
     >= score
       + per_merit * merit_of(run, start, rival)
-      - taste_per_candidate * (run.size - start)
-      - taste_per_spread * rival.size
+      - slack_per_candidate * (run.size - start)
+      - slack_per_spread * rival.size
   decreases rival.size
 
   // A rival gains nothing by a blank spread, so each one that counts uses up a picture.
@@ -244,11 +245,11 @@ proof fn best_reaches(
     end = end_of(start, skips)
     gained = score
       + per_merit * merit_on(run, start, skips)
-      - taste_per_candidate * (end - start)
-      - taste_per_spread
+      - slack_per_candidate * (end - start)
+      - slack_per_spread
     fills_ends_inside(run, start, template, 0, skips)
     prove adds_spread(run, stages[used], stages[used + 1])
-    prove covers(run, stages[used], template, stages[used + 1], taste_per_spread)
+    prove covers(run, stages[used], template, stages[used + 1], slack_per_spread)
     best_reaches(run, stages, best, used + 1, end, gained, rival[1..])
   }
 }
@@ -259,7 +260,7 @@ proof fn best_is_unbeaten(run: [Entry], stages: [Row], best: Int, spread_count: 
     reaches(stages[0], 0, 0),
     is_search(run, stages, best)
   require best
-    <= per_merit * merit + taste_per_candidate * run.size + taste_per_spread * spread_count
+    <= per_merit * merit + slack_per_candidate * run.size + slack_per_spread * spread_count
   claim is_unbeaten(run, spread_count, merit)
 
   prove every rival: List<Proposal> {

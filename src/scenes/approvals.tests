@@ -164,7 +164,7 @@ test "marking the same faces in another order, or one of them twice, keeps an ap
   })
 }
 
-test "marking the same faces is still refused for too many, or for a spread that both approved" {
+test "marking the same faces is still refused for too many, or for a locked spread" {
   with_earlier_album("edge-locked", () => {
     (line, face) = ("MARK p 400x400+4000+3000", " 400x400+1000+600")
     expect outcome("photographer", "{line}{face.repeat(50)}") == "ERR faces"

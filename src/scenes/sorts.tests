@@ -100,7 +100,7 @@ test "a sort leaves a design that mixes outfits printed as it was made" {
   })
 }
 
-test "a spread that both approved stays through a sort, and follows it after a withdrawal" {
+test "a locked spread stays through a sort, and follows it after a withdrawal" {
   with_outfits(() => {
     _ = accepted("photographer", "SORT gown hanbok casual")
     for partner in everyone[..2] { _ = accepted(partner, "APPROVE 1 9") }
