@@ -12,13 +12,13 @@ import ./ordering { follows_order }
 import ./people { Partner, Person }
 import ./plans { is_unbeaten }
 import ./promises {
-  changes_crops_safely, forges_no_approval, keeps_locked_spreads, keeps_designs,
-  keeps_every_approval, keeps_opinions, keeps_other_edits, loses_no_approval, reuses_no_version,
-  same_faces_cost_nothing,
+  adds_no_namesake, changes_crops_safely, follows_edit, forges_no_approval, keeps_locked_spreads,
+  keeps_designs, keeps_every_approval, keeps_opinions, keeps_other_edits, loses_no_approval,
+  reuses_no_version, same_faces_cost_nothing, takes_faces, takes_sort,
 }
 import ./reflow { is_offered, keeps_locked, merit_held, reflow, renews }
 import ./refusal { Refusal }
-import ./selection { adds_no_namesake, Edit, follows_edit, Opinion, Selection }
+import ./selection { Edit, Opinion, Selection }
 import ./spread { appearances, locked_appearances, locked_extent, locked_pictures, Spread }
 
 const max_spreads = 100
@@ -123,7 +123,7 @@ pub fn Album.apply(edit self, command: Command) {
   claim if command is :limit(limit) { succeeds == cuts_off_no_locked(old @spreads, limit) }
 
   // Neither a locked spread nor a design can stand in the way of a sort.
-  claim if command is :select(:sort(outfits)) { succeeds == (old @selection).takes_sort(outfits) }
+  claim if command is :select(:sort(outfits)) { succeeds == takes_sort(old @selection, outfits) }
 
   match command {
     :select(change) => @select(change)
@@ -148,7 +148,7 @@ spec fn can_drop(album: Album, spelled: Text) -> Bool {
 
 spec fn can_mark(album: Album, spelled: Text, faces: [Rect]) -> Bool {
   name = album.selection.meaning(spelled)
-  album.selection.takes_faces(name, faces) and locked_appearances(album.spreads, name) == 0
+  takes_faces(album.selection, name, faces) and locked_appearances(album.spreads, name) == 0
 }
 
 spec fn cuts_off_no_locked(spreads: [Spread], limit: Int) -> Bool {
@@ -172,7 +172,7 @@ fn Album.select(edit self, change: Edit) {
   claim if change is :judge(name, _, opinion) { succeeds == can_judge(old self, name, opinion) }
   claim if change is :drop(name) { succeeds == can_drop(old self, name) }
   claim if change is :mark(name, faces) { succeeds == can_mark(old self, name, faces) }
-  claim if change is :sort(outfits) { succeeds == (old @selection).takes_sort(outfits) }
+  claim if change is :sort(outfits) { succeeds == takes_sort(old @selection, outfits) }
   claim same_faces_cost_nothing(old self, self, :select(change))
   claim is_reflow_of(old self, self) and @spread_limit == old @spread_limit
   claim if (old self).is_laid_out() { @is_laid_out() }

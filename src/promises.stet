@@ -1,10 +1,18 @@
 // What a command may do to the album. These compare it before and after, and share no code with
 // the commands, apart from looking up a name, which has a claim of its own.
+part promises/designs, promises/edits, promises/sorts
+
 import ./album { Album, Command }
+import ./design { Design }
+import ./geometry { Rect }
+import ./moving { is_moved, is_sorted }
 import ./people { Partner }
-import ./picture { are_same_faces }
-import ./selection { follows_edit, Opinion, Selection }
+import ./picture { are_same_faces, Picture }
+import ./placement { suits }
+import ./selection { Edit, Opinion, Selection }
+import ./spelling { are_equivalent }
 import ./spread { Spread }
+import ./templates
 
 // A locked spread stays on its pages, with the same pictures, crops and approvals, unless this is a
 // withdrawal from that very spread.
@@ -101,25 +109,6 @@ pub fn keeps_opinions(
 
 fn may_become(name: Str, was: Opinion, now: Opinion, asked: (Text, Opinion)?) -> Bool {
   now == was or (asked is some((judged, opinion)) and judged == name and opinion == now)
-}
-
-// A design goes only by a command that names one of its pictures, and comes only by DESIGN.
-pub spec fn keeps_designs(before: Selection, after: Selection, command: Command) -> Bool {
-  (every design in before.designs {
-    after.designs.has(design)
-      or any name in endangered_by(command) { design.names.has(before.meaning(name)) }
-  })
-    and every design in after.designs {
-      before.designs.has(design) or command is :select(:design(_, _))
-    }
-}
-
-spec fn endangered_by(command: Command) -> [Text] {
-  match command {
-    :select(:design(_, names)) => names
-    :select(:release(name) | :drop(name) | :judge(name, _, :veto) | :mark(name, _)) => [name]
-    else => []
-  }
 }
 
 // The pictures, their order, the designs and the page limit are as they were, but for what the

@@ -5,10 +5,13 @@ import ./design { Design }
 import ./geometry { Rect }
 import ./moving { are_apart, are_together, is_moved, is_sorted, moved }
 import ./people { Partner }
-import ./picture { are_same_faces, are_valid_faces, Picture }
-import ./placement { suits }
+import ./picture { are_valid_faces, Picture }
+import ./promises {
+  adds_no_namesake, asked_group, asked_turn, follows_edit, has_asked_designs, has_asked_order,
+  has_faces, has_safe_crop, is_made, takes_faces, takes_sort,
+}
 import ./refusal { Refusal }
-import ./spelling { are_equivalent, Directory }
+import ./spelling { Directory }
 import ./templates
 
 pub const max_pictures = 2_000
@@ -92,23 +95,6 @@ pub spec fn Selection.offers(self, picture: Picture) -> Bool {
     and card.partner2 is not :veto
 }
 
-pub spec fn Selection.takes_faces(self, name: Text, faces: [Rect]) -> Bool {
-  @cards.get(name) is some(card) and faces.size <= 50 and every face in faces {
-    face.x + face.width <= card.picture.width and face.y + face.height <= card.picture.height
-  }
-}
-
-pub spec fn Selection.has_faces(self, name: Text, faces: [Rect]) -> Bool {
-  @cards.get(name) is some(card) and are_same_faces(card.picture.faces, faces)
-}
-
-pub spec fn Selection.takes_sort(self, outfits: [Text]) -> Bool {
-  outfits.size > 0 and every outfit in outfits {
-    outfits.count(each => are_equivalent(each, outfit)) == 1
-      and any name in @order { @wears(name, outfit) }
-  }
-}
-
 pub spec fn Selection.meaning(self, spelled: Text) -> Text {
   spelling.meaning(spelled, @cards.keys())
 }
@@ -137,6 +123,7 @@ fn Selection.group_of(self, name: Str) -> List<Text> {
   }
 
   claim result == [name] or any design in @designs { design.names.has(name) }
+  claim result == asked_group(self, name)
 
   @design_of(name)?.names else [name]
 }
@@ -162,149 +149,6 @@ pub fn Selection.pictures_named(self, names: [Text]) -> List<Picture> {
   pictures
 }
 
-// `after` is `before` with just this edit made.
-pub spec fn follows_edit(before: Selection, change: Edit, after: Selection) -> Bool {
-  has_asked_order(before, change, after.order)
-    and has_asked_designs(before, change, after)
-    and every name: Text {
-      has_asked_picture(name, before, change, after.cards.get(name)?.picture)
-        and every partner: Partner {
-          after.opinion_of(partner, name) == match change {
-            :judge(judged, judge, opinion) if before.meaning(judged) == name and judge == partner =>
-              opinion
-            else => before.opinion_of(partner, name)
-          }
-        }
-    }
-}
-
-spec fn has_asked_order(before: Selection, change: Edit, after: [Text]) -> Bool {
-  match change {
-    :choose(names) => after == before.order + names.map(name => before.meaning(name))
-    :drop(name) => after == before.order.filter(each => each != before.meaning(name))
-    :move(name, side, neighbor) => is_moved(
-      before.order,
-      before.group_of(before.meaning(name)),
-      side,
-      before.group_of(before.meaning(neighbor)),
-      after,
-    )
-    :design(_, spelled) => {
-      names = spelled.map(name => before.meaning(name))
-      names.size > 0 and is_moved(before.order, names[1..], :after, names[..1], after)
-    }
-    :sort(outfits) => is_sorted(before.order, name => before.asked_turn(name, outfits), after)
-    :add(_) | :mark(_, _) | :remove(_) | :judge(_, _, _) | :release(_) => after == before.order
-  }
-}
-
-spec fn Selection.wears(self, name: Text, outfit: Text) -> Bool {
-  @cards.get(name) is some(card) and are_equivalent(card.picture.outfit, outfit)
-}
-
-// A design goes with its first picture, and the outfits that aren't named share the last turn.
-spec fn Selection.asked_turn(self, name: Text, outfits: [Text]) -> Int {
-  outfits.find_where(outfit => @wears(@group_of(name)[0], outfit)) else outfits.size
-}
-
-// The designs are those that the edit doesn't end, and any that it makes.
-spec fn has_asked_designs(before: Selection, change: Edit, after: Selection) -> Bool {
-  (every design in before.designs {
-    is_ended(design, before, change, after) or after.designs.has(design)
-  })
-    and (every design in after.designs {
-      (before.designs.has(design) and not is_ended(design, before, change, after))
-        or is_made(design, before, change, after)
-    })
-    and if change is :design(_, _) {
-      any design in after.designs { is_made(design, before, change, after) }
-    }
-}
-
-spec fn is_made(design: Design, before: Selection, change: Edit, after: Selection) -> Bool {
-  change is :design(template, names)
-    and templates.all.has(design.template)
-    and design.template.name == template
-    and design.names == names.map(name => before.meaning(name))
-    and every name in design.names { has_safe_crop(name, design, after) }
-}
-
-spec fn is_ended(design: Design, before: Selection, change: Edit, after: Selection) -> Bool {
-  match change {
-    :release(name) | :drop(name) | :judge(name, _, :veto) => design.names.has(before.meaning(name))
-    :design(_, names) => any name in names { design.names.has(before.meaning(name)) }
-    :mark(name, faces) => not before.has_faces(before.meaning(name), faces)
-      and not has_safe_crop(before.meaning(name), design, after)
-    :add(_) | :remove(_) | :choose(_) | :move(_, _, _) | :judge(_, _, :favor | :neutral) => false
-    :sort(_) => false
-  }
-}
-
-// If the design has a frame for this picture, the picture suits it.
-spec fn has_safe_crop(name: Text, design: Design, selection: Selection) -> Bool {
-  every at, frame in design.template.frames {
-    if design.names[at] == name {
-      selection.cards.get(name) is some(card) and suits(card.picture, frame)
-    }
-  }
-}
-
-// A picture has the size and the faces that it was last given, which are what a crop goes by.
-spec fn has_asked_picture(name: Text, selection: Selection, change: Edit, after: Picture?) -> Bool {
-  before = selection.cards.get(name)?.picture
-  match change {
-    :add(picture) if picture.name == name => before is none and after == picture
-    :mark(marked, faces) if selection.meaning(marked) == name => {
-      before is some(was)
-        and after is some(now)
-        and now.width == was.width
-        and now.height == was.height
-        and now.outfit == was.outfit
-        and now.faces == if are_same_faces(was.faces, faces) { was.faces } else { faces }
-    }
-    :remove(removed) if selection.meaning(removed) == name => after is none
-    else => after == before
-  }
-}
-
-// No picture has come to the table under a name that's equivalent to another one there.
-pub spec fn adds_no_namesake(before: Selection, after: Selection) -> Bool {
-  every name, _ in after.cards {
-    before.cards.has(name)
-      or every other, _ in after.cards { other == name or not are_equivalent(other, name) }
-  }
-}
-
-// A sort changes neither which pictures are chosen, nor what the partners think of any.
-pub proof fn a_sort_only_reorders(outfits: List<Text>, before: Selection, after: Selection) {
-  require follows_edit(before, :sort(outfits), after)
-  claim every name: Text {
-    after.order.has(name) == before.order.has(name) and every partner: Partner {
-      after.opinion_of(partner, name) == before.opinion_of(partner, name)
-    }
-  }
-}
-
-pub proof fn a_second_sort_keeps_the_order(
-  outfits: List<Text>,
-  start: Selection,
-  once: Selection,
-  twice: Selection,
-) {
-  require follows_edit(start, :sort(outfits), once), follows_edit(once, :sort(outfits), twice)
-  claim twice.order == once.order
-
-  prove every name: Text {
-    once.asked_turn(name, outfits) == start.asked_turn(name, outfits)
-  } by {
-    prove once.group_of(name) == start.group_of(name)
-    spec first = start.group_of(name)[0]
-    prove once.cards.get(first)?.picture == start.cards.get(first)?.picture
-  }
-
-  moving.sorted_pictures_stay(once.order, name => once.asked_turn(name, outfits), twice.order)
-}
-
 pub fn Selection.new() -> Selection { Selection {} }
 
 pub fn Selection.apply(edit self, change: Edit) {
@@ -323,11 +167,11 @@ pub fn Selection.apply(edit self, change: Edit) {
   claim if change is :add(_) | :remove(_) { @designs == old @designs }
   claim if change is :drop(name) { succeeds == (old @order).has((old self).meaning(name)) }
   claim if change is :mark(name, faces) {
-    succeeds == (old self).takes_faces((old self).meaning(name), faces)
-      and if (old self).has_faces((old self).meaning(name), faces) { identical(self, old self) }
+    succeeds == takes_faces(old self, (old self).meaning(name), faces)
+      and if has_faces(old self, (old self).meaning(name), faces) { identical(self, old self) }
   }
 
-  claim if change is :sort(outfits) { succeeds == (old self).takes_sort(outfits) }
+  claim if change is :sort(outfits) { succeeds == takes_sort(old self, outfits) }
 
   directory = @directory()
   match change {
@@ -352,8 +196,8 @@ fn Selection.add(edit self, picture: Picture, directory: Directory) {
 }
 
 fn Selection.mark(edit self, name: Text, faces: List<Rect>) {
-  spec are_new = not (old self).has_faces(name, faces)
-  claim succeeds == (old self).takes_faces(name, faces)
+  spec are_new = not has_faces(old self, name, faces)
+  claim succeeds == takes_faces(old self, name, faces)
   claim are_new or identical(self, old self)
   claim @order == old @order and every other: Text {
     @cards.get(other)
@@ -427,11 +271,11 @@ fn Selection.move(edit self, name: Str, side: Side, neighbor: Str) {
 }
 
 fn Selection.sort(edit self, outfits: [Text]) {
-  claim succeeds == (old self).takes_sort(outfits)
+  claim succeeds == takes_sort(old self, outfits)
   claim identical(@cards, old @cards) and @designs == old @designs
   claim every each: Text { @order.has(each) == (old @order).has(each) }
   claim if succeeds {
-    is_sorted(old @order, name => (old self).asked_turn(name, outfits), @order)
+    is_sorted(old @order, name => asked_turn(old self, name, outfits), @order)
   }
 
   turns = @turns(outfits)
@@ -444,7 +288,7 @@ fn Selection.sort(edit self, outfits: [Text]) {
 
 // The keys of these outfits, which have to be different ones that chosen pictures have.
 fn Selection.outfit_keys(self, outfits: [Text]) -> List<Text> {
-  claim succeeds == @takes_sort(outfits)
+  claim succeeds == takes_sort(self, outfits)
   claim if succeeds { result == outfits.map(outfit => spelling.key(outfit)) }
 
   if outfits.is_empty() { fail Refusal.syntax }
@@ -457,9 +301,9 @@ fn Selection.outfit_keys(self, outfits: [Text]) -> List<Text> {
 
 // Each chosen picture's turn in a sort. A design's pictures share one, and so stay together.
 fn Selection.turns(self, outfits: [Text]) -> Map<Text, Int> {
-  claim succeeds == @takes_sort(outfits)
+  claim succeeds == takes_sort(self, outfits)
   claim if succeeds {
-    every name in @order { result.get(name) == @asked_turn(name, outfits) }
+    every name in @order { result.get(name) == asked_turn(self, name, outfits) }
   }
 
   keys = @outfit_keys(outfits)
@@ -467,7 +311,7 @@ fn Selection.turns(self, outfits: [Text]) -> Map<Text, Int> {
   for name in @order {
     first = @group_of(name)[0]
     turn = keys.find(@outfit_key(first)) else keys.size
-    prove turn == @asked_turn(name, outfits)
+    prove turn == asked_turn(self, name, outfits)
     turns[name] = turn
   }
 

@@ -5,10 +5,9 @@ import ./album { Album, Command }
 import ./people { Partner }
 import ./plans { no_pictures_have_no_merit }
 import ./promises {
-  changes_crops_safely, forges_no_approval, keeps_locked_spreads, keeps_designs, keeps_opinions,
-  keeps_other_edits, loses_no_approval, reuses_no_version, same_faces_cost_nothing,
+  adds_no_namesake, changes_crops_safely, forges_no_approval, keeps_locked_spreads, keeps_designs,
+  keeps_opinions, keeps_other_edits, loses_no_approval, reuses_no_version, same_faces_cost_nothing,
 }
-import ./selection { adds_no_namesake }
 
 // The album is saved whole, since its size is limited and an edit can touch any part of it.
 pub type State {
