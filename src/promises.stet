@@ -1,5 +1,6 @@
 // What a command may do to the album. These compare it before and after, and share no code with
-// the commands, apart from looking up a name, which has a claim of its own.
+// the commands, apart from looking up a name, which has a claim of its own. So they read the fields
+// of a spread or a card, even where it has a method that would say the same.
 part promises/designs, promises/edits, promises/sorts
 
 import ./album { Album, Command }
@@ -9,9 +10,9 @@ import ./moving { is_moved, is_sorted }
 import ./people { Partner }
 import ./picture { are_same_faces, Picture }
 import ./placement { suits }
-import ./selection { Edit, Opinion, Selection }
+import ./selection { Card, Edit, Opinion, Selection }
 import ./spelling { are_equivalent }
-import ./spread { Spread }
+import ./spread { Layout, Spread }
 import ./templates
 
 // A locked spread stays on its pages, with the same pictures, crops and approvals, unless this is a
@@ -33,12 +34,11 @@ pub fn forges_no_approval(
   command: Command,
 ) -> Bool {
   every at, spread in after {
-    not spread.is_approved_by(partner)
+    not approves(partner, spread)
       or (at < before.size
         and before[at].layout == spread.layout
         and before[at].version == spread.version
-        and (before[at].is_approved_by(partner)
-          or command == :approve(partner, at + 1, spread.version)))
+        and (approves(partner, before[at]) or command == :approve(partner, at + 1, spread.version)))
   }
 }
 
@@ -52,9 +52,17 @@ pub fn loses_no_approval(
 ) -> Bool {
   every at, spread in after {
     was_approved =
-      at < before.size and before[at].layout == spread.layout and before[at].is_approved_by(partner)
-    not was_approved or spread.is_approved_by(partner) or command == :withdraw(partner, at + 1)
+      at < before.size and before[at].layout == spread.layout and approves(partner, before[at])
+    not was_approved or approves(partner, spread) or command == :withdraw(partner, at + 1)
   }
+}
+
+fn approves(partner: Partner, spread: Spread) -> Bool {
+  if partner is :partner1 { spread.partner1_approves } else { spread.partner2_approves }
+}
+
+spec fn either_approves(spread: Spread) -> Bool {
+  spread.partner1_approves or spread.partner2_approves
 }
 
 // A mark of the faces that a picture already has leaves every approved spread exactly as it is.
@@ -67,7 +75,7 @@ pub spec fn same_faces_cost_nothing(before: Album, after: Album, command: Comman
 
 pub spec fn keeps_every_approval(before: [Spread], after: [Spread]) -> Bool {
   every at, spread in before {
-    if spread.partner1_approves or spread.partner2_approves { after.get(at) == spread }
+    if either_approves(spread) { after.get(at) == spread }
   }
 }
 
@@ -76,11 +84,21 @@ pub spec fn keeps_every_approval(before: [Spread], after: [Spread]) -> Bool {
 pub spec fn changes_crops_safely(before: [Spread], after: [Spread], withdrawn: Int?) -> Bool {
   every at, spread in after {
     if at >= before.size or before[at].layout != spread.layout {
-      was_approved = at < before.size and before[at].has_approval() and withdrawn != at + 1
+      was_approved = at < before.size and either_approves(before[at]) and withdrawn != at + 1
       spread.layout.has_margins()
-        and not (was_approved and before[at].layout.is_arranged_like(spread.layout))
+        and not (was_approved and are_arranged_alike(before[at].layout, spread.layout))
     }
   }
+}
+
+// The two have the same template, and the same pictures in the same frames.
+pub spec fn are_arranged_alike(one: Layout, other: Layout) -> Bool {
+  one.template == other.template
+    and one.placements.size == other.placements.size
+    and every at in 0..one.placements.size {
+      (mine, theirs) = (one.placements[at], other.placements[at])
+      mine.picture == theirs.picture and mine.frame == theirs.frame
+    }
 }
 
 // A partner's opinion of a picture, such as a veto, changes only by their command.
@@ -98,17 +116,26 @@ pub fn keeps_opinions(
   }
 
   keeps_earlier = before.cards.all((name, card) => {
-    may_become(name, card.opinion_of(partner), after.opinion_of(partner, name), asked)
+    may_become(name, opinion_on(card, partner), opinion_in(after, partner, name), asked)
   })
 
   keeps_earlier and after.cards.all((name, card) => {
-    card.opinion_of(partner) is :neutral
-      or may_become(name, before.opinion_of(partner, name), card.opinion_of(partner), asked)
+    opinion_on(card, partner) is :neutral
+      or may_become(name, opinion_in(before, partner, name), opinion_on(card, partner), asked)
   })
 }
 
 fn may_become(name: Str, was: Opinion, now: Opinion, asked: (Text, Opinion)?) -> Bool {
   now == was or (asked is some((judged, opinion)) and judged == name and opinion == now)
+}
+
+// Nobody has an opinion of a picture that isn't on the table.
+pub fn opinion_in(selection: Selection, partner: Partner, name: Str) -> Opinion {
+  opinion_on(selection.cards.get(name) else return :neutral, partner)
+}
+
+fn opinion_on(card: Card, partner: Partner) -> Opinion {
+  if partner is :partner1 { card.partner1 } else { card.partner2 }
 }
 
 // The pictures, their order, the designs and the page limit are as they were, but for what the

@@ -10,7 +10,7 @@ import ./ordering { candidates_follow, follows_order, is_ordered, layouts_follow
 import ./placement { keeps_margins, place, Placement }
 import ./planner { Candidate, Choice, Crossings, Opening, Proposal, run_of }
 import ./plans { design_at, end_of, fills, is_plan, merit_of, merit_on }
-import ./promises { changes_crops_safely }
+import ./promises { are_arranged_alike, changes_crops_safely }
 import ./selection { Selection }
 import ./spread {
   appearances, Layout, locked_appearances, locked_extent, locked_pictures, Spread, times_among,
@@ -46,7 +46,7 @@ spec fn comes_from(placements: [Placement], candidates: [Candidate]) -> Bool {
 
 spec fn has_source(spread: Spread, before: [Spread], layouts: [Layout]) -> Bool {
   (spread.is_locked() and before.has(spread))
-    or (any layout in layouts { spread.layout.is_arranged_like(layout) })
+    or (any layout in layouts { are_arranged_alike(spread.layout, layout) })
     or spread.layout.placements.is_empty()
 }
 
@@ -400,9 +400,9 @@ fn weave(before: [Spread], layouts: [Layout], limit: Int, revision: Int) -> List
 fn renew(previous: Spread?, layout: Layout, revision: Int) -> Spread {
   claim result == previous
     or (result == Spread { layout, version: revision } and previous?.layout != layout)
-  claim result.layout.is_arranged_like(layout)
+  claim are_arranged_alike(result.layout, layout)
   claim result.layout
-    == if previous is some(was) and was.has_approval() and was.layout.is_arranged_like(layout) {
+    == if previous is some(was) and was.has_approval() and are_arranged_alike(was.layout, layout) {
       was.layout
     } else {
       layout

@@ -10,7 +10,7 @@ import ./people { Partner }
 import ./picture { are_valid_faces, Picture }
 import ./promises {
   adds_no_namesake, asked_group, asked_turn, follows_edit, has_asked_designs, has_asked_order,
-  has_faces, has_safe_crop, is_made, takes_faces, takes_sort,
+  has_faces, has_safe_crop, is_made, opinion_in, takes_faces, takes_sort,
 }
 import ./refusal { Refusal }
 import ./spelling { Directory }
@@ -23,13 +23,6 @@ pub type Opinion = neutral | favor | veto
 pub data Card { picture: Picture, partner1: Opinion = :neutral, partner2: Opinion = :neutral }
 
 pub fn Card.is_vetoed(self) -> Bool { @partner1 is :veto or @partner2 is :veto }
-
-pub fn Card.opinion_of(self, partner: Partner) -> Opinion {
-  match partner {
-    :partner1 => @partner1
-    :partner2 => @partner2
-  }
-}
 
 // How many of the partners favor the picture.
 pub fn Card.favors(self) -> Int { Int(@partner1 is :favor) + Int(@partner2 is :favor) }
@@ -104,11 +97,6 @@ pub spec fn Selection.meaning(self, spelled: Text) -> Text {
 }
 
 pub fn Selection.directory(self) -> Directory { Directory(@cards.keys()) }
-
-// Nobody has an opinion of a picture that isn't on the table.
-pub fn Selection.opinion_of(self, partner: Partner, name: Str) -> Opinion {
-  (@cards.get(name) else return :neutral).opinion_of(partner)
-}
 
 // The pictures that these spellings mean, which have to be different ones.
 pub fn Selection.pictures_named(self, names: [Text]) -> List<Picture> {

@@ -3,11 +3,14 @@
 // approval, by leaving it as it is.
 import ./people { Partner }
 import ./placement { keeps_margins, Placement }
+import ./promises { are_arranged_alike }
 
 pub data Layout { template: Text, placements: List<Placement> }
 
 // The two are the same, except perhaps for their crops.
 pub fn Layout.is_arranged_like(self, other: Layout) -> Bool {
+  claim result == are_arranged_alike(self, other)
+
   @template == other.template
     and @placements.size == other.placements.size
     and every at, placement in @placements {

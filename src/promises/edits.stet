@@ -8,10 +8,10 @@ pub spec fn follows_edit(before: Selection, change: Edit, after: Selection) -> B
     and every name: Text {
       has_asked_picture(name, before, change, after.cards.get(name)?.picture)
         and every partner: Partner {
-          after.opinion_of(partner, name) == match change {
+          opinion_in(after, partner, name) == match change {
             :judge(judged, judge, opinion) if before.meaning(judged) == name and judge == partner =>
               opinion
-            else => before.opinion_of(partner, name)
+            else => opinion_in(before, partner, name)
           }
         }
     }

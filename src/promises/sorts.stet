@@ -23,7 +23,7 @@ pub proof fn a_sort_only_reorders(outfits: List<Text>, before: Selection, after:
   require follows_edit(before, :sort(outfits), after)
   claim every name: Text {
     after.order.has(name) == before.order.has(name) and every partner: Partner {
-      after.opinion_of(partner, name) == before.opinion_of(partner, name)
+      opinion_in(after, partner, name) == opinion_in(before, partner, name)
     }
   }
 }

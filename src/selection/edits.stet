@@ -80,7 +80,7 @@ fn Selection.remove(edit self, name: Text) {
 
   claim if succeeds {
     not @order.has(name)
-      and every partner: Partner { (old self).opinion_of(partner, name) is :neutral }
+      and every partner: Partner { opinion_in(old self, partner, name) is :neutral }
   }
 
   card = @cards.get(name) else fail Refusal.missing
