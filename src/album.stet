@@ -1,20 +1,19 @@
 // The album, and the edits that people make to it. An edit that's refused changes nothing.
-part proofs/album
+part album/settling, proofs/album
 
 import server/store
 import ./design { honors_designs }
 import ./fullness {
-  flowing_merit, holds_the_most, locked_count, other_cards_are_ignored, same_locks_leave_the_same,
-  waiting,
+  as_much_is_the_most, holds_the_most, is_same_for_layout, other_cards_are_ignored,
+  same_locks_leave_the_same,
 }
 import ./geometry { Rect }
 import ./ordering { follows_order }
 import ./people { Partner, Person }
-import ./plans { is_unbeaten }
 import ./promises {
-  adds_no_namesake, changes_crops_safely, follows_edit, forges_no_approval, keeps_locked_spreads,
-  keeps_designs, keeps_every_approval, keeps_opinions, keeps_other_edits, loses_no_approval,
-  reuses_no_version, same_faces_cost_nothing, takes_faces, takes_sort,
+  adds_no_namesake, changes_crops_safely, follows_edit, forges_no_approval, has_faces,
+  keeps_locked_spreads, keeps_designs, keeps_every_approval, keeps_opinions, keeps_other_edits,
+  loses_no_approval, reuses_no_version, same_faces_cost_nothing, takes_faces, takes_sort,
 }
 import ./reflow { is_offered, keeps_locked, merit_held, reflow, renews }
 import ./refusal { Refusal }
@@ -125,13 +124,16 @@ pub fn Album.apply(edit self, command: Command) {
   // Neither a locked spread nor a design can stand in the way of a sort.
   claim if command is :select(:sort(outfits)) { succeeds == takes_sort(old @selection, outfits) }
 
+  reflowing = @reflowing_after(command)
+  var edited: Selection? = none, limit = @spread_limit
   match command {
-    :select(change) => @select(change)
-    :limit(limit) => @set_limit(limit)
+    :select(change) => edited = @edited_selection(change)
+    :limit(asked) => limit = @checked_limit(asked)
     :approve(partner, number, version) => @approve(partner, number, version)
     :withdraw(partner, number) => @withdraw(partner, number)
   }
 
+  @settle(edited, limit, reflowing)
   @revision += 1
 }
 
@@ -157,52 +159,29 @@ spec fn cuts_off_no_locked(spreads: [Spread], limit: Int) -> Bool {
   }
 }
 
-// Nothing has changed in the spreads but what a reflow may change.
-spec fn is_reflow_of(before: Album, after: Album) -> Bool {
-  after.revision == before.revision
-    and keeps_locked(before.spreads, after.spreads)
-    and renews(before.spreads, after.spreads, before.revision + 1)
-    and changes_crops_safely(before.spreads, after.spreads, withdrawn: none)
-}
+fn Album.edited_selection(self, change: Edit) -> Selection {
+  claim if succeeds {
+    follows_edit(@selection, change, result)
+      and adds_no_namesake(@selection, result)
+      and allows_locked(result, @spreads)
+  }
 
-fn Album.select(edit self, change: Edit) {
-  claim if fails { identical(self, old self) }
-  claim if succeeds { follows_edit(old @selection, change, @selection) }
-  claim adds_no_namesake(old @selection, @selection)
-  claim if change is :judge(name, _, opinion) { succeeds == can_judge(old self, name, opinion) }
-  claim if change is :drop(name) { succeeds == can_drop(old self, name) }
-  claim if change is :mark(name, faces) { succeeds == can_mark(old self, name, faces) }
-  claim if change is :sort(outfits) { succeeds == takes_sort(old @selection, outfits) }
-  claim same_faces_cost_nothing(old self, self, :select(change))
-  claim is_reflow_of(old self, self) and @spread_limit == old @spread_limit
-  claim if (old self).is_laid_out() { @is_laid_out() }
+  claim if succeeds and change is :add(_) | :remove(_) { is_same_for_layout(@selection, result) }
+  claim if succeeds and change is :mark(name, faces) {
+    if has_faces(@selection, @selection.meaning(name), faces) { identical(result, @selection) }
+  }
+
+  claim if change is :judge(name, _, opinion) { succeeds == can_judge(self, name, opinion) }
+  claim if change is :drop(name) { succeeds == can_drop(self, name) }
+  claim if change is :mark(name, faces) { succeeds == can_mark(self, name, faces) }
+  claim if change is :sort(outfits) { succeeds == takes_sort(@selection, outfits) }
 
   var selection = @selection
   selection.apply(change)
   prove every name: Text { locked_appearances(@spreads, name) >= 0 }
   if @has_locked(change.disturbed_pictures()) { fail Refusal.locked }
-
-  // Adding or removing a picture can't affect the spreads, since it isn't among the chosen.
-  if change is not (:add(_) | :remove(_)) {
-    proof locked_pictures_appear_once(self)
-    proof locked_spreads_honor_designs(self, change, selection)
-    reflowed = reflow(selection, @spreads, @spread_limit, @revision + 1)
-
-    // The same faces mustn't cost an approval, even by a reflow that `use_new_room` left waiting.
-    is_idle_mark = change is :mark(_, _) and selection == @selection
-    if is_idle_mark and not spares_approvals(@spreads, reflowed) { return }
-    @spreads = reflowed
-  } else {
-    proof other_cards_are_ignored(@spreads, @selection, selection)
-  }
-
-  @selection = selection
-}
-
-fn spares_approvals(before: [Spread], after: [Spread]) -> Bool {
-  claim result == keeps_every_approval(before, after)
-
-  every at, spread in before { not spread.has_approval() or after.get(at) == spread }
+  proof locked_spreads_honor_designs(self, change, selection)
+  selection
 }
 
 // One of these pictures is on a locked spread.
@@ -214,55 +193,24 @@ fn Album.has_locked(self, names: [Text]) -> Bool {
   names.any(name => locked.has(directory.name_for(name)))
 }
 
-fn Album.set_limit(edit self, limit: SpreadLimit) {
-  claim if fails { identical(self, old self) } else { @spread_limit == limit and @is_laid_out() }
-  claim succeeds == cuts_off_no_locked(old @spreads, limit)
-  claim is_reflow_of(old self, self) and identical(@selection, old @selection)
+fn Album.checked_limit(self, limit: SpreadLimit) -> SpreadLimit {
+  claim succeeds == cuts_off_no_locked(@spreads, limit) and if succeeds { result == limit }
 
   if limit < locked_extent(@spreads) { fail Refusal.locked }
-  proof locked_pictures_appear_once(self)
-  @spreads = reflow(@selection, @spreads, limit, @revision + 1)
-  @spread_limit = limit
+  limit
 }
 
 fn Album.approve(edit self, partner: Partner, number: Int, version: Int) {
-  claim if (old self).is_laid_out() { @is_laid_out() }
-
   at = @index_of(number)
   if @spreads[at].version != version { fail Refusal.stale }
   if @spreads[at].layout.placements.is_empty() { fail Refusal.blank }
-  was_locked = @spreads[at].is_locked()
   @set_approval(at, partner, true)
-  if @spreads[at].is_locked() and not was_locked { @use_new_room() }
-}
-
-// Pictures may cross a spread once it's locked, which can make room for one that was left out. If
-// it doesn't, the other spreads stay as they are, since the couple may be about to approve them.
-fn Album.use_new_room(edit self) {
-  claim is_reflow_of(old self, self)
-    and identical(@selection, old @selection)
-    and @spread_limit == old @spread_limit
-  claim if follows_order(old @spreads, @selection.order) { @is_laid_out() }
-
-  proof locked_pictures_appear_once(self)
-  reflowed = reflow(@selection, @spreads, @spread_limit, @revision + 1)
-  proof same_locks_leave_the_same(@spreads, reflowed, @selection)
-  prove is_unbeaten(
-    waiting(@spreads, @selection),
-    @spread_limit - locked_count(@spreads),
-    flowing_merit(reflowed, @selection),
-  )
-  if merit_held(reflowed, @selection) > merit_held(@spreads, @selection) { @spreads = reflowed }
 }
 
 fn Album.withdraw(edit self, partner: Partner, number: Int) {
-  claim if (old self).is_laid_out() { @is_laid_out() }
-
   at = @index_of(number)
   if not @spreads[at].is_approved_by(partner) { fail Refusal.unapproved }
   @set_approval(at, partner, false)
-  proof locked_pictures_appear_once(self)
-  @spreads = reflow(@selection, @spreads, @spread_limit, @revision + 1)
 }
 
 fn Album.set_approval(edit self, at: Size, partner: Partner, approves: Bool) {

@@ -90,11 +90,31 @@ proof fn same_locks_add_up(one: [Spread], other: [Spread]) {
   }
 }
 
-// The designs and the chosen pictures' cards are all that matter.
+// Spreads that hold as much as the best ones around the same locks hold the most too.
+pub proof fn as_much_is_the_most(
+  spreads: [Spread],
+  best: [Spread],
+  selection: Selection,
+  limit: Int,
+) {
+  require shares_locks(spreads, best), shares_locks(best, spreads)
+  require holds_the_most(best, selection, limit)
+  claim if flowing_merit(spreads, selection) >= flowing_merit(best, selection) {
+    holds_the_most(spreads, selection, limit)
+  }
+
+  same_locks_leave_the_same(spreads, best, selection)
+}
+
+// The two differ only in pictures that aren't chosen.
+pub spec fn is_same_for_layout(one: Selection, other: Selection) -> Bool {
+  one.order == other.order
+    and one.designs == other.designs
+    and every name in one.order { one.cards.get(name) == other.cards.get(name) }
+}
+
 pub proof fn other_cards_are_ignored(spreads: [Spread], one: Selection, other: Selection) {
-  require one.order == other.order,
-    one.designs == other.designs,
-    every name in one.order { one.cards.get(name) == other.cards.get(name) }
+  require is_same_for_layout(one, other)
   require every spread in spreads {
     every placement in spread.layout.placements { one.order.has(placement.picture.name) }
   }

@@ -98,6 +98,15 @@ pub spec fn Selection.meaning(self, spelled: Text) -> Text {
 
 pub fn Selection.directory(self) -> Directory { Directory(@cards.keys()) }
 
+// The picture has just these faces already.
+pub fn Selection.is_marked_with(self, spelled: Text, faces: [Rect]) -> Bool {
+  claim result == has_faces(self, @meaning(spelled), faces)
+
+  // A directory goes through every name on the table, and an exact spelling needs none.
+  name = if @cards.has(spelled) { spelled } else { @directory().name_for(spelled) }
+  @cards.get(name) is some(card) and card.picture.has_just(faces)
+}
+
 // The pictures that these spellings mean, which have to be different ones.
 pub fn Selection.pictures_named(self, names: [Text]) -> List<Picture> {
   claim if succeeds {
