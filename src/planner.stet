@@ -327,6 +327,11 @@ fn Planner.fill(self, stage: Row, choice: Choice, opening: Opening) -> List<Row>
 
 // Extends the plans in `before` by one picture, which goes in the template's frame `index`. If
 // there's a `pick`, it has to be that one.
+//
+// A row is filled as if there were no designs, and then the designed pictures' entries are
+// corrected.
+// That's for speed: the pass over all the candidates can carry a single best plan along, and never
+// has to look at a design.
 fn Planner.fill_frame(
   self,
   before: [Step?],
@@ -339,42 +344,67 @@ fn Planner.fill_frame(
   claim traces_frame(@run, before, template, index, result)
   claim if pick is none { adds_frame(@run, before, template, index, result) }
 
-  frame = template.frames[index]
-  per_outfit_change = if index == 0 { 0 } else { per_outfit_change_in_spread }
-  var row = if index == 0 or @designed.is_empty() {
-    @fill_freely(before, frame, pick, opening, per_outfit_change)
+  if index == 0 {
+    @fill_first_frame(before, template, pick, opening)
   } else {
-    @fill_freely(@without_designs(before), frame, pick, opening, per_outfit_change)
+    @fill_later_frame(before, template, index, pick, opening)
+  }
+}
+
+// A design may open a spread after any plan, as other pictures may. So a designed picture's entry
+// is already right, if this is its own frame.
+fn Planner.fill_first_frame(
+  self,
+  before: [Step?],
+  template: Template,
+  pick: Size?,
+  opening: Opening,
+) -> Row {
+  require template.frames.size > 0
+  claim traces_frame(@run, before, template, 0, result)
+  claim if pick is none { adds_frame(@run, before, template, 0, result) }
+
+  var row = @fill_freely(before, template.frames[0], pick, opening, per_outfit_change: 0)
+  spec free = row
+  for done, at in @designed {
+    invariant @has_corrected(done, free, row, before, template, 0, pick)
+
+    if not @has_seat(at, template, 0) { row[at + 1] = none }
   }
 
-  // A design may open a spread after any plan. From then on it skips nothing, and ignores outfits.
+  row
+}
+
+// No other picture may join a design's spread. A designed one follows only the picture just before
+// it, whatever their outfits, so its entry is made afresh.
+fn Planner.fill_later_frame(
+  self,
+  before: [Step?],
+  template: Template,
+  index: Size,
+  pick: Size?,
+  opening: Opening,
+) -> Row {
+  require 0 < index < template.frames.size
+  claim traces_frame(@run, before, template, index, result)
+  claim if pick is none { adds_frame(@run, before, template, index, result) }
+
+  frame = template.frames[index]
+  var row = if @designed.is_empty() {  // This only saves a copy of the row.
+    @fill_freely(before, frame, pick, opening, per_outfit_change_in_spread)
+  } else {
+    @fill_freely(@without_designs(before), frame, pick, opening, per_outfit_change_in_spread)
+  }
+
+  spec free = row
   fits = @worths[frame]
   for done, at in @designed {
-    invariant row.size == @run.size + 1 and row[0] is none
-    invariant every other in 0..@run.size {
-      if index == 0 and @designed[done..].has(other) {
-        if row[other + 1] is some(step) {
-          continues(@run, before, other, step) and suits(@run[other].picture, frame)
-        }
-      } else {
-        @designed[done..].has(other)
-          or is_traceable(@run, before, template, index, other, row[other + 1])
-      }
-    }
+    invariant @has_corrected(done, free, row, before, template, index, pick)
 
-    invariant every other in 0..@run.size {
-      if pick is none and (index == 0 or not @designed[done..].has(other)) {
-        misses_none(@run, before, template, index, other, row[other + 1])
-      }
-    }
-
-    free = row[at + 1].take()
-    if (index > 0 and before[at] is none) or not @has_seat(at, template, index) { continue }
-    if index == 0 {
-      row[at + 1] = free
-    } else if pick is none or pick == at {
-      score = step_at(before, at).score + (fits[at] else continue) + @crossing_score(at, opening)
-      row[at + 1] = Step { score, via: at }
+    row[at + 1] = none
+    previous = before[at] else continue
+    if @has_seat(at, template, index) and (pick is none or pick == at) and fits[at] is some(fit) {
+      row[at + 1] = Step { score: previous.score + fit + @crossing_score(at, opening), via: at }
     }
   }
 
@@ -464,15 +494,21 @@ fn Planner.crossing_score(self, at: Size, opening: Opening) -> Int {
 
 fn beats(score: Score, rival: Step?) -> Bool { score > (rival else return true).score }
 
-// To give the book a rhythm, this prefers a busy page facing a calm one, on alternate sides.
+// What a spread scores, apart from its pictures.
 fn spread_score(choice: Choice, opening: Opening) -> Int {
   claim -slack_per_spread <= result <= slack_per_spread
 
   template = choice.template
+
+  // Any blank in the book has to leave a plan `per_blank_filled` behind. Ahead of a locked spread
+  // it just misses the reward for filling, as do the openings that a plan stops short of. After the
+  // last one there's no such reward, since it would stretch the book, so the blank is charged.
+  // Otherwise blanks would pad the book to keep a later approved spread on its pages.
   if template.frames.is_empty() {
     return if opening.is_ahead_of_locked { 0 } else { -per_blank_filled }
   }
 
+  // To give the book a rhythm, this prefers a busy page facing a calm one, on alternate sides.
   on_left = template.frames.count(frame => frame.right() <= templates.page_width)
   on_right = template.frames.count(frame => frame.x >= templates.page_width)
   rhythm = if on_left == on_right and on_left > 0 {

@@ -64,6 +64,29 @@ spec fn misses_none(
   }
 }
 
+// The entries of `row` are right, but for the designed candidates after the first `done`, which are
+// still as in `free`.
+spec fn Planner.has_corrected(
+  self,
+  done: Size,
+  free: [Step?],
+  row: [Step?],
+  before: [Step?],
+  template: Template,
+  index: Int,
+  pick: Size?,
+) -> Bool {
+  done <= @designed.size
+    and free.size == row.size
+    and row.size == @run.size + 1
+    and row[0] is none
+    and every at in 0..@run.size {
+      is_right = is_traceable(@run, before, template, index, at, row[at + 1])
+        and (pick is not none or misses_none(@run, before, template, index, at, row[at + 1]))
+      is_right or (@designed[done..].has(at) and row[at + 1] == free[at + 1])
+    }
+}
+
 spec fn traces_frame(
   run: [Entry],
   before: [Step?],
