@@ -1,6 +1,7 @@
 // A spread that someone has laid out by hand.
+import ./crops { suits }
 import ./picture { Picture }
-import ./placement { find_crop, suits }
+import ./placement { find_crop }
 import ./spread { Layout }
 import ./templates { Template }
 

@@ -3,6 +3,10 @@
 part proofs/placement
 
 import server/store
+import ./crops {
+  has_allowed_size, has_shape_of, is_clear_of_fold, is_inside, is_safe_crop, is_whole,
+  keeps_margins, shape_of, suits,
+}
 import ./geometry { Length, Offset, Rect }
 import ./picture { Picture }
 
@@ -29,92 +33,8 @@ pub type Placement {
   claim every face in @picture.faces { is_whole(face, @crop) }
   claim every face in @picture.faces { is_clear_of_fold(face, @crop, @frame) }
 
-spec fn is_inside(crop: Rect, picture: Picture) -> Bool {
-  crop.x + crop.width <= picture.width and crop.y + crop.height <= picture.height
-}
-
-spec fn has_shape_of(crop: Rect, frame: Rect) -> Bool {
-  crop.width * frame.height == crop.height * frame.width
-}
-
-spec fn is_whole(face: Rect, crop: Rect) -> Bool {
-  crop.x <= face.x
-    and face.x + face.width <= crop.x + crop.width
-    and crop.y <= face.y
-    and face.y + face.height <= crop.y + crop.height
-}
-
-// The face is printed to the left of 290 mm or to the right of 310. Column `c` of the picture is
-// printed at `frame.x + (c - crop.x) * frame.width / crop.width`, which is multiplied out here.
-spec fn is_clear_of_fold(face: Rect, crop: Rect, frame: Rect) -> Bool {
-  (face.x + face.width - crop.x) * frame.width <= (290 - frame.x) * crop.width
-    or (face.x - crop.x) * frame.width >= (310 - frame.x) * crop.width
-}
-
-spec fn is_safe_crop(crop: Rect, picture: Picture, frame: Rect) -> Bool {
-  is_inside(crop, picture)
-    and every face in picture.faces { is_whole(face, crop) and is_clear_of_fold(face, crop, frame) }
-}
-
-// How far the face is printed from the nearer side of the paper, in millimeters times the crop's
-// width.
-spec fn side_gap(face: Rect, crop: Rect, frame: Rect) -> Int {
-  min(
-    frame.x * crop.width + (face.x - crop.x) * frame.width,
-    (600 - frame.x) * crop.width - (face.x + face.width - crop.x) * frame.width,
-  )
-}
-
-// The same for the paper's top or bottom, in millimeters times the crop's height.
-spec fn end_gap(face: Rect, crop: Rect, frame: Rect) -> Int {
-  min(
-    frame.y * crop.height + (face.y - crop.y) * frame.height,
-    (300 - frame.y) * crop.height - (face.y + face.height - crop.y) * frame.height,
-  )
-}
-
-// A face is within 5 mm of the paper's edge only if every safe position of the crop has one at
-// least as near. The sides are judged separately from the top and bottom.
-pub spec fn keeps_margins(crop: Rect, picture: Picture, frame: Rect) -> Bool {
-  opaque
-  every slid: Rect {
-    if slid.width == crop.width
-        and slid.height == crop.height
-        and is_safe_crop(slid, picture, frame) {
-      every face in picture.faces {
-        (side, end) = (side_gap(face, crop, frame), end_gap(face, crop, frame))
-        (side >= 5 * crop.width
-            or any other in picture.faces { side_gap(other, slid, frame) <= side })
-          and (end >= 5 * crop.height
-            or any other in picture.faces { end_gap(other, slid, frame) <= end })
-      }
-    }
-  }
-}
-
-// The smallest size in whole pixels that has the frame's shape.
-pub spec fn shape_of(frame: Rect) -> (Int, Int) {
-  unit = frame.width.gcd(frame.height)
-  (frame.width / unit, frame.height / unit)
-}
-
-// The crop is the largest of this shape that the picture allows, or 95%, 90% and so on to 70% of
-// it.
-spec fn has_allowed_size(crop: Rect, picture: Picture, shape: (Int, Int)) -> Bool {
-  (across, down) = shape
-  across > 0 and down > 0 and any percent in [100, 95, 90, 85, 80, 75, 70] {
-    steps = (min(picture.width / across, picture.height / down) * percent).ceil_div(100)
-    crop.width == steps * across and crop.height == steps * down
-  }
-}
-
-// Some crop of an allowed size, anywhere in the picture, keeps its faces safe in this frame.
-pub spec fn suits(picture: Picture, frame: Rect) -> Bool {
-  opaque
-  any crop: Rect {
-    has_allowed_size(crop, picture, shape_of(frame)) and is_safe_crop(crop, picture, frame)
-  }
-}
+pub Placement is store.Row
+pub Placement is Equal
 
 // Any picture that suits `frame` also suits `other`, since that has its shape and is off the fold.
 pub fn can_stand_in(other: Rect, frame: Rect) -> Bool {
@@ -130,9 +50,6 @@ pub fn can_stand_in(other: Rect, frame: Rect) -> Bool {
   other == frame or (has_same_shape and (other.right() <= fold_left or other.x >= fold_right))
 }
 
-pub Placement is store.Row
-pub Placement is Equal
-
 // Returns none if no crop keeps the picture's faces safe in this frame.
 pub fn place(picture: Picture, frame: Rect) -> Placement? {
   claim if result is some(placed) { placed.picture == picture and placed.frame == frame }
@@ -144,9 +61,7 @@ pub fn place(picture: Picture, frame: Rect) -> Placement? {
 
 pub fn find_crop(picture: Picture, frame: Rect) -> Rect? {
   claim if result is some(crop) {
-    is_inside(crop, picture) and has_shape_of(crop, frame) and every face in picture.faces {
-      is_whole(face, crop) and is_clear_of_fold(face, crop, frame)
-    }
+    is_safe_crop(crop, picture, frame) and has_shape_of(crop, frame)
   }
 
   claim if result is some(crop) { keeps_margins(crop, picture, frame) }
@@ -186,12 +101,7 @@ spec fn has_no_safe_crop(picture: Picture, frame: Rect, width: Int, height: Int)
 fn position_crop(picture: Picture, frame: Rect, width: Int, height: Int) -> Rect? {
   require 1 <= width <= picture.width, 1 <= height <= picture.height
   claim if result is some(crop) {
-    is_inside(crop, picture)
-      and crop.width == width
-      and crop.height == height
-      and every face in picture.faces {
-        is_whole(face, crop) and is_clear_of_fold(face, crop, frame)
-      }
+    is_safe_crop(crop, picture, frame) and crop.width == width and crop.height == height
   }
 
   claim if result is some(crop) { keeps_margins(crop, picture, frame) }
@@ -214,7 +124,7 @@ fn position_crop(picture: Picture, frame: Rect, width: Int, height: Int) -> Rect
     if crop.width == width and crop.height == height and is_safe_crop(crop, picture, frame) {
       columns.allows(crop.x)
         and rows.allows(crop.y)
-        and is_gap(picture.faces, crop.x + left, crop.x + right)
+        and has_room_for_fold(picture.faces, crop.x + left, crop.x + right)
     }
   } by {
     prove every face in picture.faces {
@@ -231,9 +141,12 @@ fn position_crop(picture: Picture, frame: Rect, width: Int, height: Int) -> Rect
 }
 
 fn start_clear_of_fold(columns: Span, faces: [Rect], left: Int, right: Int) -> Int? {
-  claim if result is some(x) { columns.allows(x) and is_gap(faces, x + left, x + right) }
+  claim if result is some(x) {
+    columns.allows(x) and has_room_for_fold(faces, x + left, x + right)
+  }
+
   claim every other: Offset {
-    if columns.allows(other) and is_gap(faces, other + left, other + right) {
+    if columns.allows(other) and has_room_for_fold(faces, other + left, other + right) {
       result is some(x) and columns.margin(x) >= columns.margin(other)
     }
   }
@@ -254,11 +167,11 @@ fn start_clear_of_fold(columns: Span, faces: [Rect], left: Int, right: Int) -> I
 
   safe = beside_fold.filter(x => columns.allows(x) and avoids_fold(faces, x + left, x + right))
   prove every other: Offset {
-    if columns.allows(other) and is_gap(faces, other + left, other + right) {
+    if columns.allows(other) and has_room_for_fold(faces, other + left, other + right) {
       any x in safe { columns.margin(x) >= columns.margin(other) }
     }
   } by {
-    spec edge = last_gap(faces, left, right, other, ideal)
+    spec edge = last_safe_start(faces, left, right, other, ideal)
     margin_has_no_dip(columns, other, edge, ideal)
     prove beside_fold.has(edge)
     prove safe.has(edge)
@@ -268,7 +181,7 @@ fn start_clear_of_fold(columns: Span, faces: [Rect], left: Int, right: Int) -> I
 }
 
 fn avoids_fold(faces: [Rect], left: Int, right: Int) -> Bool {
-  claim result == is_gap(faces, left, right)
+  claim result == has_room_for_fold(faces, left, right)
 
   faces.all(face => face.right() <= left or face.x >= right)
 }

@@ -2,10 +2,11 @@
 // score, by dynamic programming over spreads and pictures.
 part proofs/planner
 
+import ./crops { suits }
 import ./design { Design }
 import ./geometry { Rect }
 import ./picture { Picture }
-import ./placement { find_crop, suits }
+import ./placement { find_crop }
 import ./plans {
   can_take, design_at, end_of, Entry, fills, is_plan, is_unbeaten, merit_for, merit_of, merit_on,
 }

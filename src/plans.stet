@@ -1,7 +1,7 @@
 // What a plan is, and what it means for one to be the best. Only claims use these.
+import ./crops { suits }
 import ./design { Design }
 import ./picture { Picture }
-import ./placement { suits }
 import ./planner { Proposal }
 import ./templates { Template }
 

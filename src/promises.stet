@@ -4,12 +4,12 @@
 part promises/designs, promises/edits, promises/sorts
 
 import ./album { Album, Command }
+import ./crops { suits }
 import ./design { Design }
 import ./geometry { Rect }
 import ./moving { is_moved, is_sorted }
 import ./people { Partner }
 import ./picture { are_same_faces, Picture }
-import ./placement { suits }
 import ./selection { Card, Edit, Opinion, Selection }
 import ./spelling { are_equivalent }
 import ./spread { Layout, Spread }

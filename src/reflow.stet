@@ -1,13 +1,14 @@
 // Lays the chosen pictures out again, around the locked spreads. Those keep their pages, and the
 // other pictures flow through the pages that are left. A spread that just one partner has approved
 // is spared where it can be.
+import ./crops { keeps_margins }
 import ./design { Design, honors_designs }
 import ./fullness {
   entry_for, entry_of, flowing_merit, holds_the_most, locked_count, merit_among,
   same_locks_leave_the_same, waiting,
 }
 import ./ordering { candidates_follow, follows_order, is_ordered, layouts_follow, precedes, rank }
-import ./placement { keeps_margins, place, Placement }
+import ./placement { place, Placement }
 import ./planner { Candidate, Choice, Crossings, Opening, Proposal, run_of }
 import ./plans { design_at, end_of, fills, is_plan, merit_of, merit_on }
 import ./promises { are_arranged_alike, changes_crops_safely }

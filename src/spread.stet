@@ -1,8 +1,9 @@
 // Two facing pages of the album. In the code and its tests, a spread is "approved" if either
 // partner approves it, and "locked" if both do. A reflow "spares" a spread that has just one
 // approval, by leaving it as it is.
+import ./crops { keeps_margins }
 import ./people { Partner }
-import ./placement { keeps_margins, Placement }
+import ./placement { Placement }
 import ./promises { are_arranged_alike }
 
 pub data Layout { template: Text, placements: List<Placement> }

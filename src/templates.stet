@@ -1,7 +1,8 @@
 // The two-page templates. A spread is 600 by 300 millimeters, and folds at 300.
+import ./crops { suits }
 import ./geometry { Rect }
 import ./picture { Picture }
-import ./placement { can_stand_in, find_crop, suits }
+import ./placement { can_stand_in, find_crop }
 
 // The frames are in reading order.
 pub data Template { name: Text, frames: List<Rect> }

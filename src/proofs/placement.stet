@@ -7,25 +7,25 @@ proof fn fold_in_columns(face: Rect, crop: Rect, frame: Rect) {
     or face.x >= crop.x + ((fold_right - frame.x) * crop.width).ceil_div(frame.width)
 }
 
-spec fn is_gap(faces: [Rect], left: Int, right: Int) -> Bool {
+spec fn has_room_for_fold(faces: [Rect], left: Int, right: Int) -> Bool {
   every face in faces { face.x + face.width <= left or face.x >= right }
 }
 
 // Slides a crop from a safe start toward an unsafe one, for as long as it stays safe.
-spec fn last_gap(faces: [Rect], left: Int, right: Int, from: Int, toward: Int) -> Int {
+spec fn last_safe_start(faces: [Rect], left: Int, right: Int, from: Int, toward: Int) -> Int {
   decreases (toward - from).abs()
   claim min(from, toward) <= result <= max(from, toward)
-  claim if is_gap(faces, from + left, from + right)
-      and not is_gap(faces, toward + left, toward + right) {
-    is_gap(faces, result + left, result + right) and any face in faces {
+  claim if has_room_for_fold(faces, from + left, from + right)
+      and not has_room_for_fold(faces, toward + left, toward + right) {
+    has_room_for_fold(faces, result + left, result + right) and any face in faces {
       result == face.x + face.width - left or result == face.x - right
     }
   }
 
   if from == toward { return from }
   next = if from < toward { from + 1 } else { from - 1 }
-  if is_gap(faces, next + left, next + right) {
-    last_gap(faces, left, right, next, toward)
+  if has_room_for_fold(faces, next + left, next + right) {
+    last_safe_start(faces, left, right, next, toward)
   } else {
     from
   }
