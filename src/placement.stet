@@ -9,15 +9,13 @@ import ./crops {
 }
 import ./geometry { Length, Offset, Rect }
 import ./picture { Picture }
+import ./span { margin_has_no_dip, Span }
 
 // A spread is two pages of 300 by 300 millimeters. The binding hides 10 on each side of the fold.
 const paper_width = 600
 const paper_height = 300
 const fold_left = 290
 const fold_right = 310
-
-// The printer trims the paper, so a face should be this many millimeters from its edges.
-const full_margin = 5
 
 // A crop is as large as the picture allows. If that leaves a face in the fold, a smaller one has
 // more room to slide, so these percentages of its width are tried in turn.
@@ -107,8 +105,7 @@ fn position_crop(picture: Picture, frame: Rect, width: Int, height: Int) -> Rect
   claim if result is some(crop) { keeps_margins(crop, picture, frame) }
   claim if result is none { has_no_safe_crop(picture, frame, width, height) }
 
-  var columns = Span(picture.width, width, frame.x, frame.width, paper_width)
-  var rows = Span(picture.height, height, frame.y, frame.height, paper_height)
+  var columns = empty_columns(picture, frame, width), rows = empty_rows(picture, frame, height)
   for face in picture.faces {
     columns.include(face.x, face.right())
     rows.include(face.y, face.bottom())
@@ -138,6 +135,28 @@ fn position_crop(picture: Picture, frame: Rect, width: Int, height: Int) -> Rect
   crop = Rect { x, y, width, height }
   proof best_starts_keep_margins(columns, rows, crop, picture, frame)
   crop
+}
+
+// The span from left to right, with no faces in it yet.
+fn empty_columns(picture: Picture, frame: Rect, crop_width: Length) -> Span {
+  Span {
+    picture_length: picture.width,
+    crop_length: crop_width,
+    frame_start: frame.x,
+    frame_length: frame.width,
+    paper_length: paper_width,
+  }
+}
+
+// The same from top to bottom.
+fn empty_rows(picture: Picture, frame: Rect, crop_height: Length) -> Span {
+  Span {
+    picture_length: picture.height,
+    crop_length: crop_height,
+    frame_start: frame.y,
+    frame_length: frame.height,
+    paper_length: paper_height,
+  }
 }
 
 fn start_clear_of_fold(columns: Span, faces: [Rect], left: Int, right: Int) -> Int? {
@@ -184,104 +203,4 @@ fn avoids_fold(faces: [Rect], left: Int, right: Int) -> Bool {
   claim result == has_room_for_fold(faces, left, right)
 
   faces.all(face => face.right() <= left or face.x >= right)
-}
-
-// Where a crop may start along one side of a picture, so as to include its faces, and where those
-// are then printed.
-data Span {
-  picture_length: Length,
-  crop_length: Length,
-  frame_start: Offset,
-  frame_length: Length,
-  paper_length: Length,
-  faces: (Offset, Offset)? = none,
-}
-
-fn Span.new(
-  picture_length: Length,
-  crop_length: Length,
-  frame_start: Offset,
-  frame_length: Length,
-  paper_length: Length,
-) -> Span {
-  Span { picture_length, crop_length, frame_start, frame_length, paper_length }
-}
-
-fn Span.include(edit self, start: Offset, end: Offset) {
-  (first, last) = @faces else (start, end)
-  @faces = (min(first, start), max(last, end))
-}
-
-// The earliest start and the latest.
-fn Span.limits(self) -> (Int, Int) {
-  slack = @picture_length - @crop_length
-  (first, last) = @faces else return (0, slack)
-  (max(last - @crop_length, 0), min(first, slack))
-}
-
-fn Span.allows(self, start: Int) -> Bool {
-  (earliest, latest) = @limits()
-  earliest <= start <= latest
-}
-
-// The start that puts the middle of the faces nearest to `focus_percent` of the way along the crop.
-fn Span.best_start(self, focus_percent: Int) -> Int? {
-  (earliest, latest) = @limits()
-  (first, last) = @faces else return latest / 2
-  if earliest > latest { return none }
-  ((first + last) / 2 - @crop_length * focus_percent / 100).clamp(earliest, latest)
-}
-
-// How much paper is left before the faces, and after them. These are millimeters times the crop's
-// length, so sliding the crop by a pixel changes each by `frame_length`.
-fn Span.gaps(self, start: Offset) -> (Int, Int)? {
-  (first, last) = try @faces
-  (
-    @frame_start * @crop_length + (first - start) * @frame_length,
-    (@paper_length - @frame_start) * @crop_length - (last - start) * @frame_length,
-  )
-}
-
-fn Span.full_gap(self) -> Int { full_margin * @crop_length }
-
-// The smaller gap. One that's more than full is no better.
-fn Span.margin(self, start: Offset) -> Int {
-  (before, after) = @gaps(start) else return @full_gap()
-  min(min(before, after), @full_gap())
-}
-
-// Of the allowed starts that have the most margin, the nearest to `start`.
-fn Span.away_from_edges(self, start: Offset) -> Offset {
-  require @allows(start)
-  claim @allows(result)
-  claim every other: Offset {
-    if @allows(other) { @margin(result) >= @margin(other) }
-  }
-
-  (before, after) = @gaps(start) else return start
-  slide = if before < after {
-    -@pixels_to_widen(before, after)
-  } else {
-    @pixels_to_widen(after, before)
-  }
-
-  prove every other: Offset {
-    @margin(other) == @margin_after(before, after, start - other)
-      and @margin(other) == @margin_after(after, before, other - start)
-  }
-
-  (earliest, latest) = @limits()
-  (start + slide).clamp(earliest, latest)
-}
-
-// How far to slide until the narrow gap is full, or the two are as even as they can be.
-fn Span.pixels_to_widen(self, narrow: Int, wide: Int) -> Int {
-  require narrow <= wide
-  claim every pixels: Int {
-    @margin_after(narrow, wide, result) >= @margin_after(narrow, wide, pixels)
-  }
-
-  to_full = max(@full_gap() - narrow, 0).ceil_div(@frame_length)
-  to_even = (wide - narrow).ceil_div(@frame_length) / 2
-  min(to_full, to_even)
 }

@@ -38,16 +38,6 @@ proof fn off_fold_is_no_harder(other: Rect, frame: Rect) {
   }
 }
 
-// The margin once a slide of this many pixels has widened one gap, and narrowed the other.
-spec fn Span.margin_after(self, one: Int, other: Int, pixels: Int) -> Int {
-  min(min(one + pixels * @frame_length, other - pixels * @frame_length), @full_gap())
-}
-
-proof fn margin_has_no_dip(span: Span, one: Offset, between: Offset, other: Offset) {
-  require min(one, other) <= between <= max(one, other)
-  claim span.margin(between) >= min(span.margin(one), span.margin(other))
-}
-
 proof fn best_starts_keep_margins(
   columns: Span,
   rows: Span,
@@ -55,10 +45,8 @@ proof fn best_starts_keep_margins(
   picture: Picture,
   frame: Rect,
 ) {
-  require columns
-    == Span { ..Span(picture.width, crop.width, frame.x, frame.width, 600), faces: columns.faces }
-  require rows
-    == Span { ..Span(picture.height, crop.height, frame.y, frame.height, 300), faces: rows.faces }
+  require columns == Span { ..empty_columns(picture, frame, crop.width), faces: columns.faces }
+  require rows == Span { ..empty_rows(picture, frame, crop.height), faces: rows.faces }
   require are_bounds(columns, rows, picture.faces)
   require every slid: Rect {
     if slid.width == crop.width
