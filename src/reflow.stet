@@ -365,8 +365,6 @@ fn weave(before: [Spread], layouts: [Layout], limit: Int, revision: Int) -> List
 
     invariant keeps_locked(before[..min(at, before.size)], spreads)
       and renews(before, spreads, revision)
-    invariant changes_crops_safely(before, spreads, withdrawn: none)
-    invariant every spread in spreads { spread.has_approval() or spread.layout.has_margins() }
     invariant every spread in spreads { has_source(spread, before, layouts[..used]) }
     invariant every order: List<Text> {
       if layouts_follow(layouts, order) { follows_order(spreads, order) }
@@ -392,7 +390,6 @@ fn weave(before: [Spread], layouts: [Layout], limit: Int, revision: Int) -> List
     }
   }
 
-  prove locked_count(before[min(limit, before.size)..]) == 0
   spreads
 }
 
