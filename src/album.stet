@@ -12,7 +12,7 @@ import ./ordering { follows_order }
 import ./people { Partner, Person }
 import ./promises {
   adds_no_namesake, changes_crops_safely, follows_edit, forges_no_approval, has_faces,
-  keeps_locked_spreads, keeps_designs, keeps_every_approval, keeps_opinions, keeps_other_edits,
+  keeps_designs, keeps_every_approval, keeps_locked_spreads, keeps_opinions, keeps_other_edits,
   loses_no_approval, reuses_no_version, same_faces_cost_nothing, takes_faces, takes_sort,
 }
 import ./reflow { is_offered, keeps_locked, merit_held, reflow, renews }
@@ -88,6 +88,7 @@ pub fn Album.apply(edit self, command: Command) {
   claim changes_crops_safely(old @spreads, @spreads, command.withdrawn_spread())
 
   claim if (old self).is_laid_out() { @is_laid_out() }
+  claim if succeeds and command is :limit(_) { @is_laid_out() }
   claim if succeeds { keeps_other_edits(old self, self, command) }
   claim adds_no_namesake(old @selection, @selection)
 

@@ -330,9 +330,8 @@ fn Planner.fill(self, stage: Row, choice: Choice, opening: Opening) -> List<Row>
 // there's a `pick`, it has to be that one.
 //
 // A row is filled as if there were no designs, and then the designed pictures' entries are
-// corrected.
-// That's for speed: the pass over all the candidates can carry a single best plan along, and never
-// has to look at a design.
+// corrected. That's for speed: the pass over all the candidates can carry a single best plan along,
+// and never has to look at a design.
 fn Planner.fill_frame(
   self,
   before: [Step?],

@@ -1,4 +1,4 @@
-import ./actions { Action, commands_for, Name, opening_actions }
+import ./actions { Action, commands_for, opening_actions }
 import ./album { Album, Command }
 import ./picture { Picture }
 import ./refusal { Refusal }

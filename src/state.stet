@@ -5,7 +5,7 @@ import ./album { Album, Command }
 import ./people { Partner }
 import ./plans { no_pictures_have_no_merit }
 import ./promises {
-  adds_no_namesake, changes_crops_safely, forges_no_approval, keeps_locked_spreads, keeps_designs,
+  adds_no_namesake, changes_crops_safely, forges_no_approval, keeps_designs, keeps_locked_spreads,
   keeps_opinions, keeps_other_edits, loses_no_approval, reuses_no_version, same_faces_cost_nothing,
 }
 
